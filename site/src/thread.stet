@@ -1,0 +1,131 @@
+// A thread of a fixed length, which runs taut from a knot in the cloth to the puck. Whatever isn't
+// laid on the board is wound on the puck.
+import ./geometry { Point, distance, misses }
+import ./pegs { Wrap, corner_count, first_catch, hold }
+import ./strand { Strand }
+
+// The middle of the puck stays this far from the middle of a peg.
+pub const puck_clearance = 1100
+
+pub type Thread { pub readonly strand: Strand, pub readonly length: Int }
+  // No more is laid than there is.
+  claim laid_length(@strand.points) <= @length
+  // There's no slack: every bend is held by a peg.
+  claim every at in 1..@strand.points.size - 1 { hold_at(@strand, at) is not none }
+
+fn laid_length(points: [Point]) -> Int {
+  require points.size >= 1
+  claim result == range_list(1, points.size).sum(i => distance(points[i - 1], points[i]))
+
+  var total = 0
+  for i in 1..points.size { total += distance(points[i - 1], points[i]) }
+  total
+}
+
+fn hold_at(strand: Strand, at: Int) -> Wrap? {
+  hold(strand.pegs, strand.points[at - 1], strand.points[at], strand.points[at + 1])
+}
+
+// This is none if a peg is in the way, or the thread doesn't reach.
+pub fn Thread.straight(pegs: [Point], knot: Point, puck: Point, length: Int) -> Thread? {
+  strand = try Strand.straight(pegs, knot, puck)
+  if laid_length(strand.points) > length { return none }
+  Thread { strand, length }
+}
+
+pub fn Thread.puck(self) -> Point { @strand.end() }
+
+// What the puck swings about, which is the last bend or else the knot.
+pub fn Thread.pivot(self) -> Point { @strand.points[@strand.points.size - 2] }
+
+pub fn Thread.laid(self) -> Int { laid_length(@strand.points) }
+
+// A peg that the puck would hit on its way straight to a spot.
+pub fn Thread.peg_in_the_way(self, to: Point) -> Point? {
+  from = @puck()
+  @strand.pegs.first_where(peg => not misses(from, to, peg, puck_clearance))
+}
+
+// Slides the puck in a straight line, winding and unwinding the thread as it goes. This is refused
+// if the puck would hit a peg, or the thread wouldn't reach.
+pub fn Thread.slide(edit self, to: Point) -> Bool {
+  claim @length == old @length and @strand.pegs == old @strand.pegs
+  claim @strand.points[0] == old @strand.points[0]
+  claim if result { @puck() == to } else { identical(self, old self) }
+
+  if @peg_in_the_way(to) is not none { return false }
+  var moved = @strand
+  if not moved.extend(to) or not pull_taut(edit moved) { return false }
+  if laid_length(moved.points) > @length { return false }
+  @strand = moved
+  true
+}
+
+// Pulls out the last bend, and then any others that go slack because of that.
+fn pull_taut(edit strand: Strand) -> Bool {
+  require strand.points.size >= 3
+  proved require every i in 1..strand.points.size - 2 { hold_at(strand, i) is not none }
+  claim has_same_ends(strand, old strand)
+  claim if result {
+    every i in 1..strand.points.size - 1 { hold_at(strand, i) is not none }
+  }
+
+  var at = strand.points.size - 2
+  while at < strand.points.size - 1 {
+    if hold_at(strand, at) is not none {
+      at += 1
+    } else {
+      if not pull_out(edit strand, at) { return false }
+      at = max(1, at - 1)
+    }
+  }
+
+  true
+}
+
+// Replaces a slack bend with the corners that the thread catches on as it straightens.
+fn pull_out(edit strand: Strand, at: Int) -> Bool {
+  require 0 < at < strand.points.size - 1
+  claim has_same_ends(strand, old strand)
+  claim strand.points.size > at and every i in 0..at { strand.points[i] == (old strand).points[i] }
+
+  (bend, after) = (strand.points[at], strand.points[at + 1])
+  var slack = at
+  while first_catch(strand.pegs, strand.points[slack - 1], bend, after) is some(corner) {
+    if not strand.add_bend(slack, corner) { return false }
+    slack += 1
+  }
+
+  strand.remove_bend(slack)
+}
+
+spec fn has_same_ends(a: Strand, b: Strand) -> Bool {
+  a.pegs == b.pegs and a.points[0] == b.points[0] and a.end() == b.end()
+}
+
+// The wraps, in order from the knot. They're read from where the thread lies now, and no record is
+// kept, so one that has been unwound leaves no trace.
+pub fn Thread.wraps(self) -> List<Wrap> {
+  claim every wrap in result {
+    any at in 1..@strand.points.size - 1 { hold_at(@strand, at) == wrap }
+  }
+
+  claim every at in 1..@strand.points.size - 1 {
+    hold_at(@strand, at) is some(wrap) and result.has(wrap)
+  }
+
+  var wraps = List<Wrap>(), corners_passed = 0
+  for at in 1..@strand.points.size - 1 {
+    wrap = hold_at(@strand, at) else panic("every bend is held")
+
+    // Going all the way round a peg, and on, begins a second wrap of it.
+    if wraps.last() != wrap or corners_passed == corner_count {
+      wraps.push(wrap)
+      corners_passed = 0
+    }
+
+    corners_passed += 1
+  }
+
+  wraps
+}
