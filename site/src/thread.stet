@@ -40,6 +40,13 @@ pub fn Thread.pivot(self) -> Point { @strand.points[@strand.points.size - 2] }
 
 pub fn Thread.laid(self) -> Int { laid_length(@strand.points) }
 
+// Whether these are one thread, though it may have been moved.
+pub spec fn Thread.is_same_as(self, other: Thread) -> Bool {
+  @length == other.length
+    and @strand.pegs == other.strand.pegs
+    and @strand.points[0] == other.strand.points[0]
+}
+
 // A peg that the puck would hit on its way straight to a spot.
 pub fn Thread.peg_in_the_way(self, to: Point) -> Point? {
   from = @puck()
@@ -49,8 +56,7 @@ pub fn Thread.peg_in_the_way(self, to: Point) -> Point? {
 // Slides the puck in a straight line, winding and unwinding the thread as it goes. This is refused
 // if the puck would hit a peg, or the thread wouldn't reach.
 pub fn Thread.slide(edit self, to: Point) -> Bool {
-  claim @length == old @length and @strand.pegs == old @strand.pegs
-  claim @strand.points[0] == old @strand.points[0]
+  claim @is_same_as(old self)
   claim if result { @puck() == to } else { identical(self, old self) }
 
   if @peg_in_the_way(to) is not none { return false }

@@ -1,0 +1,138 @@
+// How a thrown puck moves. This only suggests where the puck goes next, and the thread decides
+// whether it can, so nothing here has to be exact.
+//
+// The puck is a bobbin with a brake. Thrown across its thread, it swings. Thrown away along the
+// thread, it lets more out until the brake stops it or there's none left. It winds in any slack.
+import json { Json }
+import ./board { hoop_radius, puck_radius }
+import ./geometry { Point, distance }
+import ./pegs { corner_radius }
+import ./thread { Thread }
+import ./vector { Vector }
+
+pub const ticks_per_second = 200
+
+// Speeds are in board units a tick. The first two are how much speed is lost in a tick.
+const friction = 0.2
+const brake = 0.25
+const longest_flight = 560.0
+
+// Catching on a peg partway through a tick takes a little more thread than was planned for.
+const reserve = 30
+
+pub type Bearing = Int where 0 <= it <= 359
+pub type Power = Int where 1 <= it <= 100
+pub data Throw is Json { bearing: Bearing, power: Power }
+
+pub type Flight {
+  heading: Vector,
+  // The cloth slows the puck steadily, so this gives its speed too.
+  pub readonly ticks_left: Size,
+  // How much thread has been pulled past the brake.
+  let_out: F64,
+  pub readonly bounces: Int = 0,
+}
+
+// Where the puck would be after a tick if nothing were in its way, how it would be moving, and
+// how much thread would have slipped past the brake.
+data Step { to: Point, velocity: Vector, slip: F64 = 0.0 }
+
+pub fn Flight.new(thread: Thread, throw: Throw) -> Flight {
+  // With the square root, twice the power goes twice as far.
+  ticks = longest_flight * (F64(throw.power) / 100.0).sqrt()
+
+  // Browsers may differ in a sine's last digit. Rounding it makes a throw the same in all of them.
+  heading = Vector.at((Vector.toward(F64(throw.bearing)) * 10_000.0).rounded()).unit()
+  let_out = min(F64(thread.laid()), usable_length(thread))
+  Flight { heading, ticks_left: ticks.to_int_clamped(1, 1000), let_out }
+}
+
+fn usable_length(thread: Thread) -> F64 { F64(thread.length - reserve) }
+
+pub fn Flight.is_over(self) -> Bool { @ticks_left == 0 }
+
+pub fn Flight.speed(self) -> F64 { F64(@ticks_left) * friction }
+
+pub fn Flight.tick(edit self, edit thread: Thread) {
+  require not @is_over()
+  claim @ticks_left < old @ticks_left
+  claim thread.is_same_as(old thread)
+
+  @ticks_left -= 1
+  step = @plan(thread)
+  if is_on_cloth(step.to) and thread.slide(step.to) {
+    @heading = step.velocity.unit()
+    @ticks_left = (step.velocity.length() / friction).round().to_int_clamped(0, @ticks_left)
+    @let_out += step.slip
+  } else {
+    @heading = rebound(thread, step).unit()
+    @ticks_left -= @ticks_left / 5
+    @bounces += 1
+  }
+}
+
+fn Flight.plan(self, thread: Thread) -> Step {
+  pivot = Vector.at(thread.pivot())
+  arm = Vector.at(thread.puck()) - pivot
+  velocity = @heading * @speed()
+  reach = arm.length() + @let_out - F64(thread.laid())
+  if (arm + velocity).length() <= reach {
+    return Step { to: (pivot + arm + velocity).rounded(), velocity }
+  }
+
+  slip = max(0.0, min(velocity.dot(arm.unit()) - brake, usable_length(thread) - @let_out))
+  swing = velocity.dot(arm.unit().turned_right())
+  outward = (arm + velocity).unit()
+  Step {
+    to: (pivot + outward * (reach + slip)).rounded(),
+    velocity: outward * slip + outward.turned_right() * swing,
+    slip,
+  }
+}
+
+fn is_on_cloth(puck: Point) -> Bool { Vector.at(puck).length() <= F64(hoop_radius - puck_radius) }
+
+// The puck glances off the hoop or a peg. But when it has wound itself right up to a peg, it comes
+// straight back as a tetherball does, and so begins to unwind.
+fn rebound(thread: Thread, step: Step) -> Vector {
+  puck = thread.puck()
+  peg = thread.peg_in_the_way(step.to) else return glance(step.velocity, -Vector.at(puck))
+  outward = Vector.between(thread.pivot(), puck).unit()
+  is_swinging = step.velocity.unit().dot(outward).abs() < 0.2
+  is_wound_up = is_swinging and distance(peg, thread.pivot()) <= corner_radius
+  if is_wound_up { -step.velocity } else { glance(step.velocity, Vector.between(peg, puck)) }
+}
+
+// `away` points straight out from what was hit.
+fn glance(velocity: Vector, away: Vector) -> Vector {
+  normal = away.unit()
+  approach = -velocity.dot(normal)
+
+  // Even a graze sends the puck clear, or it would hit again at the next tick.
+  velocity + normal * (approach + max(approach, velocity.length() / 10.0))
+}
+
+// Plays a whole throw at once.
+pub fn play(edit thread: Thread, throw: Throw) {
+  claim thread.is_same_as(old thread)
+
+  var flight = Flight(thread, throw)
+  while not flight.is_over() { flight.tick(edit thread) }
+}
+
+// Evenly spaced spots on the way that a throw will go, up to its first bounce.
+pub fn preview(thread: Thread, throw: Throw, spacing: F64, max_spots: Int) -> List<Point> {
+  var trial = copy thread, flight = Flight(thread, throw), spots = List<Point>(), traveled = 0.0
+  while not flight.is_over() and flight.bounces == 0 and spots.size < max_spots {
+    from = trial.puck()
+    flight.tick(edit trial)
+    moved = Vector.between(from, trial.puck())
+    traveled += moved.length()
+    if traveled >= spacing {
+      traveled -= spacing
+      spots.push((Vector.at(trial.puck()) - moved.unit() * traveled).rounded())
+    }
+  }
+
+  spots
+}
