@@ -12,10 +12,11 @@ import ./vector { Vector }
 
 pub const ticks_per_second = 200
 
-// Speeds are in board units a tick. The first two are how much speed is lost in a tick.
-const friction = 0.2
-const brake = 0.25
-const longest_flight = 560.0
+// A pace is a speed in thousandths of a board unit a tick. The cloth takes `friction` off the pace
+// at every tick, and the brake takes its share off just the outward part.
+const top_pace = 122_000
+const friction = 180
+const brake = 130
 
 // Catching on a peg partway through a tick takes a little more thread than was planned for.
 const reserve = 30
@@ -26,8 +27,7 @@ pub data Throw is Json { bearing: Bearing, power: Power }
 
 pub type Flight {
   heading: Vector,
-  // The cloth slows the puck steadily, so this gives its speed too.
-  pub readonly ticks_left: Size,
+  pub readonly pace: Size,
   // How much thread has been pulled past the brake.
   let_out: F64,
   pub readonly bounces: Int = 0,
@@ -39,34 +39,34 @@ data Step { to: Point, velocity: Vector, slip: F64 = 0.0 }
 
 pub fn Flight.new(thread: Thread, throw: Throw) -> Flight {
   // With the square root, twice the power goes twice as far.
-  ticks = longest_flight * (F64(throw.power) / 100.0).sqrt()
+  pace = F64(top_pace) * (F64(throw.power) / 100.0).sqrt()
 
   // Browsers may differ in a sine's last digit. Rounding it makes a throw the same in all of them.
   heading = Vector.at((Vector.toward(F64(throw.bearing)) * 10_000.0).rounded()).unit()
-  let_out = min(F64(thread.laid()), usable_length(thread))
-  Flight { heading, ticks_left: ticks.to_int_clamped(1, 1000), let_out }
+  let_out = min(F64(thread.laid), usable_length(thread))
+  Flight { heading, pace: pace.to_int_clamped(0, top_pace), let_out }
 }
 
 fn usable_length(thread: Thread) -> F64 { F64(thread.length - reserve) }
 
-pub fn Flight.is_over(self) -> Bool { @ticks_left == 0 }
+pub fn Flight.is_over(self) -> Bool { @pace == 0 }
 
-pub fn Flight.speed(self) -> F64 { F64(@ticks_left) * friction }
+fn speed(pace: Int) -> F64 { F64(pace) / 1000.0 }
 
 pub fn Flight.tick(edit self, edit thread: Thread) {
   require not @is_over()
-  claim @ticks_left < old @ticks_left
+  claim @pace < old @pace
   claim thread.is_same_as(old thread)
 
-  @ticks_left -= 1
+  @pace = max(0, @pace - friction)
   step = @plan(thread)
   if is_on_cloth(step.to) and thread.slide(step.to) {
     @heading = step.velocity.unit()
-    @ticks_left = (step.velocity.length() / friction).round().to_int_clamped(0, @ticks_left)
+    @pace = (step.velocity.length() / speed(1)).round().to_int_clamped(0, @pace)
     @let_out += step.slip
   } else {
     @heading = rebound(thread, step).unit()
-    @ticks_left -= @ticks_left / 5
+    @pace -= @pace / 5
     @bounces += 1
   }
 }
@@ -74,13 +74,13 @@ pub fn Flight.tick(edit self, edit thread: Thread) {
 fn Flight.plan(self, thread: Thread) -> Step {
   pivot = Vector.at(thread.pivot())
   arm = Vector.at(thread.puck()) - pivot
-  velocity = @heading * @speed()
-  reach = arm.length() + @let_out - F64(thread.laid())
+  velocity = @heading * speed(@pace)
+  reach = arm.length() + @let_out - F64(thread.laid)
   if (arm + velocity).length() <= reach {
     return Step { to: (pivot + arm + velocity).rounded(), velocity }
   }
 
-  slip = max(0.0, min(velocity.dot(arm.unit()) - brake, usable_length(thread) - @let_out))
+  slip = max(0.0, min(velocity.dot(arm.unit()) - speed(brake), usable_length(thread) - @let_out))
   swing = velocity.dot(arm.unit().turned_right())
   outward = (arm + velocity).unit()
   Step {

@@ -18,24 +18,24 @@ fn bare_cloth(thread_length: Int) -> Thread {
 
 test "a puck that's thrown across its thread swings in a circle" {
   var thread = bare_cloth(9000)
-  expect thread.slide(point(4000, 0))
+  expect thread.slide(point(3950, 0))
 
-  // A fifth of full power goes 6,272 units, which is a quarter of this circle.
-  play(edit thread, Throw { bearing: 180, power: 20 })
-  expect distance(thread.puck(), point(0, 4000)) < 100
+  // This power goes 6,200 units, which is a quarter of this circle.
+  play(edit thread, Throw { bearing: 180, power: 15 })
+  expect distance(thread.puck(), point(0, 3950)) < 100
 }
 
 test "a puck that's thrown outward lets thread out, until there's none left" {
   var long = bare_cloth(9000), short = bare_cloth(3000)
-  play(edit long, Throw { bearing: 90, power: 50 })
-  play(edit short, Throw { bearing: 90, power: 50 })
+  play(edit long, Throw { bearing: 90, power: 27 })
+  play(edit short, Throw { bearing: 90, power: 27 })
   expect 7000 < long.puck().x < 8900 and long.puck().y == 0
   expect short.puck() == point(2970, 0)
 }
 
 test "the puck bounces off the hoop" {
   var thread = bare_cloth(50_000)
-  var flight = Flight(thread, Throw { bearing: 90, power: 80 })
+  var flight = Flight(thread, Throw { bearing: 90, power: 50 })
   while not flight.is_over() { flight.tick(edit thread) }
   expect flight.bounces == 1 and 0 < thread.puck().x < 8000
 }

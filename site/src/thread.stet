@@ -7,9 +7,9 @@ import ./strand { Strand }
 // The middle of the puck stays this far from the middle of a peg.
 pub const puck_clearance = 1100
 
-pub type Thread { pub readonly strand: Strand, pub readonly length: Int }
+pub type Thread { pub readonly strand: Strand, pub readonly length: Int, pub readonly laid: Int }
   // No more is laid than there is.
-  claim laid_length(@strand.points) <= @length
+  claim @laid == laid_length(@strand.points) and @laid <= @length
   // There's no slack: every bend is held by a peg.
   claim every at in 1..@strand.points.size - 1 { hold_at(@strand, at) is not none }
 
@@ -29,16 +29,15 @@ fn hold_at(strand: Strand, at: Int) -> Wrap? {
 // This is none if a peg is in the way, or the thread doesn't reach.
 pub fn Thread.straight(pegs: [Point], knot: Point, puck: Point, length: Int) -> Thread? {
   strand = try Strand.straight(pegs, knot, puck)
-  if laid_length(strand.points) > length { return none }
-  Thread { strand, length }
+  laid = laid_length(strand.points)
+  if laid > length { return none }
+  Thread { strand, length, laid }
 }
 
 pub fn Thread.puck(self) -> Point { @strand.end() }
 
 // What the puck swings about, which is the last bend or else the knot.
 pub fn Thread.pivot(self) -> Point { @strand.points[@strand.points.size - 2] }
-
-pub fn Thread.laid(self) -> Int { laid_length(@strand.points) }
 
 // Whether these are one thread, though it may have been moved.
 pub spec fn Thread.is_same_as(self, other: Thread) -> Bool {
@@ -62,8 +61,10 @@ pub fn Thread.slide(edit self, to: Point) -> Bool {
   if @peg_in_the_way(to) is not none { return false }
   var moved = @strand
   if not moved.extend(to) or not pull_taut(edit moved) { return false }
-  if laid_length(moved.points) > @length { return false }
+  laid = laid_length(moved.points)
+  if laid > @length { return false }
   @strand = moved
+  @laid = laid
   true
 }
 

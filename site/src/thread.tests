@@ -54,7 +54,7 @@ test "the puck goes as far as the thread reaches, and no further" {
   var thread = thread_of(5000)
   expect not thread.slide(point(-8000, 5001))
   expect thread.slide(point(-5000, 4000))
-  expect thread.laid() == 5000
+  expect thread.laid == 5000
 }
 
 test "going round a peg uses more thread than going straight" {
