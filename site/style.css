@@ -20,3 +20,21 @@ body { background: var(--table) }
 .dye-mint { --dye: #74dfae; --ink: light-dark(#17734b, #74dfae) }
 .dye-rose { --dye: #ff92bb; --ink: light-dark(#b22c62, #ff9fc3) }
 .dye-sky { --dye: #7fd0ff; --ink: light-dark(#12679b, #7fd0ff) }
+
+/* A card with a running stitch round its edge. */
+.panel {
+  background: var(--paper);
+  border-radius: 16px;
+  box-shadow: 0 1px 2px #2a1a0018, 0 8px 24px #2a1a0012;
+  padding: 1.25rem;
+  position: relative;
+}
+
+.panel::before {
+  border: 1.5px dashed var(--stitch);
+  border-radius: 11px;
+  content: "";
+  inset: 6px;
+  pointer-events: none;
+  position: absolute;
+}

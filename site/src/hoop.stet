@@ -2,13 +2,20 @@
 import ./board { hoop_radius, puck_radius }
 import ./drawing { Pegs, Yarn }
 import ./thread { Thread }
+import ./vector { Vector }
+
+const width = 23_000
+const view_box = "{-width / 2} {-width / 2} {width} {width}"
+
+// Converts from widths of the hoop, measured from its top left corner, to board units.
+pub fn board_spot(spot: Vector) -> Vector { (spot - Vector { x: 0.5, y: 0.5 }) * F64(width) }
 
 // The frame is a drawing of its own, so that the browser needn't repaint it as the puck moves.
 // `children` are drawn on the cloth, under the thread.
 pub view Hoop(thread: Thread, children: view(), ...div) {
   <div class="hoop" ...>
     <Frame/>
-    <svg class="field" viewBox="-11500 -11500 23000 23000" role="img" aria-label="The board">
+    <svg class="field" viewBox={view_box} role="img" aria-label="The board">
       children()
       <Yarn pegs={thread.strand.pegs} points={thread.strand.points} wraps={thread.wraps()}/>
       <Pegs pegs={thread.strand.pegs}/>
@@ -18,7 +25,7 @@ pub view Hoop(thread: Thread, children: view(), ...div) {
 }
 
 view Frame() {
-  <svg class="frame" viewBox="-11500 -11500 23000 23000" aria-hidden="true">
+  <svg class="frame" viewBox={view_box} aria-hidden="true">
     <defs>
       <pattern id="linen" width="190" height="190" patternUnits="userSpaceOnUse">
         <path d="M0 48H95M143 95V190" stroke="#fff" stroke-opacity="0.055" stroke-width="56"/>

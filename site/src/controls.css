@@ -1,0 +1,26 @@
+.tally { display: flex; justify-content: space-between; margin: 0 }
+.tally div:last-child { text-align: end }
+.tally dt { color: var(--muted-foreground); font-size: 0.8rem }
+.tally dd { font-size: 1.6rem; font-variant-numeric: tabular-nums; font-weight: 600; line-height: 1.2; margin: 0 }
+.tally small { color: var(--muted-foreground); font-size: 0.8rem; font-weight: 400 }
+
+.spool { background: var(--cloth); border-radius: 6px; margin-top: -0.5rem; padding: 3px }
+
+.spool div {
+  background: repeating-linear-gradient(120deg, transparent 0 4px, #0004 4px 5px) var(--dye);
+  border-radius: 3px;
+  height: 6px;
+}
+
+.aiming { display: grid; gap: 0.75rem }
+.aiming span { display: flex; justify-content: space-between }
+.aiming b { font-variant-numeric: tabular-nums }
+.aiming input { width: 100% }
+
+.actions { display: grid; gap: 0.5rem; grid-template-columns: 1fr 1fr }
+.actions button { padding-inline: 0.5rem; white-space: nowrap }
+
+/* On a phone, most throws are made on the cloth, so Undo belongs right under it. */
+@media (max-width: 720px) {
+  .actions { order: -1 }
+}

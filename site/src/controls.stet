@@ -1,0 +1,73 @@
+// The panel for aiming exactly, and for taking throws back.
+import icons { Icon }
+import ./flight { Throw }
+import ./puzzle { Puzzle }
+import ./session { session }
+
+// That makes the cloth 40 cm across.
+const units_per_cm = 500.0
+
+fn centimeters(length: Int) -> Text { (F64(length) / units_per_cm).to_fixed(0) }
+
+pub view Tally(puzzle: Puzzle, play: session) {
+  thread = play.game.thread
+
+  <dl class="tally">
+    <div>
+      <dt>"Throws"</dt>
+      <dd>
+        "{play.game.throws().size}"
+        if puzzle.picture is not none { <small>" par {puzzle.par()}"</small> }
+      </dd>
+    </div>
+    <div>
+      <dt>"Spare thread"</dt>
+      <dd>
+        {centimeters(thread.length - thread.laid)}
+        <small>" of {centimeters(thread.length)} cm"</small>
+      </dd>
+    </div>
+  </dl>
+  <div class="spool">
+    <div style.width="{100 * (thread.length - thread.laid) / thread.length}%"></div>
+  </div>
+}
+
+pub view Controls(play: session) {
+  <div class="aiming">
+    <label>
+      <span>"Direction" <b aria-hidden="true">"{play.aim.bearing}°"</b></span>
+      <input
+        type="range"
+        min="0"
+        max="359"
+        aria-label="Direction"
+        value={play.aim.bearing}
+        on.input={play.set_aim(Throw { ..play.aim, bearing: value })}
+      />
+    </label>
+    <label>
+      <span>"Power" <b aria-hidden="true">"{play.aim.power}%"</b></span>
+      <input
+        type="range"
+        min="1"
+        max="100"
+        aria-label="Power"
+        value={play.aim.power}
+        on.input={play.set_aim(Throw { ..play.aim, power: value })}
+      />
+    </label>
+    // A button that's really disabled would lose the keyboard's focus at every throw.
+    <button class="primary" aria-disabled={not play.can_throw} on.click={play.launch()}>
+      "Throw"
+    </button>
+  </div>
+  <div class="actions">
+    <button disabled={not play.can_undo} on.click={play.undo()}>
+      <Icon name={icons.undo_2}/>"Undo"
+    </button>
+    <button disabled={not play.can_undo} on.click={play.start_over()}>
+      <Icon name={icons.refresh_ccw}/>"Start over"
+    </button>
+  </div>
+}

@@ -1,0 +1,84 @@
+// The state of the board that's being played.
+import ./aim { across, from_pull }
+import ./flight { Throw, ticks_per_second }
+import ./game { Game }
+import ./puzzle { Puzzle }
+import ./vector { Vector }
+
+// A drag on the cloth, in widths of the hoop. It can start anywhere, so a finger needn't hide the
+// puck.
+pub data Pull { pointer: Int, from: Vector, to: Vector }
+
+fn spot(event: PointerEvent) -> Vector { Vector { x: event.x, y: event.y } / event.width }
+
+pub helper session(puzzle: Puzzle) {
+  pub var game = Game(puzzle.board)
+  pub var aim = across(@game.thread)
+  pub var pull: Pull? = none
+
+  pub live can_throw = not @game.is_moving()
+  pub live can_undo = not @game.throws().is_empty()
+
+  pub fn set_aim(throw: Throw) { @aim = throw }
+
+  pub fn start_pull(event: PointerEvent) {
+    if not @can_throw or event.button != 0 or @pull is not none { return }
+    @pull = Pull { pointer: event.id, from: spot(event), to: spot(event) }
+  }
+
+  pub fn move_pull(event: PointerEvent) {
+    held = @pull else return
+    if held.pointer != event.id { return }
+    @pull = Pull { ..held, to: spot(event) }
+    @aim = from_pull(spot(event) - held.from) else @aim
+  }
+
+  pub fn release_pull(event: PointerEvent) {
+    held = @pull else return
+    if held.pointer != event.id { return }
+    @pull = none
+    if from_pull(held.to - held.from) is not none { launch() }
+  }
+
+  pub fn cancel_pull() { @pull = none }
+
+  pub fn launch() {
+    if not @can_throw { return }
+    @pull = none
+    @game.throw(@aim)
+  }
+
+  // The throw that's taken back becomes the aim, ready to be adjusted.
+  pub fn undo() {
+    @pull = none
+    if @game.undo() is some(throw) { @aim = throw }
+  }
+
+  pub fn start_over() {
+    @pull = none
+    @game = Game(puzzle.board)
+    @aim = across(@game.thread)
+  }
+
+  task fly {
+    run while @game.is_moving()
+
+    var last_frame = await Window.next_frame(), ticks_due = 0.0
+    while @game.is_moving() {
+      now = await Window.next_frame()
+
+      // A hidden tab gets no frames, so a long gap counts as a short one.
+      ticks_due += min(now - last_frame, 100.0) / 1000.0 * F64(ticks_per_second)
+      last_frame = now
+      while ticks_due >= 1.0 and @game.is_moving() {
+        ticks_due -= 1.0
+        tick()
+      }
+    }
+  }
+
+  fn tick() {
+    _ = @game.tick()
+    if not @game.is_moving() { @aim = across(@game.thread) }
+  }
+}

@@ -1,0 +1,54 @@
+// The hoop as something to aim in, by pulling back on the cloth.
+import ./aim { from_pull }
+import ./flight { Throw, preview }
+import ./hoop { Hoop, board_spot }
+import ./session { Pull, session }
+import ./thread { Thread }
+
+// The guide shows how a throw begins, and leaves the rest to the player's judgment.
+const guide_spacing = 520.0
+const guide_dots = 32
+
+pub view Slingshot(play: session) {
+  <Hoop
+    thread={play.game.thread}
+    class.ready={play.can_throw}
+    on.pointerdown={play.start_pull(event)}
+    on.pointermove={play.move_pull(event)}
+    on.pointerup={play.release_pull(event)}
+    on.pointercancel={play.cancel_pull()}
+  >
+    if play.pull is some(pull) {
+      <Band pull={pull}/>
+      if from_pull(pull.to - pull.from) is not none {
+        <Guide thread={play.game.thread} throw={play.aim}/>
+      }
+    } else if play.can_throw {
+      <g class="resting"><Guide thread={play.game.thread} throw={play.aim}/></g>
+    }
+  </Hoop>
+}
+
+view Band(pull: Pull) {
+  (from, to) = (board_spot(pull.from), board_spot(pull.to))
+
+  <g class="band">
+    <circle cx={from.x} cy={from.y} r="460"/>
+    <line x1={from.x} y1={from.y} x2={to.x} y2={to.y}/>
+  </g>
+}
+
+view Guide(thread: Thread, throw: Throw) {
+  <g class="guide">
+    for i, dot in preview(thread, throw, guide_spacing, guide_dots) key i {
+      <circle class="dot" cx={dot.x} cy={dot.y} r={105 - 2 * i}/>
+    }
+    <circle
+      class="power"
+      r="720"
+      pathLength="100"
+      stroke-dasharray="{throw.power} 100"
+      transform="translate({thread.puck().x} {thread.puck().y}) rotate(-90)"
+    />
+  </g>
+}

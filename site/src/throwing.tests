@@ -1,0 +1,85 @@
+import test_tabs { BrowserTab, css, open_blank_tab, open_tab, wait }
+import ./app
+import ./helpers { aim, puck, tally, throw }
+
+with test_tabs
+
+const start = "translate(-7000 -3000)"
+
+fn pull_down(tab: BrowserTab) {
+  tab.point_at(css(".hoop"), 200.0, 100.0)
+  tab.pointer_down()
+  tab.point_at(css(".hoop"), 200.0, 140.0)
+}
+
+test "pulling back aims the other way, and letting go throws" {
+  tab = open_tab("/")
+  width = tab.bounding_box(css(".hoop")).width
+  tab.point_at(css(".hoop"), width * 0.5, width * 0.5)
+  tab.pointer_down()
+  tab.point_at(css(".hoop"), width * 0.45, width * 0.5)
+  expect aim(tab) == "90 10" and puck(tab) == start
+  expect tab.count(css(".guide .dot")) > 0
+  tab.pointer_up()
+  wait(200ms)
+  expect puck(tab) != start and tally(tab)[0] == "1 par 1"
+  expect tab.count(css(".guide .dot")) == 0
+}
+
+test "a click, or a pull that's eased back, throws nothing" {
+  tab = open_tab("/")
+  tab.click(css(".hoop"))
+  pull_down(tab)
+  tab.point_at(css(".hoop"), 200.0, 101.0)
+  tab.pointer_up()
+  expect tally(tab)[0] == "0 par 1"
+}
+
+test "a second finger doesn't disturb a pull, and an interrupted one throws nothing" {
+  tab = open_blank_tab()
+  tab.add_touch_screen()
+  tab.visit("/")
+  tab.finger_down(css(".hoop"), 200.0, 100.0)
+  tab.finger_move(css(".hoop"), 200.0, 200.0)
+  tab.finger_down(css(".hoop"), 100.0, 100.0, finger: 2)
+  tab.finger_move(css(".hoop"), 20.0, 100.0, finger: 2)
+  tab.finger_up(finger: 2)
+  expect tab.value("Direction") == "0" and tab.count(css(".band")) == 1
+  tab.cancel_touch()
+  expect tally(tab)[0] == "0 par 1" and tab.count(css(".band")) == 0
+}
+
+test "a moving puck can't be thrown again" {
+  tab = open_tab("/")
+  tab.double_click("Throw")
+  pull_down(tab)
+  tab.pointer_up()
+  wait(3s)
+  expect tally(tab)[0] == "1 par 1"
+}
+
+test "Undo goes back a throw at a time, even in mid-flight, and restores its aim" {
+  tab = open_tab("/")
+  expect tab.is_disabled("Undo")
+  throw(tab, 55, 5)
+  after_one = puck(tab)
+  tab.click("Throw")
+  wait(400ms)
+  expect puck(tab) != after_one
+  tab.click("Undo")
+  wait(1s)
+  expect puck(tab) == after_one
+  tab.click("Undo")
+  expect puck(tab) == start and aim(tab) == "55 5"
+}
+
+test "a throw toward the knot winds thread in, and Start over lays it out again" {
+  tab = open_tab("/")
+  expect tally(tab) == ["0 par 1", "0 of 24 cm"]
+
+  // Full power goes about 41,300 units, so this goes 4,950, which is 10 cm.
+  throw(tab, 145, 12)
+  expect tally(tab) == ["1 par 1", "10 of 24 cm"]
+  tab.click("Start over")
+  expect tally(tab) == ["0 par 1", "0 of 24 cm"] and puck(tab) == start
+}
