@@ -1,4 +1,5 @@
 import test_tabs { css, open_tab, role }
+import ./helpers { caption, throw, yours }
 
 with test_tabs
 
@@ -9,4 +10,25 @@ test "the first screen has the board, the thread and the picture" {
   expect tab.attribute(css(".field .core"), "points") == "0,7000 -7000,-3000"
   expect tab.attribute(css(".puck"), "transform") == "translate(-7000 -3000)"
   expect tab.is_visible(role(:img, "A thread round A clockwise"))
+}
+
+test "the peg to wrap next is marked, and named" {
+  tab = open_tab("/")
+  expect caption(tab) == "Pull back anywhere on the cloth, and let go."
+  throw(tab, 55, 5)
+  expect tab.texts(css("[aria-label=Wanted] li")) == ["A clockwise"]
+  expect yours(tab) == ["No wraps yet"] and caption(tab) == "Next, wrap A clockwise."
+  expect tab.attribute(css(".mark"), "transform") == "translate(0 -500) scale(1 1)"
+}
+
+test "one turn too many isn't a match, and leaves the list when it's unwound" {
+  tab = open_tab("/")
+  throw(tab, 55, 60)
+  expect yours(tab) == ["A clockwise", "A clockwise"]
+  expect tab.count(css(".right")) == 2 and tab.count(css(".stray")) == 1
+  expect tab.count(css(".field .coil")) == 1
+  expect caption(tab) == "Peg A clockwise is out of place. Unwind it, or undo."
+  throw(tab, 280, 10)
+  expect yours(tab) == ["A clockwise"] and tab.count(css(".field .coil")) == 0
+  expect caption(tab) == "That's the picture!"
 }

@@ -15,3 +15,7 @@ pub fn puck(tab: BrowserTab) -> Text? { tab.attribute(css(".puck"), "transform")
 
 // The throws, and then the spare thread.
 pub fn tally(tab: BrowserTab) -> List<Text> { tab.texts(css(".tally dd")) }
+
+pub fn yours(tab: BrowserTab) -> List<Text> { tab.texts(css("[aria-label=Yours] li")) }
+
+pub fn caption(tab: BrowserTab) -> Text { tab.texts(css(".caption")).join("") }

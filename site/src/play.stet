@@ -1,18 +1,30 @@
 // The screen on which a board is played.
 import ./controls { Controls, Tally }
-import ./drawing { Picture }
+import ./brief { Brief, advice }
 import ./puzzle { Puzzle }
 import ./session { session }
 import ./slingshot { Slingshot }
 
 pub view Play(puzzle: Puzzle) {
   live play = session(puzzle)
+  live caption = if @play.game.is_moving() {
+    ""
+  } else if @play.pull is not none {
+    "Let go to throw."
+  } else if not @play.can_undo {
+    "Pull back anywhere on the cloth, and let go."
+  } else {
+    @play.verdict.map(advice) else "Throw again from where the puck stopped."
+  }
 
   <main class="play dye-{puzzle.dye.name}">
     <section class="panel brief" aria-label="Pattern">
-      <Picture board={puzzle.board} weave={puzzle.picture}/>
+      <Brief puzzle={puzzle} made={@play.wraps}/>
     </section>
-    <div class="stage"><Slingshot play={@play}/></div>
+    <div class="stage">
+      <Slingshot play={@play}/>
+      <p class="caption" role="status">{@caption}</p>
+    </div>
     <section class="panel controls" aria-label="Controls">
       <Tally puzzle={puzzle} play={@play}/>
       <Controls play={@play}/>

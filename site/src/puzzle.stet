@@ -1,6 +1,8 @@
 import ./board { Board }
 import ./flight { Throw }
+import ./pegs { Wrap }
 import ./weave { Weave }
+import ./wraps { Verdict, compare }
 
 // The style sheet has a shade of each for the cloth, and another for paper.
 pub type Dye = coral | gold | mint | rose | sky
@@ -15,6 +17,12 @@ pub data Puzzle {
   // A free board has no picture.
   picture: Weave? = none,
   solution: List<Throw> = [],
+}
+
+pub fn Puzzle.judge(self, made: [Wrap]) -> Verdict? {
+  claim (result == some(:matched)) == (@picture is some(picture) and picture.wraps == made)
+
+  @picture.map(picture => compare(made, picture.wraps))
 }
 
 // The solutions were found by a search, so par allows half as many throws again.

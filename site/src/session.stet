@@ -16,6 +16,8 @@ pub helper session(puzzle: Puzzle) {
   pub var aim = across(@game.thread)
   pub var pull: Pull? = none
 
+  pub live wraps = @game.thread.wraps()
+  pub live verdict = puzzle.judge(@wraps)
   pub live can_throw = not @game.is_moving()
   pub live can_undo = not @game.throws().is_empty()
 

@@ -5,3 +5,13 @@
 .resting { opacity: 0.5 }
 .dot { fill: #fff }
 .power { fill: none; stroke: #fff; stroke-linecap: round; stroke-width: 100 }
+
+.mark { fill: none; stroke: var(--dye); stroke-linecap: round; stroke-linejoin: round; stroke-width: 75 }
+.mark path { animation: turn 5s linear infinite; opacity: 0.65 }
+.mark circle { stroke: #ff6257; stroke-dasharray: 160 240; stroke-width: 100 }
+
+@keyframes turn { to { rotate: 360deg } }
+
+@media (prefers-reduced-motion: reduce) {
+  .mark path { animation: none }
+}

@@ -4,10 +4,15 @@ import ./flight { Throw, preview }
 import ./hoop { Hoop, board_spot }
 import ./session { Pull, session }
 import ./thread { Thread }
+import ./geometry { Point }
+import ./wraps { Verdict }
 
 // The guide shows how a throw begins, and leaves the rest to the player's judgment.
 const guide_spacing = 520.0
 const guide_dots = 32
+
+const clockwise_arrows = "M-1080 393A1150 1150 0 0 1 0 -1150m-240 -190l240 190l-200 240"
+  + "M1080 -393A1150 1150 0 0 1 0 1150m240 190l-240 -190l200 -240"
 
 pub view Slingshot(play: session) {
   <Hoop
@@ -18,6 +23,9 @@ pub view Slingshot(play: session) {
     on.pointerup={play.release_pull(event)}
     on.pointercancel={play.cancel_pull()}
   >
+    if play.verdict is some(verdict) {
+      <Mark pegs={play.game.thread.strand.pegs} verdict={verdict}/>
+    }
     if play.pull is some(pull) {
       <Band pull={pull}/>
       if from_pull(pull.to - pull.from) is not none {
@@ -27,6 +35,22 @@ pub view Slingshot(play: session) {
       <g class="resting"><Guide thread={play.game.thread} throw={play.aim}/></g>
     }
   </Hoop>
+}
+
+// Circles the peg that needs attention: with arrows to wrap it that way, or in red to unwind it.
+view Mark(pegs: [Point], verdict: Verdict) {
+  match verdict {
+    :needs(wrap) => {
+      flip = if wrap.direction == :clockwise { 1 } else { -1 }
+      <g class="mark" transform="translate({pegs[wrap.peg].x} {pegs[wrap.peg].y}) scale({flip} 1)">
+        <path d={clockwise_arrows}/>
+      </g>
+    }
+    :stray(wrap) => <g class="mark">
+      <circle cx={pegs[wrap.peg].x} cy={pegs[wrap.peg].y} r="1146"/>
+    </g>
+    :matched => {}
+  }
 }
 
 view Band(pull: Pull) {
