@@ -58,13 +58,13 @@ pub const patterns: List<Puzzle> = [
     tip: "Each peg that catches the thread makes the next arc tighter.",
     dye: :gold,
     board: Board {
-      pegs: [point(-1500, -1500), point(0, 1600), point(-3200, 2600)],
+      pegs: [point(-3500, -1300), point(-2000, 1600), point(-5100, 2700)],
       knot: point(-8500, -500),
       puck: point(6500, -6200),
-      thread_length: 19_000,
+      thread_length: 16_500,
     },
-    picture: Weave { wraps: spelled("A+ B+ C+"), end: point(-4600, 700) },
-    solution: throws([(176, 80)]),
+    picture: Weave { wraps: spelled("A+ B+ C+"), end: point(-6900, 1400) },
+    solution: throws([(132, 95)]),
   },
   Puzzle {
     id: "twice-round",
@@ -72,13 +72,13 @@ pub const patterns: List<Puzzle> = [
     tip: "A second full turn is a second wrap. Throw too hard, and it bounces back and unwinds.",
     dye: :mint,
     board: Board {
-      pegs: [point(0, 1000)],
+      pegs: [point(0, 0)],
       knot: point(0, 5000),
-      puck: point(6500, -4000),
-      thread_length: 11_200,
+      puck: point(3780, -5390),
+      thread_length: 11_090,
     },
-    picture: Weave { wraps: spelled("A- A-"), end: point(-1800, 1900) },
-    solution: throws([(300, 100)]),
+    picture: Weave { wraps: spelled("A- A-"), end: point(-800, -1650) },
+    solution: throws([(268, 95)]),
   },
   Puzzle {
     id: "slalom",
