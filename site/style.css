@@ -12,7 +12,7 @@
   --wrong: light-dark(#b3261e, #ff9a8f);
 }
 
-body { background: var(--table) }
+html, body { background: var(--table) }
 
 /* --dye is a thread's color on the dark cloth, and --ink is the same color for the page. */
 .dye-coral { --dye: #ff8868; --ink: light-dark(#b8431f, #ff9a7e) }
@@ -38,3 +38,23 @@ body { background: var(--table) }
   pointer-events: none;
   position: absolute;
 }
+
+/* A screen of small hoops, which the patterns and the gallery share. */
+.shelf { margin-inline: auto; max-width: 76rem; padding: 1rem 1.25rem 4rem }
+.shelf > h1 { font-size: 2.2rem; margin: 0 }
+.shelf > h2 { font: 600 1.6rem var(--font-heading); margin: 3rem 0 0 }
+.shelf > p { color: var(--muted-foreground); margin: 0.25rem 0 1.75rem }
+
+.shelf > ul {
+  display: grid;
+  gap: 1.75rem;
+  grid-template-columns: repeat(auto-fill, minmax(min(var(--tile, 10.5rem), 40%), 1fr));
+  list-style: none;
+  margin: 0;
+  padding: 0;
+}
+
+.tile { color: inherit; display: grid; gap: 0.15rem; text-align: center; text-decoration: none; width: 100% }
+.tile > div { margin-bottom: 0.5rem; transition: scale 0.2s, rotate 0.2s }
+.tile:hover > div { rotate: -3deg; scale: 1.04 }
+.tile strong { font: 600 1.1rem var(--font-heading) }

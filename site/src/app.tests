@@ -1,4 +1,4 @@
-import test_tabs { css, open_tab, role }
+import test_tabs { css, open_tab, role, wait }
 import ./helpers { caption, throw, yours }
 
 with test_tabs
@@ -31,4 +31,23 @@ test "one turn too many isn't a match, and leaves the list when it's unwound" {
   throw(tab, 280, 10)
   expect yours(tab) == ["A clockwise"] and tab.count(css(".field .coil")) == 0
   expect caption(tab) == "That's the picture!"
+}
+
+test "another pattern starts with its own board, even if the puck was moving" {
+  tab = open_tab("/")
+  tab.click("Throw")
+  tab.click("Patterns")
+  expect tab.count(css(".tile")) == 15
+  tab.click(css("a[href='/play/slalom']"))
+  expect tab.texts(css("[aria-label=Wanted] li"))
+    == ["A clockwise", "B counterclockwise", "C clockwise"]
+  wait(1s)
+  expect tab.attribute(css(".puck"), "transform") == "translate(-7000 0)"
+  throw(tab, 352, 60)
+  expect tab.attribute(css(".mark"), "transform") == "translate(0 0) scale(-1 1)"
+}
+
+test "an unknown address says so" {
+  tab = open_tab(each("/play/nothing", "/nothing"))
+  expect tab.is_visible("This thread leads nowhere")
 }

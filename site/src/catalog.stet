@@ -100,13 +100,13 @@ pub const patterns: List<Puzzle> = [
     tip: "The same peg can be wrapped again, later in the list.",
     dye: :rose,
     board: Board {
-      pegs: [point(-3800, 0), point(3800, 0)],
-      knot: point(0, 6000),
+      pegs: [point(-2600, 0), point(2600, 0)],
+      knot: point(-2600, 4500),
       puck: point(0, 3500),
-      thread_length: 34_000,
+      thread_length: 31_000,
     },
-    picture: Weave { wraps: spelled("B- A+ B-"), end: point(0, -4500) },
-    solution: throws([(232, 85), (12, 95), (280, 55), (116, 45)]),
+    picture: Weave { wraps: spelled("B- A+ B-"), end: point(-2200, -4200) },
+    solution: throws([(64, 90), (136, 30), (296, 45), (96, 20)]),
   },
   Puzzle {
     id: "trefoil",
@@ -188,14 +188,13 @@ pub const patterns: List<Puzzle> = [
     dye: :sky,
     board: Board {
       pegs: wheel,
-      knot: point(0, 3000),
-      puck: point(-1500, 500),
+      knot: point(-1100, -650),
+      puck: point(-3500, -2200),
       thread_length: 70_000,
     },
-    picture: Weave { wraps: spelled("A+ B+ G- C+ D+ G- E+ F+"), end: point(-1800, -600) },
+    picture: Weave { wraps: spelled("A+ B+ G- C+ D+ G- E+ F+"), end: point(-2000, -640) },
     solution: throws([
-      (32, 40), (340, 90), (116, 90), (172, 80), (108, 75), (176, 75), (256, 40), (200, 40),
-      (312, 45),
+      (328, 45), (80, 75), (252, 60), (76, 50), (200, 60), (20, 50), (52, 65), (228, 95),
     ]),
   },
   Puzzle {

@@ -27,10 +27,10 @@
   width: 100%;
 }
 
-.picture .casing { stroke: var(--cloth); stroke-opacity: 1; stroke-width: 620 }
-.picture .core { stroke-width: 250 }
+.picture .casing { stroke: var(--cloth); stroke-opacity: 1; stroke-width: 520 }
+.picture .core { stroke-width: 220 }
 .picture .coil { scale: 1.3; stroke-width: 180; transform-box: fill-box; transform-origin: center }
 .picture .twist { display: none }
 .picture .knot { stroke: var(--dye); stroke-width: 260 }
 .picture .peg circle { fill: #f6efdf }
-.picture .peg text { font-size: 860px }
+.picture .peg text { font-size: 780px }

@@ -1,6 +1,6 @@
 // The pieces of SVG that the hoop and the small pictures share. They're all in board units.
 import ./board { Board }
-import ./geometry { Point, distance }
+import ./geometry { Point, distance, point }
 import ./pegs { Wrap, corner_radius }
 import ./vector { Vector }
 import ./weave { Weave }
@@ -9,6 +9,7 @@ import ./wraps { describe, letter }
 // A peg is drawn a little smaller than the rules take it to be, to allow for the thread's width.
 const head_radius = 510
 const coil_spacing = 170
+const picture_margin = 1900
 
 // Tells a stretch between two pegs from the short ones that go round a peg.
 fn is_span(from: Point, to: Point) -> Bool { distance(from, to) > corner_radius / 2 }
@@ -61,13 +62,22 @@ pub view Pegs(pegs: [Point]) {
   }
 }
 
+// Fits a round picture to the spots that it has to show.
+fn view_box(spots: [Point]) -> Text {
+  middle = point(spots.sum(spot => spot.x) / spots.size, spots.sum(spot => spot.y) / spots.size)
+  radius = (spots.map(spot => distance(middle, spot)).max() else 0) + picture_margin
+  "{middle.x - radius} {middle.y - radius} {2 * radius} {2 * radius}"
+}
+
 // A small drawing of a board, and of a weave on it if there is one.
 pub view Picture(board: Board, weave: Weave?) {
   label = weave.map(shown => "A thread round {shown.wraps.map(describe).join(", ")}")
 
   <svg
     class="picture"
-    viewBox="-10000 -10000 20000 20000"
+    viewBox={view_box(
+      if weave is some(shown) { board.pegs + [board.knot, shown.end] } else { board.pegs }
+    )}
     role="img"
     aria-label={label else "Bare pegs"}
   >

@@ -17,6 +17,7 @@ pub view Play(puzzle: Puzzle) {
     @play.verdict.map(advice) else "Throw again from where the puck stopped."
   }
 
+  <title>"{puzzle.name} · Thread Around the Dots"</title>
   <main class="play dye-{puzzle.dye.name}">
     <section class="panel brief" aria-label="Pattern">
       <Brief puzzle={puzzle} made={@play.wraps}/>

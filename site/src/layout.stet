@@ -1,0 +1,24 @@
+// What's round every screen.
+import router
+
+pub view Layout(children: view()) {
+  live section = router.segments().first() else ""
+
+  <header>
+    <a class="name" href="/"><img src="/icon.svg" alt=""/><span>"Thread Around the Dots"</span></a>
+    <nav>
+      <a href="/patterns" aria-current={if @section == "patterns" { "page" }}>
+        "Patterns"
+      </a>
+    </nav>
+  </header>
+  children()
+}
+
+pub view NotFound() {
+  <title>"Not found · Thread Around the Dots"</title>
+  <main class="shelf">
+    <h1>"This thread leads nowhere"</h1>
+    <p>"There's no board at this address. " <a href="/patterns">"Choose a pattern"</a></p>
+  </main>
+}

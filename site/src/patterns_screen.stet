@@ -1,0 +1,29 @@
+import ./catalog
+import ./drawing { Picture }
+import ./layout { Layout }
+import ./puzzle { Puzzle }
+
+view Patterns() at "/patterns" in Layout {
+  <title>"Patterns · Thread Around the Dots"</title>
+  <main class="shelf">
+    <h1>"Patterns"</h1>
+    <p>"They get harder as they go."</p>
+    <ul>
+      for puzzle in catalog.patterns { <Tile puzzle={puzzle}/> }
+    </ul>
+    <h2>"Free boards"</h2>
+    <p>"Plenty of thread, and no picture to follow."</p>
+    <ul>
+      for puzzle in catalog.free_boards { <Tile puzzle={puzzle}/> }
+    </ul>
+  </main>
+}
+
+view Tile(puzzle: Puzzle) {
+  <li>
+    <a class="tile dye-{puzzle.dye.name}" href="/play/{puzzle.id}">
+      <div aria-hidden="true"><Picture board={puzzle.board} weave={puzzle.picture}/></div>
+      <strong>{puzzle.name}</strong>
+    </a>
+  </li>
+}
