@@ -3,8 +3,14 @@ import ./catalog
 import ./layout { Layout, NotFound }
 import ./patterns_screen
 import ./play { Play }
+import ./saved
 
-view Home() at "/" in Layout { <Play puzzle={catalog.patterns[0]}/> }
+view Home() at "/" in Layout {
+  // This is chosen once, so that the board stays when its pattern has been matched.
+  var puzzle = saved.next_pattern() else catalog.free_boards[0]
+
+  <Play puzzle={@puzzle}/>
+}
 
 view Chosen(id: Text) at "/play/{id}" in Layout {
   if catalog.find(id) is some(puzzle) { <Play puzzle={puzzle}/> } else { <NotFound/> }

@@ -30,7 +30,7 @@ test "one turn too many isn't a match, and leaves the list when it's unwound" {
   expect caption(tab) == "Peg A clockwise is out of place. Unwind it, or undo."
   throw(tab, 280, 10)
   expect yours(tab) == ["A clockwise"] and tab.count(css(".field .coil")) == 0
-  expect caption(tab) == "That's the picture!"
+  expect tab.is_visible("Matched in 2 throws.")
 }
 
 test "another pattern starts with its own board, even if the puck was moving" {

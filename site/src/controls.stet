@@ -69,5 +69,8 @@ pub view Controls(play: session) {
     <button disabled={not play.can_undo} on.click={play.start_over()}>
       <Icon name={icons.refresh_ccw}/>"Start over"
     </button>
+    <button disabled={not play.can_tie_off} on.click={play.tie_off()}>
+      <Icon name={icons.scissors}/>"Tie off"
+    </button>
   </div>
 }

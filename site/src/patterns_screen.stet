@@ -2,12 +2,16 @@ import ./catalog
 import ./drawing { Picture }
 import ./layout { Layout }
 import ./puzzle { Puzzle }
+import ./result { Stars }
+import ./saved
 
 view Patterns() at "/patterns" in Layout {
+  live matched = catalog.patterns.count(puzzle => saved.stars(puzzle) > 0)
+
   <title>"Patterns · Thread Around the Dots"</title>
   <main class="shelf">
     <h1>"Patterns"</h1>
-    <p>"They get harder as they go."</p>
+    <p>"{@matched} of {catalog.patterns.size} matched. Finish within par for three stars."</p>
     <ul>
       for puzzle in catalog.patterns { <Tile puzzle={puzzle}/> }
     </ul>
@@ -24,6 +28,7 @@ view Tile(puzzle: Puzzle) {
     <a class="tile dye-{puzzle.dye.name}" href="/play/{puzzle.id}">
       <div aria-hidden="true"><Picture board={puzzle.board} weave={puzzle.picture}/></div>
       <strong>{puzzle.name}</strong>
+      if puzzle.picture is not none { <Stars count={saved.stars(puzzle)}/> }
     </a>
   </li>
 }

@@ -2,6 +2,7 @@
 import ./controls { Controls, Tally }
 import ./brief { Brief, advice }
 import ./puzzle { Puzzle }
+import ./result { Result }
 import ./session { session }
 import ./slingshot { Slingshot }
 
@@ -9,6 +10,8 @@ pub view Play(puzzle: Puzzle) {
   live play = session(puzzle)
   live caption = if @play.game.is_moving() {
     ""
+  } else if @play.finished is not none {
+    "Tied off, and kept in your gallery."
   } else if @play.pull is not none {
     "Let go to throw."
   } else if not @play.can_undo {
@@ -28,7 +31,11 @@ pub view Play(puzzle: Puzzle) {
     </div>
     <section class="panel controls" aria-label="Controls">
       <Tally puzzle={puzzle} play={@play}/>
-      <Controls play={@play}/>
+      if @play.finished is some(design) {
+        <Result puzzle={puzzle} design={design} play={@play}/>
+      } else {
+        <Controls play={@play}/>
+      }
     </section>
   </main>
 }

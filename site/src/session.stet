@@ -1,7 +1,10 @@
 // The state of the board that's being played.
 import ./aim { across, from_pull }
 import ./flight { Throw, ticks_per_second }
+import ./gallery { Design }
 import ./game { Game }
+import ./saved
+import ./weave { Weave }
 import ./puzzle { Puzzle }
 import ./vector { Vector }
 
@@ -15,10 +18,12 @@ pub helper session(puzzle: Puzzle) {
   pub var game = Game(puzzle.board)
   pub var aim = across(@game.thread)
   pub var pull: Pull? = none
+  pub var finished: Design? = none
 
   pub live wraps = @game.thread.wraps()
   pub live verdict = puzzle.judge(@wraps)
-  pub live can_throw = not @game.is_moving()
+  pub live can_throw = not @game.is_moving() and @finished is none
+  pub live can_tie_off = @can_throw and not @wraps.is_empty()
   pub live can_undo = not @game.throws().is_empty()
 
   pub fn set_aim(throw: Throw) { @aim = throw }
@@ -44,6 +49,12 @@ pub helper session(puzzle: Puzzle) {
 
   pub fn cancel_pull() { @pull = none }
 
+  // Goes back to plain aiming, from whatever else was going on.
+  pub fn settle() {
+    @pull = none
+    @finished = none
+  }
+
   pub fn launch() {
     if not @can_throw { return }
     @pull = none
@@ -52,14 +63,22 @@ pub helper session(puzzle: Puzzle) {
 
   // The throw that's taken back becomes the aim, ready to be adjusted.
   pub fn undo() {
-    @pull = none
+    settle()
     if @game.undo() is some(throw) { @aim = throw }
   }
 
   pub fn start_over() {
-    @pull = none
+    settle()
     @game = Game(puzzle.board)
     @aim = across(@game.thread)
+  }
+
+  pub fn tie_off() {
+    if not @can_tie_off { return }
+    settle()
+    design = Design { puzzle_id: puzzle.id, throws: @game.throws(), weave: Weave.of(@game.thread) }
+    saved.keep(puzzle, design)
+    @finished = design
   }
 
   task fly {
@@ -81,6 +100,10 @@ pub helper session(puzzle: Puzzle) {
 
   fn tick() {
     _ = @game.tick()
-    if not @game.is_moving() { @aim = across(@game.thread) }
+    if @game.is_moving() { return }
+
+    // A match that the puck only passes through doesn't count.
+    @aim = across(@game.thread)
+    if @verdict is some(:matched) { tie_off() }
   }
 }

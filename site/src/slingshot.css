@@ -15,3 +15,12 @@
 @media (prefers-reduced-motion: reduce) {
   .mark path { animation: none }
 }
+
+/* A finished thread glows, and its twist runs from the knot to the puck. */
+.finished :global(.yarn) { filter: drop-shadow(0 0 260px var(--dye)); transition: filter 0.8s }
+
+@media (prefers-reduced-motion: no-preference) {
+  .finished :global(.twist) { animation: run 3s ease-out; stroke-opacity: 0.85 }
+}
+
+@keyframes run { to { stroke-dashoffset: -5600 } }

@@ -17,13 +17,14 @@ const clockwise_arrows = "M-1080 393A1150 1150 0 0 1 0 -1150m-240 -190l240 190l-
 pub view Slingshot(play: session) {
   <Hoop
     thread={play.game.thread}
+    class.finished={play.finished is not none}
     class.ready={play.can_throw}
     on.pointerdown={play.start_pull(event)}
     on.pointermove={play.move_pull(event)}
     on.pointerup={play.release_pull(event)}
     on.pointercancel={play.cancel_pull()}
   >
-    if play.verdict is some(verdict) {
+    if play.finished is none and play.verdict is some(verdict) {
       <Mark pegs={play.game.thread.strand.pegs} verdict={verdict}/>
     }
     if play.pull is some(pull) {

@@ -1,0 +1,48 @@
+import test_tabs { css, open_tab, role }
+import ./helpers { caption, puck, throw, yours }
+
+with test_tabs
+
+test "a match is tied off, scored and remembered, and leads to the next pattern" {
+  tab = open_tab("/")
+  throw(tab, 55, 30)
+  expect tab.texts(css("h1")) == ["First Catch"]
+  expect tab.is_visible("Matched in 1 throw.") and tab.is_visible(role(:img, "3 of 3 stars"))
+  expect caption(tab) == "Tied off, and kept in your gallery."
+  tab.click("Next: Snail")
+  expect yours(tab) == ["No wraps yet"]
+  throw(tab, 159, 2)
+  throw(tab, 162, 75)
+  expect tab.is_visible(role(:img, "2 of 3 stars"))
+  tab.click("Next: Twice Round")
+  expect yours(tab) == ["No wraps yet"] and puck(tab) == "translate(3780 -5390)"
+
+  tab.visit("/patterns")
+  expect tab.is_visible("2 of 12 matched. Finish within par for three stars.")
+  expect tab.attribute(css("a[href='/play/snail'] .stars"), "aria-label") == "2 of 3 stars"
+  expect tab.count(css(".earned")) == 5
+  tab.visit("/")
+  expect tab.texts(css("h1")) == ["Twice Round"]
+}
+
+test "a match that a bounce unwinds before the puck stops doesn't count" {
+  tab = open_tab("/play/twice-round")
+  throw(tab, 290, 100)
+  expect yours(tab) == ["A counterclockwise"] and tab.count(css(".result")) == 0
+  tab.click("Undo")
+  throw(tab, 290, 85)
+  expect tab.is_visible("Matched in 1 throw.") and tab.count(css(".result")) == 1
+}
+
+test "a thread that's tied off early says how it differs, earns nothing, and can go on" {
+  tab = open_tab("/play/snail")
+  expect tab.is_disabled("Tie off")
+  throw(tab, 159, 20)
+  tab.click("Tie off")
+  expect tab.is_visible("No match: it stops before B clockwise.")
+  expect tab.count(css(".guide")) == 0
+  tab.click("Weave on")
+  expect caption(tab) == "Next, wrap B clockwise." and tab.count(css(".guide")) == 1
+  tab.click("Patterns")
+  expect tab.count(css(".earned")) == 0
+}

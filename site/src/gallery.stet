@@ -1,0 +1,60 @@
+// The finished threads that a player has kept, and their best results.
+import json { Json }
+import ./flight { Throw }
+import ./puzzle { Puzzle }
+import ./weave { Weave }
+
+// The weave is kept beside the throws that made it, so that drawing it needs no replay.
+pub data Design is Json { puzzle_id: Text, throws: List<Throw>, weave: Weave }
+
+pub fn Design.matches(self, puzzle: Puzzle) -> Bool {
+  claim result == (puzzle.picture is some(picture) and picture.wraps == @weave.wraps)
+
+  puzzle.judge(@weave.wraps) is some(:matched)
+}
+
+pub data Gallery is Json {
+  // The newest is first.
+  designs: List<Design> = [],
+  // This is by the puzzle's id, and outlasts the design that set it.
+  fewest_throws: Map<Text, Int> = Map(),
+}
+
+pub fn Gallery.add(edit self, design: Design) {
+  claim @designs == if (old @designs).has(design) { old @designs } else { [design] + old @designs }
+
+  if not @designs.has(design) { @designs.insert(0, design) }
+}
+
+pub fn Gallery.remove(edit self, design: Design) {
+  claim not @designs.has(design) and identical(@fewest_throws, old @fewest_throws)
+  claim every other in old @designs { other == design or @designs.has(other) }
+
+  @designs.retain(other => other != design)
+}
+
+// Keeps a thread that has just been finished, and scores it if it matches.
+pub fn Gallery.keep(edit self, puzzle: Puzzle, design: Design) {
+  claim @designs.has(design) and every other in old @designs { @designs.has(other) }
+  claim if design.matches(puzzle) {
+    @fewest_throws.get(puzzle.id) is some(best) and best <= design.throws.size
+  } else {
+    identical(@fewest_throws, old @fewest_throws)
+  }
+
+  // Playing again never spoils a best result.
+  claim every id, before in old @fewest_throws {
+    @fewest_throws.get(id) is some(best) and best <= before
+  }
+
+  @add(design)
+  if design.matches(puzzle) {
+    throws = design.throws.size
+    @fewest_throws[puzzle.id] = min(throws, @fewest_throws.get(puzzle.id) else throws)
+  }
+}
+
+// A puzzle that hasn't been matched has none.
+pub fn Gallery.stars(self, puzzle: Puzzle) -> Int {
+  @fewest_throws.get(puzzle.id).map(throws => puzzle.stars(throws)) else 0
+}

@@ -1,0 +1,24 @@
+import ./catalog
+import ./geometry { point }
+import ./wraps { spelled }
+
+const slalom = catalog.patterns[3]
+
+fn design(wraps: Str, throws: Int) -> Design {
+  Design {
+    puzzle_id: slalom.id,
+    throws: List.filled(throws, Throw { bearing: 0, power: 1 }),
+    weave: Weave { wraps: spelled(wraps), end: point(0, 5000) },
+  }
+}
+
+test "stars come from the best match, against a par of four" {
+  var gallery = Gallery {}, stars = List<Int>()
+  gallery.keep(slalom, design("A+ B+ C+", 1))
+  for throws in [9, 8, 5, 4, 20, 20] {
+    stars.push(gallery.stars(slalom))
+    gallery.keep(slalom, design("A+ B- C+", throws))
+  }
+
+  expect stars == [0, 1, 2, 2, 3, 3] and gallery.designs.size == 6
+}

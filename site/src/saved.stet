@@ -1,0 +1,19 @@
+// What the browser keeps between visits.
+import storage
+import ./catalog
+import ./gallery { Design, Gallery }
+import ./puzzle { Puzzle }
+
+live kept = storage.slot("gallery", Gallery {})
+
+pub live designs = @kept.value.designs
+
+pub fn stars(puzzle: Puzzle) -> Int { @kept.value.stars(puzzle) }
+
+pub fn keep(puzzle: Puzzle, design: Design) { @kept.change(it => it.keep(puzzle, design)) }
+
+// The next pattern that hasn't been matched, going round to the start if need be.
+pub fn next_pattern(after: Str = "") -> Puzzle? {
+  start = catalog.patterns.find_where(puzzle => puzzle.id == after).map(at => at + 1) else 0
+  (catalog.patterns[start..] + catalog.patterns[..start]).first_where(puzzle => stars(puzzle) == 0)
+}
