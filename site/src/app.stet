@@ -1,5 +1,6 @@
 import calls { CallError }
 import ./catalog
+import ./gallery_screen
 import ./layout { Layout, NotFound }
 import ./patterns_screen
 import ./play { Play }

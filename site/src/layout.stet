@@ -1,5 +1,6 @@
 // What's round every screen.
 import router
+import widgets/toasts
 
 pub view Layout(children: view()) {
   live section = router.segments().first() else ""
@@ -10,9 +11,13 @@ pub view Layout(children: view()) {
       <a href="/patterns" aria-current={if @section == "patterns" { "page" }}>
         "Patterns"
       </a>
+      <a href="/gallery" aria-current={if @section == "gallery" { "page" }}>
+        "Gallery"
+      </a>
     </nav>
   </header>
   children()
+  <toasts.ToastList/>
 }
 
 pub view NotFound() {

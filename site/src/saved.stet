@@ -12,6 +12,10 @@ pub fn stars(puzzle: Puzzle) -> Int { @kept.value.stars(puzzle) }
 
 pub fn keep(puzzle: Puzzle, design: Design) { @kept.change(it => it.keep(puzzle, design)) }
 
+pub fn remove(design: Design) { @kept.change(it => it.remove(design)) }
+
+pub fn put_back(design: Design) { @kept.change(it => it.add(design)) }
+
 // The next pattern that hasn't been matched, going round to the start if need be.
 pub fn next_pattern(after: Str = "") -> Puzzle? {
   start = catalog.patterns.find_where(puzzle => puzzle.id == after).map(at => at + 1) else 0

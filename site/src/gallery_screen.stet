@@ -1,0 +1,87 @@
+import icons { Icon }
+import widgets/dialog
+import widgets/toasts
+import ./brief { Comparison }
+import ./catalog
+import ./drawing { Picture }
+import ./gallery { Design }
+import ./layout { Layout }
+import ./puzzle { Puzzle }
+import ./result { Stars, outcome }
+import ./saved
+
+data Exhibit { design: Design, puzzle: Puzzle }
+
+// A design that was saved by another version of the page may name a board or a peg that isn't here.
+fn exhibit(design: Design) -> Exhibit? {
+  puzzle = try catalog.find(design.puzzle_id)
+  if not design.weave.wraps.all(wrap => 0 <= wrap.peg < puzzle.board.pegs.size) { return none }
+  Exhibit { design, puzzle }
+}
+
+action remove(design: Design) {
+  overlap if running
+
+  saved.remove(design)
+  if await toasts.show_with_button("The design was removed.", "Undo") { saved.put_back(design) }
+}
+
+view GalleryScreen() at "/gallery" in Layout {
+  var opened: Exhibit? = none
+  live exhibits = saved.designs.filter_map(exhibit)
+
+  <title>"Gallery · Thread Around the Dots"</title>
+  <main class="shelf gallery" tabindex="-1">
+    <h1>"Gallery"</h1>
+    if @exhibits.is_empty() {
+      <p>"Nothing hangs here yet. Match a pattern, or tie off a design of your own."</p>
+      <a class="button primary" href="/">"Start weaving"</a>
+    } else {
+      <p>"{@exhibits.size.with_noun("design")}, kept in this browser."</p>
+      <ul>
+        for i, shown in @exhibits key i { <Tile shown={shown} on.open={@opened = shown}/> }
+      </ul>
+    }
+    if @opened is some(shown) { <CloseUp shown={shown} on.close={@opened = none}/> }
+  </main>
+}
+
+view Tile(shown: Exhibit, on.open) {
+  Exhibit { design, puzzle } = shown
+
+  <li>
+    <button class="plain tile dye-{puzzle.dye.name}" on.click={on.open()}>
+      <div aria-hidden="true"><Picture board={puzzle.board} weave={design.weave}/></div>
+      <strong>{puzzle.name}</strong>
+      <small class="muted">{outcome(puzzle, design)}</small>
+      if design.matches(puzzle) { <Stars count={puzzle.stars(design.throws.size)}/> }
+    </button>
+  </li>
+}
+
+view CloseUp(shown: Exhibit, on.close) {
+  Exhibit { design, puzzle } = shown
+
+  <dialog.Dialog aria-label={puzzle.name} on.close={on.close()}>
+    <div class="close-up dye-{puzzle.dye.name}">
+      <header>
+        <hgroup><h2>{puzzle.name}</h2><p>{outcome(puzzle, design)}</p></hgroup>
+        <button class="ghost icon" aria-label="Close" on.click={on.close()}>
+          <Icon name={icons.x}/>
+        </button>
+      </header>
+      <figure><Picture board={puzzle.board} weave={design.weave}/></figure>
+      <Comparison puzzle={puzzle} made={design.weave.wraps}/>
+      <footer>
+        <button
+          on.click={
+            remove(design)
+            on.close()
+          }
+        >
+          <Icon name={icons.trash_2}/>"Remove"
+        </button>
+      </footer>
+    </div>
+  </dialog.Dialog>
+}

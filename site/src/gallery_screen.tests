@@ -1,0 +1,67 @@
+import json
+import test_tabs { BrowserTab, css, open_tab }
+import ./helpers { throw, yours }
+
+with test_tabs
+
+const nothing = "Nothing hangs here yet. Match a pattern, or tie off a design of your own."
+
+fn outcomes(tab: BrowserTab) -> List<Text> { tab.texts(css(".tile small")) }
+
+fn last_piece(tab: BrowserTab, within: Str) -> Text? {
+  tab.attribute(css("{within} .twist:last-of-type"), "points")
+}
+
+test "the gallery shows the very thread that was made, after a reload" {
+  tab = open_tab("/gallery")
+  expect tab.is_visible(nothing)
+  tab.click("Start weaving")
+  throw(tab, 55, 45)
+  made = last_piece(tab, ".field")
+  expect made != last_piece(tab, ".picture")
+  tab.visit("/gallery")
+  expect last_piece(tab, ".tile") == made
+  expect outcomes(tab) == ["Matched in 1 throw"] and tab.count(css(".earned")) == 3
+}
+
+test "designs from two tabs are all kept, newest first, and tying off twice keeps one" {
+  first = open_tab("/play/twice-round")
+  second = open_tab("/play/free-wheel")
+  throw(first, 290, 30)
+  throw(second, 55, 20)
+  first.click("Tie off")
+  second.click("Tie off")
+  first.click("Weave on")
+  first.click("Tie off")
+  first.click("See the gallery")
+  expect first.texts(css(".tile strong")) == ["Wheel", "Twice Round"]
+  expect outcomes(first) == ["1 wrap in 1 throw", "No match: it stops before A counterclockwise"]
+}
+
+test "a design can be opened, removed and put back, and its stars stay" {
+  tab = open_tab("/")
+  throw(tab, 55, 30)
+  tab.click("Gallery")
+  tab.click(css(".tile"))
+  expect yours(tab) == ["A clockwise"]
+  tab.click("Remove")
+  expect tab.is_visible(nothing)
+  tab.click("Patterns")
+  expect tab.count(css(".earned")) == 3
+  tab.click("Undo")
+  tab.click("Gallery")
+  expect outcomes(tab) == ["Matched in 1 throw"]
+}
+
+test "a saved design that doesn't fit a board is left out, and the rest still show" {
+  designs = [("star", 4), ("star", 5), ("star", -1), ("gone", 0)].map(
+    ((id, peg)) => json.fill(
+      `{"puzzle_id": ?, "throws": [], "weave": {"wraps": [{"peg": ?, "direction": "clockwise"}], "end": {"x": 0, "y": 0}}}`,
+      id,
+      peg,
+    )
+  )
+  tab = open_tab("/gallery")
+  tab.store(:local, "gallery", "\{\"designs\": [{designs.join(",")}]}")
+  expect outcomes(tab) == ["No match: E clockwise is out of place"]
+}
