@@ -33,12 +33,13 @@ pub view Tally(puzzle: Puzzle, play: session) {
   </div>
 }
 
-pub view Controls(play: session) {
+pub view Controls(puzzle: Puzzle, play: session) {
   <div class="aiming">
     <label>
       <span>"Direction" <b aria-hidden="true">"{play.aim.bearing}°"</b></span>
       <input
         type="range"
+        disabled={play.is_showing}
         min="0"
         max="359"
         aria-label="Direction"
@@ -50,6 +51,7 @@ pub view Controls(play: session) {
       <span>"Power" <b aria-hidden="true">"{play.aim.power}%"</b></span>
       <input
         type="range"
+        disabled={play.is_showing}
         min="1"
         max="100"
         aria-label="Power"
@@ -72,5 +74,17 @@ pub view Controls(play: session) {
     <button disabled={not play.can_tie_off} on.click={play.tie_off()}>
       <Icon name={icons.scissors}/>"Tie off"
     </button>
+    if not puzzle.solution.is_empty() {
+      <button
+        disabled={not play.can_throw and not play.is_showing}
+        on.click={if play.is_showing { play.settle() } else { play.show_solution() }}
+      >
+        if play.is_showing {
+          <Icon name={icons.square}/>"Stop"
+        } else {
+          <Icon name={icons.eye}/>"Show me"
+        }
+      </button>
+    }
   </div>
 }

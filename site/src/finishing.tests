@@ -1,5 +1,6 @@
-import test_tabs { css, open_tab, role }
-import ./helpers { caption, puck, throw, yours }
+import test_tabs { css, open_tab, role, wait }
+import ./catalog
+import ./helpers { caption, puck, tally, throw, yours }
 
 with test_tabs
 
@@ -45,4 +46,29 @@ test "a thread that's tied off early says how it differs, earns nothing, and can
   expect caption(tab) == "Next, wrap B clockwise." and tab.count(css(".guide")) == 1
   tab.click("Patterns")
   expect tab.count(css(".earned")) == 0
+}
+
+test "Show me plays the solution, keeps nothing, and gives the player's thread back" {
+  tab = open_tab("/play/snail")
+  throw(tab, 159, 20)
+  own = puck(tab)
+  tab.click("Show me")
+  wait(4500ms)
+  expect yours(tab) == ["A clockwise", "B clockwise", "C clockwise"]
+  expect tab.is_disabled("Tie off") and tab.is_disabled("Undo")
+  if each(true, false) { tab.click("Stop") }
+  wait(4s)
+  expect puck(tab) == own and yours(tab) == ["A clockwise"] and tab.is_enabled("Undo")
+  tab.click("Gallery")
+  expect tab.count(css(".tile")) == 0
+}
+
+test "every pattern can be matched on the page" {
+  set_time_limit(120s)
+  puzzle = each(catalog.patterns)
+  tab = open_tab("/play/{puzzle.id}")
+  for step in puzzle.solution { throw(tab, step.bearing, step.power) }
+  expect tab.is_visible(role(:img, "3 of 3 stars"))
+  expect yours(tab) == tab.texts(css("[aria-label=Wanted] li"))
+  expect tally(tab)[0].starts_with("{puzzle.solution.size} par")
 }

@@ -8,7 +8,9 @@ import ./slingshot { Slingshot }
 
 pub view Play(puzzle: Puzzle) {
   live play = session(puzzle)
-  live caption = if @play.game.is_moving() {
+  live caption = if @play.is_showing {
+    "Here's one way. Your own thread will be back in a moment."
+  } else if @play.game.is_moving() {
     ""
   } else if @play.finished is not none {
     "Tied off, and kept in your gallery."
@@ -34,7 +36,7 @@ pub view Play(puzzle: Puzzle) {
       if @play.finished is some(design) {
         <Result puzzle={puzzle} design={design} play={@play}/>
       } else {
-        <Controls play={@play}/>
+        <Controls puzzle={puzzle} play={@play}/>
       }
     </section>
   </main>

@@ -20,11 +20,15 @@ pub helper session(puzzle: Puzzle) {
   pub var pull: Pull? = none
   pub var finished: Design? = none
 
+  // The player's own game waits here while the solution is played on the board.
+  var set_aside: Game? = none
+
   pub live wraps = @game.thread.wraps()
   pub live verdict = puzzle.judge(@wraps)
-  pub live can_throw = not @game.is_moving() and @finished is none
+  pub live is_showing = @set_aside is not none
+  pub live can_throw = not @game.is_moving() and not @is_showing and @finished is none
   pub live can_tie_off = @can_throw and not @wraps.is_empty()
-  pub live can_undo = not @game.throws().is_empty()
+  pub live can_undo = not @is_showing and not @game.throws().is_empty()
 
   pub fn set_aim(throw: Throw) { @aim = throw }
 
@@ -53,6 +57,10 @@ pub helper session(puzzle: Puzzle) {
   pub fn settle() {
     @pull = none
     @finished = none
+    if @set_aside.take() is some(own) {
+      @game = own
+      @aim = across(@game.thread)
+    }
   }
 
   pub fn launch() {
@@ -81,6 +89,27 @@ pub helper session(puzzle: Puzzle) {
     @finished = design
   }
 
+  pub fn show_solution() {
+    if not @can_throw { return }
+    settle()
+    @set_aside = @game
+    @game = Game(puzzle.board)
+  }
+
+  task play_solution {
+    run while @is_showing
+
+    for throw in puzzle.solution {
+      @aim = throw
+      await sleep(1s)
+      @game.throw(throw)
+      while @game.is_moving() { _ = await Window.next_frame() }
+    }
+
+    await sleep(2s)
+    settle()
+  }
+
   task fly {
     run while @game.is_moving()
 
@@ -102,7 +131,7 @@ pub helper session(puzzle: Puzzle) {
     _ = @game.tick()
     if @game.is_moving() { return }
 
-    // A match that the puck only passes through doesn't count.
+    // A match that the puck only passes through doesn't count, and nor does one that's shown.
     @aim = across(@game.thread)
     if @verdict is some(:matched) { tie_off() }
   }

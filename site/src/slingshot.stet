@@ -15,6 +15,9 @@ const clockwise_arrows = "M-1080 393A1150 1150 0 0 1 0 -1150m-240 -190l240 190l-
   + "M1080 -393A1150 1150 0 0 1 0 1150m240 190l-240 -190l200 -240"
 
 pub view Slingshot(play: session) {
+  is_about_to_show =
+    play.is_showing and not play.game.is_moving() and play.verdict is not some(:matched)
+
   <Hoop
     thread={play.game.thread}
     class.finished={play.finished is not none}
@@ -32,7 +35,7 @@ pub view Slingshot(play: session) {
       if from_pull(pull.to - pull.from) is not none {
         <Guide thread={play.game.thread} throw={play.aim}/>
       }
-    } else if play.can_throw {
+    } else if play.can_throw or is_about_to_show {
       <g class="resting"><Guide thread={play.game.thread} throw={play.aim}/></g>
     }
   </Hoop>
