@@ -1,10 +1,14 @@
 // What the browser keeps between visits.
 import storage
 import ./catalog
+import ./flight { Throw }
 import ./gallery { Design, Gallery }
 import ./puzzle { Puzzle }
 
 live kept = storage.slot("gallery", Gallery {})
+
+// The throws so far on each board that has been left unfinished.
+live drafts = storage.slot("drafts", Map<Text, List<Throw>>())
 
 pub live designs = @kept.value.designs
 
@@ -15,6 +19,13 @@ pub fn keep(puzzle: Puzzle, design: Design) { @kept.change(it => it.keep(puzzle,
 pub fn remove(design: Design) { @kept.change(it => it.remove(design)) }
 
 pub fn put_back(design: Design) { @kept.change(it => it.add(design)) }
+
+pub fn draft(id: Str) -> List<Throw> { @drafts.value.get(id) else [] }
+
+pub fn set_draft(id: Str, throws: [Throw]) {
+  if draft(id) == throws { return }
+  @drafts.change(it => if throws.is_empty() { _ = it.swap_remove(id) } else { it[id] = throws })
+}
 
 // The next pattern that hasn't been matched, going round to the start if need be.
 pub fn next_pattern(after: Str = "") -> Puzzle? {

@@ -15,7 +15,7 @@ pub data Pull { pointer: Int, from: Vector, to: Vector }
 fn spot(event: PointerEvent) -> Vector { Vector { x: event.x, y: event.y } / event.width }
 
 pub helper session(puzzle: Puzzle) {
-  pub var game = Game(puzzle.board)
+  pub var game = Game(puzzle.board, throws: saved.draft(puzzle.id))
   pub var aim = across(@game.thread)
   pub var pull: Pull? = none
   pub var finished: Design? = none
@@ -108,6 +108,13 @@ pub helper session(puzzle: Puzzle) {
 
     await sleep(2s)
     settle()
+  }
+
+  task save_draft {
+    run while not @game.is_moving() and not @is_showing
+    restart on @game.throws(), @finished
+
+    saved.set_draft(puzzle.id, if @finished is none { @game.throws() } else { [] })
   }
 
   task fly {

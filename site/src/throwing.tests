@@ -83,3 +83,19 @@ test "a throw toward the knot winds thread in, and Start over lays it out again"
   tab.click("Start over")
   expect tally(tab) == ["0 par 1", "0 of 24 cm"] and puck(tab) == start
 }
+
+test "an unfinished thread is there after a reload, but an undone or finished one isn't" {
+  tab = open_tab("/play/first-catch")
+  throw(tab, 55, 5)
+  stopped = puck(tab)
+  tab.click("Show me")
+  wait(4500ms)
+  tab.reload()
+  expect puck(tab) == stopped and tally(tab)[0] == "1 par 1"
+  tab.click("Undo")
+  tab.reload()
+  expect puck(tab) == start
+  throw(tab, 55, 30)
+  tab.reload()
+  expect puck(tab) == start
+}
