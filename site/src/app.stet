@@ -1,5 +1,6 @@
 import calls { CallError }
 import ./catalog
+import ./challenge
 import ./gallery_screen
 import ./layout { Layout, NotFound }
 import ./patterns_screen
@@ -14,7 +15,7 @@ view Home() at "/" in Layout {
 }
 
 view Chosen(id: Text) at "/play/{id}" in Layout {
-  if catalog.find(id) is some(puzzle) { <Play puzzle={puzzle}/> } else { <NotFound/> }
+  if challenge.find_puzzle(id) is some(puzzle) { <Play puzzle={puzzle}/> } else { <NotFound/> }
 }
 
 view Elsewhere(error: CallError) at else in Layout { <NotFound/> }

@@ -1,8 +1,10 @@
+import browser
 import icons { Icon }
+import router
 import widgets/dialog
 import widgets/toasts
 import ./brief { Comparison }
-import ./catalog
+import ./challenge
 import ./drawing { Picture }
 import ./gallery { Design }
 import ./layout { Layout }
@@ -14,7 +16,7 @@ data Exhibit { design: Design, puzzle: Puzzle }
 
 // A design that was saved by another version of the page may name a board or a peg that isn't here.
 fn exhibit(design: Design) -> Exhibit? {
-  puzzle = try catalog.find(design.puzzle_id)
+  puzzle = try challenge.find_puzzle(design.puzzle_id)
   if not design.weave.wraps.all(wrap => 0 <= wrap.peg < puzzle.board.pegs.size) { return none }
   Exhibit { design, puzzle }
 }
@@ -24,6 +26,15 @@ action remove(design: Design) {
 
   saved.remove(design)
   if await toasts.show_with_button("The design was removed.", "Undo") { saved.put_back(design) }
+}
+
+fn copy_link(take id: Text) {
+  if await Clipboard.write("{window.location.origin}/play/{id}") {
+    toasts.show("Link copied. It sets this design as a puzzle.", kind: :success)
+  } else {
+    toasts.show("The link couldn't be copied. Send this page's address instead.", kind: :warning)
+    router.push("/play/{id}")
+  }
 }
 
 view GalleryScreen() at "/gallery" in Layout {
@@ -81,6 +92,11 @@ view CloseUp(shown: Exhibit, on.close) {
         >
           <Icon name={icons.trash_2}/>"Remove"
         </button>
+        if challenge.id_for(design) is some(id) {
+          <button class="primary" on.click={await copy_link(id)}>
+            <Icon name={icons.link}/>"Challenge a friend"
+          </button>
+        }
       </footer>
     </div>
   </dialog.Dialog>

@@ -65,3 +65,21 @@ test "a saved design that doesn't fit a board is left out, and the rest still sh
   tab.store(:local, "gallery", "\{\"designs\": [{designs.join(",")}]}")
   expect outcomes(tab) == ["No match: E clockwise is out of place"]
 }
+
+test "a friend who opens a challenge gets that design as their picture" {
+  tab = open_tab("/play/snail")
+  throw(tab, 159, 50)
+  tab.click("Tie off")
+  tab.click("See the gallery")
+  tab.click(css(".tile"))
+  tab.click("Challenge a friend")
+  expect (tab.copied() else "").ends_with("/play/snail_159-50")
+
+  friend = open_tab("/play/snail_159-50", browser: "phone")
+  expect friend.texts(css("[aria-label=Wanted] li")) == ["A clockwise", "B clockwise"]
+  throw(friend, 159, 55)
+  friend.click("Gallery")
+  expect outcomes(friend) == ["Matched in 1 throw"]
+  friend.click("Patterns")
+  expect friend.count(css(".earned")) == 0
+}

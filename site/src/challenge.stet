@@ -1,0 +1,43 @@
+// Any design can be set as a puzzle for a friend. Its id holds the board and the throws, as in
+// "star_152-85_16-45". The picture comes from replaying those, so it can always be made.
+import ./catalog
+import ./flight { Bearing, Power, Throw }
+import ./gallery { Design }
+import ./game { Game }
+import ./puzzle { Puzzle }
+import ./weave { Weave }
+
+// This keeps a link short enough to send, and quick to open.
+const max_throws = 200
+
+pub fn id_for(design: Design) -> Text? {
+  if design.throws.size > max_throws { return none }
+  (board_id, _) = design.puzzle_id.cut('_')
+  "{board_id}_{design.throws.map(throw => "{throw.bearing}-{throw.power}").join("_")}"
+}
+
+// Finds a board from the catalog, or a challenge on one.
+pub fn find_puzzle(id: Str) -> Puzzle? {
+  (board_id, rest) = id.cut('_')
+  base = try catalog.find(board_id)
+  written = rest else return base
+  solution = try parse_throws(written)
+  picture = Weave.of(Game(base.board, throws: solution).thread)
+  if picture.wraps.is_empty() { return none }
+  tip = "Someone wove this in {solution.size.with_noun("throw")}. Can you match it?"
+  Puzzle { ..base, id, name: "A Challenge", tip, picture, solution }
+}
+
+fn parse_throws(text: Str) -> List<Throw>? {
+  var throws = List<Throw>()
+  for pair in text.split('_') {
+    if throws.size == max_throws { return none }
+    (bearing, some(power)) = pair.cut('-') else return none
+    throws.push(Throw {
+      bearing: try Bearing.of(try bearing.to_int()),
+      power: try Power.of(try power.to_int()),
+    })
+  }
+
+  throws
+}
