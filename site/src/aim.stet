@@ -26,6 +26,14 @@ pub fn across(thread: Thread) -> Throw {
   throw_toward(Vector.between(thread.pivot(), thread.puck()).turned_right(), gentle_power)
 }
 
+pub fn nudged(throw: Throw, degrees: Int, power: Int) -> Throw {
+  Throw {
+    bearing: (throw.bearing + degrees).floor_mod(360),
+    power: (throw.power + power).clamp(1, 100),
+  }
+}
+
+expect nudged(Throw { bearing: 1, power: 99 }, -2, 2) == Throw { bearing: 359, power: 100 }
 expect from_pull(Vector { x: 0.01 }) is none
 expect from_pull(Vector { x: -0.17 }) == Throw { bearing: 90, power: 50 }
 expect from_pull(Vector { x: 3.0, y: 3.0 }) == Throw { bearing: 315, power: 100 }

@@ -33,12 +33,18 @@ pub view Tally(puzzle: Puzzle, play: session) {
   </div>
 }
 
+// A slider that has the focus moves by the arrow keys, in place of the game's shortcuts.
+fn keep_arrows(event: KeyEvent) {
+  if event.key.starts_with("Arrow") { event.stop_propagation() }
+}
+
 pub view Controls(puzzle: Puzzle, play: session) {
   <div class="aiming">
     <label>
       <span>"Direction" <b aria-hidden="true">"{play.aim.bearing}°"</b></span>
       <input
         type="range"
+        on.keydown={keep_arrows(event)}
         disabled={play.is_showing}
         min="0"
         max="359"
@@ -51,6 +57,7 @@ pub view Controls(puzzle: Puzzle, play: session) {
       <span>"Power" <b aria-hidden="true">"{play.aim.power}%"</b></span>
       <input
         type="range"
+        on.keydown={keep_arrows(event)}
         disabled={play.is_showing}
         min="1"
         max="100"

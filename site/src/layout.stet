@@ -1,9 +1,19 @@
 // What's round every screen.
+import icons { Icon }
 import router
 import widgets/toasts
+import widgets/tooltips
+import ./help { Help }
 
 pub view Layout(children: view()) {
+  var shows_help = false
   live section = router.segments().first() else ""
+
+  // The focus goes to the board, if there is one, so that the keys can be tried at once.
+  fn close_help() {
+    @shows_help = false
+    Window.focus("play")
+  }
 
   <header>
     <a class="name" href="/"><img src="/icon.svg" alt=""/><span>"Thread Around the Dots"</span></a>
@@ -15,8 +25,18 @@ pub view Layout(children: view()) {
         "Gallery"
       </a>
     </nav>
+    <button
+      class="ghost icon"
+      aria-label="How to play"
+      data-tip="How to play"
+      on.click={@shows_help = true}
+    >
+      <Icon name={icons.circle_question_mark}/>
+    </button>
   </header>
   children()
+  if @shows_help { <Help on.close={close_help()}/> }
+  <tooltips.Tooltips/>
   <toasts.ToastList/>
 }
 

@@ -5,6 +5,7 @@
   gap: 1rem;
   grid-template: "brief stage controls" / 17.5rem minmax(0, var(--hoop-size)) 17.5rem;
   justify-content: center;
+  outline: none;
   padding: 0 1.25rem 0.5rem;
 }
 

@@ -1,6 +1,9 @@
 // The screen on which a board is played.
+import widgets/shortcuts
 import ./controls { Controls, Tally }
+import ./aim { nudged }
 import ./brief { Brief, advice }
+import ./keys
 import ./puzzle { Puzzle }
 import ./result { Result }
 import ./session { session }
@@ -22,8 +25,20 @@ pub view Play(puzzle: Puzzle) {
     @play.verdict.map(advice) else "Throw again from where the puck stopped."
   }
 
+  var listener = shortcuts.Listener()
+
+  fn press(event: KeyEvent) {
+    order = @listener.press(event, keys.commands) else return
+    match order {
+      :nudge(degrees, power) => @play.set_aim(nudged(@play.aim, degrees, power))
+      :throw => if not event.repeat { @play.launch() }
+      :undo => if @play.can_undo { @play.undo() }
+      :cancel => @play.cancel_pull()
+    }
+  }
+
   <title>"{puzzle.name} · Thread Around the Dots"</title>
-  <main class="play dye-{puzzle.dye.name}">
+  <main id="play" tabindex="-1" class="play dye-{puzzle.dye.name}" on.keydown={press(event)}>
     <section class="panel brief" aria-label="Pattern">
       <Brief puzzle={puzzle} made={@play.wraps}/>
     </section>
@@ -31,7 +46,12 @@ pub view Play(puzzle: Puzzle) {
       <Slingshot play={@play}/>
       <p class="caption" role="status">{@caption}</p>
     </div>
-    <section class="panel controls" aria-label="Controls">
+    // Space presses whichever button has the focus.
+    <section
+      class="panel controls"
+      aria-label="Controls"
+      on.keydown={if event.key == " " and not event.target_is_self { event.stop_propagation() }}
+    >
       <Tally puzzle={puzzle} play={@play}/>
       if @play.finished is some(design) {
         <Result puzzle={puzzle} design={design} play={@play}/>

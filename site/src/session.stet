@@ -30,7 +30,9 @@ pub helper session(puzzle: Puzzle) {
   pub live can_tie_off = @can_throw and not @wraps.is_empty()
   pub live can_undo = not @is_showing and not @game.throws().is_empty()
 
-  pub fn set_aim(throw: Throw) { @aim = throw }
+  pub fn set_aim(throw: Throw) {
+    if not @is_showing { @aim = throw }
+  }
 
   pub fn start_pull(event: PointerEvent) {
     if not @can_throw or event.button != 0 or @pull is not none { return }

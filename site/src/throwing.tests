@@ -99,3 +99,36 @@ test "an unfinished thread is there after a reload, but an undone or finished on
   tab.reload()
   expect puck(tab) == start
 }
+
+test "the keys that the help lists work as soon as it's closed" {
+  tab = open_tab("/")
+  tab.click("How to play")
+  expect tab.is_visible("More power")
+  tab.click("Got it")
+  for key in ["right", "right", "left", "down", "down", "up"] { tab.press(key) }
+  expect aim(tab) == "57 13"
+  tab.key_down("down")
+  tab.key_repeat("down")
+  tab.key_up("down")
+  expect aim(tab) == "57 9"
+  tab.press("space")
+  expect tally(tab)[0] == "1 par 1"
+  tab.press("z")
+  expect tally(tab)[0] == "0 par 1"
+}
+
+test "Space on a button presses it, and doesn't throw" {
+  tab = open_tab("/")
+  tab.press("space")
+  wait(3s)
+  tab.press_in("Undo", "space")
+  expect tally(tab)[0] == "0 par 1"
+}
+
+test "Escape cancels a pull" {
+  tab = open_tab("/")
+  pull_down(tab)
+  tab.press("escape")
+  tab.pointer_up()
+  expect tally(tab)[0] == "0 par 1"
+}

@@ -1,0 +1,13 @@
+import widgets/shortcuts { Command }
+
+pub type Order = nudge(degrees: Int, power: Int) | throw | undo | cancel
+
+pub const commands: List<Command<Order>> = [
+  Command { id: :nudge(-2, 0), label: "Aim counterclockwise", keys: "left" },
+  Command { id: :nudge(2, 0), label: "Aim clockwise", keys: "right" },
+  Command { id: :nudge(0, 2), label: "More power", keys: "up" },
+  Command { id: :nudge(0, -2), label: "Less power", keys: "down" },
+  Command { id: :throw, label: "Throw", keys: "space" },
+  Command { id: :undo, label: "Undo", keys: "z" },
+  Command { id: :cancel, label: "Cancel a pull", keys: "escape" },
+]
