@@ -51,3 +51,10 @@ test "an unknown address says so" {
   tab = open_tab(each("/play/nothing", "/nothing"))
   expect tab.is_visible("This thread leads nowhere")
 }
+
+test "sound stays off once it's turned off" {
+  tab = open_tab("/")
+  tab.click("Turn sound off")
+  tab.reload()
+  expect tab.is_visible("Turn sound on")
+}

@@ -3,10 +3,12 @@ import icons { Icon }
 import router
 import widgets/toasts
 import widgets/tooltips
+import ./sound
 import ./help { Help }
 
 pub view Layout(children: view()) {
   var shows_help = false
+  live sound_label = if sound.is_on { "Turn sound off" } else { "Turn sound on" }
   live section = router.segments().first() else ""
 
   // The focus goes to the board, if there is one, so that the keys can be tried at once.
@@ -25,6 +27,14 @@ pub view Layout(children: view()) {
         "Gallery"
       </a>
     </nav>
+    <button
+      class="ghost icon"
+      aria-label={@sound_label}
+      data-tip={@sound_label}
+      on.click={sound.toggle()}
+    >
+      <Icon name={if sound.is_on { icons.volume_2 } else { icons.volume_x }}/>
+    </button>
     <button
       class="ghost icon"
       aria-label="How to play"

@@ -4,6 +4,7 @@ import ./flight { Throw, ticks_per_second }
 import ./gallery { Design }
 import ./game { Game }
 import ./saved
+import ./sound
 import ./weave { Weave }
 import ./puzzle { Puzzle }
 import ./vector { Vector }
@@ -69,6 +70,7 @@ pub helper session(puzzle: Puzzle) {
     if not @can_throw { return }
     @pull = none
     @game.throw(@aim)
+    sound.launch()
   }
 
   // The throw that's taken back becomes the aim, ready to be adjusted.
@@ -89,6 +91,7 @@ pub helper session(puzzle: Puzzle) {
     design = Design { puzzle_id: puzzle.id, throws: @game.throws(), weave: Weave.of(@game.thread) }
     saved.keep(puzzle, design)
     @finished = design
+    sound.flourish()
   }
 
   pub fn show_solution() {
@@ -129,15 +132,18 @@ pub helper session(puzzle: Puzzle) {
       // A hidden tab gets no frames, so a long gap counts as a short one.
       ticks_due += min(now - last_frame, 100.0) / 1000.0 * F64(ticks_per_second)
       last_frame = now
+      wraps_before = @wraps.size
       while ticks_due >= 1.0 and @game.is_moving() {
         ticks_due -= 1.0
         tick()
       }
+
+      if @wraps.size != wraps_before { sound.pluck(@wraps.size) }
     }
   }
 
   fn tick() {
-    _ = @game.tick()
+    if @game.tick() { sound.knock() }
     if @game.is_moving() { return }
 
     // A match that the puck only passes through doesn't count, and nor does one that's shown.
