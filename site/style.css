@@ -13,6 +13,7 @@
 }
 
 html, body { background: var(--table) }
+dialog { background: var(--paper) }
 
 /* --dye is a thread's color on the dark cloth, and --ink is the same color for the page. */
 .dye-coral { --dye: #ff8868; --ink: light-dark(#b8431f, #ff9a7e) }

@@ -58,3 +58,15 @@ test "sound stays off once it's turned off" {
   tab.reload()
   expect tab.is_visible("Turn sound on")
 }
+
+test "every screen fits a small phone" {
+  tab = open_tab(each("/play/compass-rose", "/patterns", "/gallery"))
+  tab.resize(340, 700)
+  expect not tab.overflows_horizontally(css("html"))
+}
+
+test "nothing panics when things are pressed at random" {
+  tab = open_tab("/play/slalom")
+  throw(tab, 352, 60)
+  tab.run_random_steps(60)
+}

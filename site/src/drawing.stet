@@ -1,6 +1,6 @@
 // The pieces of SVG that the hoop and the small pictures share. They're all in board units.
 import ./board { Board }
-import ./geometry { Point, distance, point }
+import ./geometry { Coordinate, Point, distance, point }
 import ./pegs { Wrap, corner_radius }
 import ./vector { Vector }
 import ./weave { Weave }
@@ -62,9 +62,11 @@ pub view Pegs(pegs: [Point]) {
   }
 }
 
+fn midway(values: [Coordinate]) -> Int { ((values.min() else 0) + (values.max() else 0)) / 2 }
+
 // Fits a round picture to the spots that it has to show.
 fn view_box(spots: [Point]) -> Text {
-  middle = point(spots.sum(spot => spot.x) / spots.size, spots.sum(spot => spot.y) / spots.size)
+  middle = point(midway(spots.map(spot => spot.x)), midway(spots.map(spot => spot.y)))
   radius = (spots.map(spot => distance(middle, spot)).max() else 0) + picture_margin
   "{middle.x - radius} {middle.y - radius} {2 * radius} {2 * radius}"
 }

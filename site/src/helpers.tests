@@ -3,6 +3,9 @@ import test_tabs { BrowserTab, css, wait }
 // Throws by the sliders, and waits for the puck to stop.
 pub fn throw(tab: BrowserTab, bearing: Int, power: Int) {
   tab.set_frame_rate(10)
+
+  // Sound would move the test to Chromium, which is much slower.
+  if tab.is_visible("Turn sound off") { tab.click("Turn sound off") }
   tab.type("Direction", "{bearing}")
   tab.type("Power", "{power}")
   tab.click("Throw")

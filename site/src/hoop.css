@@ -13,6 +13,15 @@
 .clasp { fill: #c9a245; stroke: #85651c; stroke-width: 35 }
 .ring { stroke: #8d6229; stroke-opacity: 0.7; stroke-width: 40 }
 
+/* Each wrap has a ripple, which plays once as the wrap is made. */
+.ripple { fill: none; opacity: 0; stroke: var(--dye); stroke-width: 90 }
+
+@media (prefers-reduced-motion: no-preference) {
+  .ripple { animation: ripple 0.7s ease-out }
+}
+
+@keyframes ripple { from { opacity: 0.9 } to { r: 1900px } }
+
 .puck .shadow { fill: #000; opacity: 0.35 }
 .puck .body { stroke: var(--dye); stroke-width: 70 }
 .puck .wound { fill: var(--dye); stroke: #6d4716; stroke-width: 35 }

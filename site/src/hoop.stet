@@ -13,12 +13,21 @@ pub fn board_spot(spot: Vector) -> Vector { (spot - Vector { x: 0.5, y: 0.5 }) *
 // The frame is a drawing of its own, so that the browser needn't repaint it as the puck moves.
 // `children` are drawn on the cloth, under the thread.
 pub view Hoop(thread: Thread, children: view(), ...div) {
+  wraps = thread.wraps()
+  pegs = thread.strand.pegs
   <div class="hoop" ...>
     <Frame/>
     <svg class="field" viewBox={view_box} role="img" aria-label="The board">
       children()
-      <Yarn pegs={thread.strand.pegs} points={thread.strand.points} wraps={thread.wraps()}/>
-      <Pegs pegs={thread.strand.pegs}/>
+      for i, wrap in wraps key i {
+        <circle
+          class="ripple"
+          r="600"
+          transform="translate({pegs[wrap.peg].x} {pegs[wrap.peg].y})"
+        />
+      }
+      <Yarn pegs={pegs} points={thread.strand.points} wraps={wraps}/>
+      <Pegs pegs={pegs}/>
       <Puck thread={thread}/>
     </svg>
   </div>
