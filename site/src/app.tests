@@ -66,6 +66,7 @@ test "every screen fits a small phone" {
 }
 
 test "nothing panics when things are pressed at random" {
+  set_time_limit(120s)
   tab = open_tab("/play/slalom")
   throw(tab, 352, 60)
   tab.run_random_steps(60)

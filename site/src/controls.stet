@@ -1,11 +1,14 @@
 // The panel for aiming exactly, and for taking throws back.
 import icons { Icon }
+import widgets/dialog
 import ./flight { Throw }
 import ./puzzle { Puzzle }
 import ./session { session }
 
 // That makes the cloth 40 cm across.
 const units_per_cm = 500.0
+
+const throws_worth_asking_about = 3
 
 fn centimeters(length: Int) -> Text { (F64(length) / units_per_cm).to_fixed(0) }
 
@@ -39,6 +42,16 @@ fn keep_arrows(event: KeyEvent) {
 }
 
 pub view Controls(puzzle: Puzzle, play: session) {
+  fn start_over() {
+    throws = play.game.throws().size
+    if throws >= throws_worth_asking_about {
+      detail = "Your {throws} throws will be unpicked."
+      if not await dialog.confirm("Start over?", detail: detail, accept: "Unpick them") { return }
+    }
+
+    play.start_over()
+  }
+
   <div class="aiming">
     <label>
       <span>"Direction" <b aria-hidden="true">"{play.aim.bearing}°"</b></span>
@@ -75,7 +88,7 @@ pub view Controls(puzzle: Puzzle, play: session) {
     <button disabled={not play.can_undo} on.click={play.undo()}>
       <Icon name={icons.undo_2}/>"Undo"
     </button>
-    <button disabled={not play.can_undo} on.click={play.start_over()}>
+    <button disabled={not play.can_undo} on.click={await start_over()}>
       <Icon name={icons.refresh_ccw}/>"Start over"
     </button>
     <button disabled={not play.can_tie_off} on.click={play.tie_off()}>

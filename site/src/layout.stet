@@ -1,6 +1,7 @@
 // What's round every screen.
 import icons { Icon }
 import router
+import widgets/dialog
 import widgets/toasts
 import widgets/tooltips
 import ./sound
@@ -46,6 +47,7 @@ pub view Layout(children: view()) {
   </header>
   children()
   if @shows_help { <Help on.close={close_help()}/> }
+  <dialog.ConfirmDialog/>
   <tooltips.Tooltips/>
   <toasts.ToastList/>
 }

@@ -132,3 +132,14 @@ test "Escape cancels a pull" {
   tab.pointer_up()
   expect tally(tab)[0] == "0 par 1"
 }
+
+test "Start over asks first, once there's work to lose" {
+  tab = open_tab("/")
+  for _ in 0..3 { throw(tab, 60, 1) }
+  tab.click("Start over")
+  tab.click("Cancel")
+  expect tally(tab)[0] == "3 par 1"
+  tab.click("Start over")
+  tab.click("Unpick them")
+  expect tally(tab)[0] == "0 par 1"
+}
