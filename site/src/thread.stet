@@ -121,8 +121,13 @@ pub fn Thread.wraps(self) -> List<Wrap> {
     hold_at(@strand, at) is some(wrap) and result.has(wrap)
   }
 
+  claim without_repeats(result) == without_repeats(holds_before(@strand, @strand.points.size - 1))
+
   var wraps = List<Wrap>(), corners_passed = 0
   for at in 1..@strand.points.size - 1 {
+    invariant without_repeats(wraps) == without_repeats(holds_before(@strand, at))
+    invariant wraps.last() == holds_before(@strand, at).last()
+
     wrap = hold_at(@strand, at) else panic("every bend is held")
 
     // Going all the way round a peg, and on, begins a second wrap of it.
@@ -135,4 +140,17 @@ pub fn Thread.wraps(self) -> List<Wrap> {
   }
 
   wraps
+}
+
+// What holds each bend, in order from the knot.
+spec fn holds_before(strand: Strand, end: Int) -> [Wrap] {
+  if end <= 1 or end >= strand.points.size { return [] }
+  wrap = hold_at(strand, end - 1) else return []
+  holds_before(strand, end - 1) + [wrap]
+}
+
+spec fn without_repeats(wraps: [Wrap]) -> [Wrap] {
+  last = wraps.last() else return []
+  earlier = wraps[..wraps.size - 1]
+  if earlier.last() == last { without_repeats(earlier) } else { without_repeats(earlier) + [last] }
 }
