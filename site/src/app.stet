@@ -1,4 +1,3 @@
-import calls { CallError }
 import ./catalog
 import ./challenge
 import ./gallery_screen
@@ -18,4 +17,4 @@ view Chosen(id: Text) at "/play/{id}" in Layout {
   if challenge.find_puzzle(id) is some(puzzle) { <Play puzzle={puzzle}/> } else { <NotFound/> }
 }
 
-view Elsewhere(error: CallError) at else in Layout { <NotFound/> }
+view Elsewhere() at else in Layout { <NotFound/> }

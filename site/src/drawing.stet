@@ -72,7 +72,7 @@ fn view_box(spots: [Point]) -> Text {
 }
 
 // A small drawing of a board, and of a weave on it if there is one.
-pub view Picture(board: Board, weave: Weave?) {
+pub view Picture(board: Board, weave: read Weave?) {
   label = weave.map(shown => "A thread round {shown.wraps.map(describe).join(", ")}")
 
   <svg
