@@ -71,9 +71,9 @@ pub proof fn missing_covers_the_whole_line(
   start = squared_distance(from, center)
   span = squared_distance(from, to)
   nearest = along(from, to, center)
+
+  // The squared distance from the center is a parabola in the fraction.
   prove x * x + y * y == start * whole * whole - 2 * nearest * part * whole + span * part * part
-  prove squared_distance(to, center) == start - 2 * nearest + span
-  prove area(from, to, center) * area(from, to, center) == start * span - nearest * nearest
   parabola_stays_up(span, nearest, start - radius * radius, part, whole)
 }
 
@@ -117,7 +117,6 @@ pub proof fn surrounding_covers_the_whole_triangle(
   claim surrounds(a, b, c, spot)
 
   average_is_on_the_inner_side(a, b, c, spot, u, v, w)
-  prove area(b, c, a) == area(a, b, c) and area(c, a, b) == area(a, b, c)
   average_is_on_the_inner_side(b, c, a, spot, v, w, u)
   average_is_on_the_inner_side(c, a, b, spot, w, u, v)
 }
@@ -137,9 +136,6 @@ proof fn average_is_on_the_inner_side(
   claim side(a, b, spot) == side(a, b, c)
 
   total = u + v + w
-  prove (spot.x - a.x) * total == (b.x - a.x) * v + (c.x - a.x) * w
-  prove (spot.y - a.y) * total == (b.y - a.y) * v + (c.y - a.y) * w
-  prove area(a, b, spot) * total == area(a, b, c) * w
   scaling_keeps_the_sign(area(a, b, spot), total, area(a, b, c), w)
 }
 
