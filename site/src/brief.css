@@ -28,6 +28,7 @@ li :global(svg) { height: 0.85rem; stroke-width: 2.75; width: 0.85rem }
 
 @media (max-width: 1120px) {
   .pattern { display: grid; grid-template: auto 1fr / 1fr auto }
+  .pattern p { grid-column: 1 }
   figure { grid-area: 1 / 2 / 3; margin: 0 0 0 0.75rem; width: 7.5rem }
 }
 

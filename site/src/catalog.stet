@@ -69,7 +69,7 @@ pub const patterns: List<Puzzle> = [
   Puzzle {
     id: "twice-round",
     name: "Twice Round",
-    tip: "A second full turn is a second wrap. Throw too hard, and it bounces back and unwinds.",
+    tip: "Going past a full turn makes a second wrap. Too hard, and it bounces and unwinds.",
     dye: :mint,
     board: Board {
       pegs: [point(0, 0)],

@@ -64,10 +64,21 @@ pub view Pegs(pegs: [Point]) {
 
 fn midway(values: [Coordinate]) -> Int { ((values.min() else 0) + (values.max() else 0)) / 2 }
 
+fn reach(from: Point, spots: [Point]) -> Int {
+  spots.map(spot => distance(from, spot)).max() else 0
+}
+
 // Fits a round picture to the spots that it has to show.
 fn view_box(spots: [Point]) -> Text {
-  middle = point(midway(spots.map(spot => spot.x)), midway(spots.map(spot => spot.y)))
-  radius = (spots.map(spot => distance(middle, spot)).max() else 0) + picture_margin
+  box_middle = point(midway(spots.map(spot => spot.x)), midway(spots.map(spot => spot.y)))
+  hoop_middle = point(0, 0)
+  middle = if reach(box_middle, spots) < reach(hoop_middle, spots) {
+    box_middle
+  } else {
+    hoop_middle
+  }
+
+  radius = reach(middle, spots) + picture_margin
   "{middle.x - radius} {middle.y - radius} {2 * radius} {2 * radius}"
 }
 

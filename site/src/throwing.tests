@@ -26,6 +26,22 @@ test "pulling back aims the other way, and letting go throws" {
   expect tab.count(css(".guide .dot")) == 0
 }
 
+test "the dots lead to where a gentle throw then stops" {
+  tab = open_tab("/play/slalom")
+  tab.type("Direction", "0")
+  tab.type("Power", "10")
+  x = (tab.attribute(css(".dot:nth-last-child(2)"), "cx") else "").to_int() else panic("no dot")
+  y = (tab.attribute(css(".dot:nth-last-child(2)"), "cy") else "").to_int() else panic("no dot")
+  throw(tab, 0, 10)
+  stop = (puck(tab) else "")
+    .replace("translate(", "")
+    .replace(")", "")
+    .words()
+    .list()
+    .filter_map(n => n.to_int())
+  expect y < -1000 and F64(stop[0] - x).hypot(F64(stop[1] - y)) < 520.0
+}
+
 test "a click, or a pull that's eased back, throws nothing" {
   tab = open_tab("/")
   tab.click(css(".hoop"))
