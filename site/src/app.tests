@@ -19,6 +19,10 @@ test "the peg to wrap next is marked, and named" {
   expect tab.texts(css("[aria-label=Wanted] li")) == ["A clockwise"]
   expect yours(tab) == ["No wraps yet"] and caption(tab) == "Next, wrap A clockwise."
   expect tab.attribute(css(".mark"), "transform") == "translate(0 -500) scale(1 1)"
+
+  // The last flag of this arc makes the arrow in the list turn clockwise.
+  arrow = tab.attribute(css("[aria-label=Wanted] path"), "d") else ""
+  expect arrow.starts_with("M21 12a9 9 0 1 1")
 }
 
 test "one turn too many isn't a match, and leaves the list when it's unwound" {

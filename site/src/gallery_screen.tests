@@ -22,6 +22,8 @@ test "the gallery shows the very thread that was made, after a reload" {
   tab.visit("/gallery")
   expect last_piece(tab, ".tile") == made
   expect outcomes(tab) == ["Matched in 1 throw"] and tab.count(css(".earned")) == 3
+  tab.click(css(".tile"))
+  expect last_piece(tab, ".close-up") == made
 }
 
 test "designs from two tabs are all kept, newest first, and tying off twice keeps one" {

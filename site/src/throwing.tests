@@ -96,6 +96,7 @@ test "a throw toward the knot winds thread in, and Start over lays it out again"
   // Full power goes about 41,300 units, so this goes 4,950, which is 10 cm.
   throw(tab, 145, 12)
   expect tally(tab) == ["1 par 1", "10 of 24 cm"]
+  expect tab.attribute(css(".spool div"), "style") == "width: 40%;"
   tab.click("Start over")
   expect tally(tab) == ["0 par 1", "0 of 24 cm"] and puck(tab) == start
 }
