@@ -8,7 +8,7 @@
   --table: light-dark(#f3ebdc, #17161b);
   --paper: light-dark(#fffcf4, #24232a);
   --stitch: light-dark(#d5c6a9, #47444f);
-  --secondary: light-dark(#f1e9d9, #36343e);
+  --secondary: light-dark(#f1e9d9, #302e38);
   --cloth: #213053;
   --wrong: light-dark(#b3261e, #ff9a8f);
 }
