@@ -18,7 +18,8 @@ It's a web page of HTML and SVG, written in Stet. Stet's pages are experimental,
 
 The brief left these open:
 
-- Any bend at a peg is a wrap, however slight. Going on past a full turn makes a second wrap of that peg.
+- Any bend at a peg is a wrap, however slight.
+- The thread goes round a peg by 16 corners, and another wrap begins each time that it bends again at the corner where it met the peg. That's its 17th bend in a row there, its 33rd, and so on. This comes before the thread has turned by a full 360°, by as much as its first bend there falls short of a whole corner. So it's less than 22.7° early, and never late.
 - Where the puck ends up doesn't affect a match, and a match that it only passes through doesn't count.
 - The thread and the puck pass freely over the thread and its knot.
 - A match earns three stars within par, two within twice par, and otherwise one.

@@ -16,7 +16,7 @@ pub view Help(on.close) {
       </p>
       <p>
         <b>"Make exactly the wanted wraps, "</b>
-        "in order and the right way round. Any bend at a peg is a wrap, and going on past a full turn makes another. Unwind one, and it's gone."
+        "in order and the right way round. Any bend at a peg is a wrap, and another begins just short of each full turn. Unwind one, and it's gone."
       </p>
       <p><b>"Tie off "</b> "a thread that you like, matched or not, to keep it in the gallery."</p>
       <div class="wide-only"><shortcuts.Sheet commands={keys.commands}/></div>

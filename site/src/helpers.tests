@@ -1,4 +1,12 @@
+import random
 import test_tabs { BrowserTab, css, wait }
+import ./flight { Throw }
+
+// These are spread evenly. Generated throws lean toward small numbers, and wrap little.
+pub fn random_throws(seed: u32, count: Size) -> List<Throw> {
+  var rng = random.new(seed)
+  List.filled_by(count, _ => Throw { bearing: rng.between(0, 359), power: rng.between(1, 100) })
+}
 
 // Throws by the sliders, and waits for the puck to stop.
 pub fn throw(tab: BrowserTab, bearing: Int, power: Int) {

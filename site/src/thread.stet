@@ -122,15 +122,20 @@ pub fn Thread.wraps(self) -> List<Wrap> {
   }
 
   claim without_repeats(result) == without_repeats(holds_before(@strand, @strand.points.size - 1))
+  claim result == laps(holds_before(@strand, @strand.points.size - 1))
 
   var wraps = List<Wrap>(), corners_passed = 0
   for at in 1..@strand.points.size - 1 {
     invariant without_repeats(wraps) == without_repeats(holds_before(@strand, at))
     invariant wraps.last() == holds_before(@strand, at).last()
+    invariant wraps == laps(holds_before(@strand, at))
+    invariant at == 1 or corners_passed == (final_run(holds_before(@strand, at)) - 1) % 16 + 1
 
     wrap = hold_at(@strand, at) else panic("every bend is held")
+    prove holds_before(@strand, at + 1) == holds_before(@strand, at) + [wrap]
+    proof one_more_bend(holds_before(@strand, at), wrap)
 
-    // Going all the way round a peg, and on, begins a second wrap of it.
+    // Coming round to the corner where it met the peg begins another wrap.
     if wraps.last() != wrap or corners_passed == corner_count {
       wraps.push(wrap)
       corners_passed = 0
@@ -147,6 +152,29 @@ spec fn holds_before(strand: Strand, end: Int) -> [Wrap] {
   if end <= 1 or end >= strand.points.size { return [] }
   wrap = hold_at(strand, end - 1) else return []
   holds_before(strand, end - 1) + [wrap]
+}
+
+// Of the bends in a row that one peg holds one way, the 1st, the 17th, the 33rd and so on each begin
+// a wrap. Pictures and saved designs depend on that 16, so it isn't taken from the code.
+spec fn laps(holds: [Wrap]) -> [Wrap] {
+  last = holds.last() else return []
+  earlier = laps(holds[..holds.size - 1])
+  if final_run(holds) % 16 == 1 { earlier + [last] } else { earlier }
+}
+
+// How many at the end of the list are the same.
+spec fn final_run(holds: [Wrap]) -> Int {
+  claim result >= min(1, holds.size)
+
+  last = holds.last() else return 0
+  earlier = holds[..holds.size - 1]
+  if earlier.last() == last { final_run(earlier) + 1 } else { 1 }
+}
+
+proof fn one_more_bend(holds: [Wrap], wrap: Wrap) {
+  spec run = if holds.last() == wrap { final_run(holds) } else { 0 }
+  claim run >= 0 and final_run(holds + [wrap]) == run + 1
+  claim laps(holds + [wrap]) == if run % 16 == 0 { laps(holds) + [wrap] } else { laps(holds) }
 }
 
 spec fn without_repeats(wraps: [Wrap]) -> [Wrap] {
