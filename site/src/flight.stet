@@ -56,7 +56,7 @@ fn speed(pace: Int) -> F64 { F64(pace) / 1000.0 }
 pub fn Flight.tick(edit self, edit thread: Thread) {
   require not @is_over()
   claim @pace < old @pace
-  claim thread.is_same_as(old thread)
+  claim thread.is_same_as(old thread) and thread.follows_the_puck(old thread)
 
   @pace = max(0, @pace - friction)
   step = @plan(thread)

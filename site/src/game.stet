@@ -42,6 +42,7 @@ pub fn Game.throw(edit self, throw: Throw) {
 // Moves the puck on by one tick, and returns whether it bounced.
 pub fn Game.tick(edit self) -> Bool {
   claim @thread.is_same_as(old @thread) and @turns == old @turns
+  claim @thread.follows_the_puck(old @thread)
 
   var flight = @flight else return false
   bounces = flight.bounces

@@ -25,7 +25,7 @@ pub fn distance(a: Point, b: Point) -> Int {
 }
 
 // Twice the area of the triangle, which is positive if its corners run clockwise.
-fn area(a: Point, b: Point, c: Point) -> Int {
+pub fn area(a: Point, b: Point, c: Point) -> Int {
   (b.x - a.x) * (c.y - a.y) - (b.y - a.y) * (c.x - a.x)
 }
 

@@ -4,6 +4,7 @@
 // taken out, either of which sweeps it across a triangle. Each is refused if a peg is in the way.
 // So whatever the code that drives a strand gets wrong, it can't jump a peg.
 import ./geometry { Point, misses, surrounds }
+import ./sides { only_a_jump_changes_the_count, passes, passes_with_a_bend }
 
 // The middle of the thread stays this far from the middle of a peg.
 pub const peg_radius = 580
@@ -50,9 +51,12 @@ pub fn Strand.add_bend(edit self, at: Int, bend: Point) -> Bool {
   claim @pegs == old @pegs
   claim result == is_empty(@pegs, before[at - 1], bend, before[at])
   claim @points == if result { before[..at] + [bend] + before[at..] } else { before }
+  claim keeps_sides(@pegs, before, @points)
 
   if not is_empty(@pegs, @points[at - 1], bend, @points[at]) { return false }
   @points.insert(at, bend)
+  prove @points[..at] + @points[at + 1..] == before
+  proof sweeping_keeps_sides(@pegs, @points, at)
   true
 }
 
@@ -62,8 +66,27 @@ pub fn Strand.remove_bend(edit self, at: Int) -> Bool {
   claim @pegs == old @pegs
   claim result == is_empty(@pegs, before[at - 1], before[at], before[at + 1])
   claim @points == if result { before[..at] + before[at + 1..] } else { before }
+  claim keeps_sides(@pegs, before, @points)
 
   if not is_empty(@pegs, @points[at - 1], @points[at], @points[at + 1]) { return false }
+  proof sweeping_keeps_sides(@pegs, @points, at)
   _ = @points.remove(at)
   true
+}
+
+// Whether two lines with the same ends go the same side of each peg, and as many times round it.
+pub spec fn keeps_sides(pegs: [Point], before: [Point], after: [Point]) -> Bool {
+  every peg in pegs { passes(after, peg) == passes(before, peg) }
+}
+
+proof fn sweeping_keeps_sides(pegs: [Point], line: [Point], at: Int) {
+  require 0 < at < line.size - 1, is_empty(pegs, line[at - 1], line[at], line[at + 1])
+  claim keeps_sides(pegs, line, line[..at] + line[at + 1..])
+
+  prove every peg in pegs {
+    passes(line[..at] + line[at + 1..], peg) == passes(line, peg)
+  } by {
+    only_a_jump_changes_the_count(line[at - 1], line[at], line[at + 1], peg, peg_radius)
+    passes_with_a_bend(line, at, peg)
+  }
 }

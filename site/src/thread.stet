@@ -2,7 +2,7 @@
 // laid on the board is wound on the puck.
 import ./geometry { Point, distance, misses }
 import ./pegs { Wrap, corner_count, first_catch, hold }
-import ./strand { Strand }
+import ./strand { Strand, keeps_sides }
 
 // The middle of the puck stays this far from the middle of a peg.
 pub const puck_clearance = 1100
@@ -46,6 +46,12 @@ pub spec fn Thread.is_same_as(self, other: Thread) -> Bool {
     and @strand.points[0] == other.strand.points[0]
 }
 
+// Whether it goes the same side of each peg as it did earlier, and then as the puck did on its
+// straight way here.
+pub spec fn Thread.follows_the_puck(self, earlier: Thread) -> Bool {
+  keeps_sides(earlier.strand.pegs, earlier.strand.points + [@puck()], @strand.points)
+}
+
 // A peg that the puck would hit on its way straight to a spot.
 pub fn Thread.peg_in_the_way(self, to: Point) -> Point? {
   from = @puck()
@@ -57,6 +63,7 @@ pub fn Thread.peg_in_the_way(self, to: Point) -> Point? {
 pub fn Thread.slide(edit self, to: Point) -> Bool {
   claim @is_same_as(old self)
   claim if result { @puck() == to } else { identical(self, old self) }
+  claim @follows_the_puck(old self)
 
   if @peg_in_the_way(to) is not none { return false }
   var moved = @strand
@@ -72,7 +79,7 @@ pub fn Thread.slide(edit self, to: Point) -> Bool {
 fn pull_taut(edit strand: Strand) -> Bool {
   require strand.points.size >= 3
   proved require every i in 1..strand.points.size - 2 { hold_at(strand, i) is not none }
-  claim has_same_ends(strand, old strand)
+  claim has_same_route(strand, old strand)
   claim if result {
     every i in 1..strand.points.size - 1 { hold_at(strand, i) is not none }
   }
@@ -93,7 +100,7 @@ fn pull_taut(edit strand: Strand) -> Bool {
 // Replaces a slack bend with the corners that the thread catches on as it straightens.
 fn pull_out(edit strand: Strand, at: Int) -> Bool {
   require 0 < at < strand.points.size - 1
-  claim has_same_ends(strand, old strand)
+  claim has_same_route(strand, old strand)
   claim strand.points.size > at and every i in 0..at { strand.points[i] == (old strand).points[i] }
 
   (bend, after) = (strand.points[at], strand.points[at + 1])
@@ -106,8 +113,11 @@ fn pull_out(edit strand: Strand, at: Int) -> Bool {
   strand.remove_bend(slack)
 }
 
-spec fn has_same_ends(a: Strand, b: Strand) -> Bool {
-  a.pegs == b.pegs and a.points[0] == b.points[0] and a.end() == b.end()
+spec fn has_same_route(a: Strand, b: Strand) -> Bool {
+  a.pegs == b.pegs
+    and a.points[0] == b.points[0]
+    and a.end() == b.end()
+    and keeps_sides(b.pegs, b.points, a.points)
 }
 
 // The wraps, in order from the knot. They're read from where the thread lies now, and no record is
@@ -154,8 +164,8 @@ spec fn holds_before(strand: Strand, end: Int) -> [Wrap] {
   holds_before(strand, end - 1) + [wrap]
 }
 
-// Of the bends in a row that one peg holds one way, the 1st, the 17th, the 33rd and so on each begin
-// a wrap. Pictures and saved designs depend on that 16, so it isn't taken from the code.
+// Of the bends in a row that one peg holds one way, the 1st, the 17th, the 33rd and so on each
+// begin a wrap. Pictures and saved designs depend on that 16, so it isn't taken from the code.
 spec fn laps(holds: [Wrap]) -> [Wrap] {
   last = holds.last() else return []
   earlier = laps(holds[..holds.size - 1])

@@ -1,7 +1,10 @@
-// These lead a puck about at random, and check its thread in three ways that owe nothing to how it
-// was pulled taut.
+// These lead or throw a puck about at random, and check its thread in three ways that owe nothing
+// to how it was pulled taut.
 import random
+import ./catalog
+import ./flight { Flight }
 import ./geometry { point }
+import ./helpers { random_throws }
 import ./wraps { spelled }
 
 // A grid lines up corners exactly, which is the hardest case for the thread.
@@ -64,6 +67,28 @@ test "going back the same way unwinds every wrap" (seed: u32) {
   track = wander(edit thread, seed, each(1, 600))
   for spot in reverse track { expect thread.slide(spot) }
   expect thread.wraps().is_empty() and thread == grid().new_thread()
+}
+
+test "a thrown thread goes round as the puck did, lies where its wraps say, and unwinds" (
+  seed: u32,
+) {
+  set_time_limit(120s)
+  board = each(catalog.patterns + catalog.free_boards).board
+  var thread = board.new_thread()
+  var track: List<Point> = [board.knot, board.puck]
+  for throw in random_throws(seed, 8) {
+    var flight = Flight(thread, throw)
+    while not flight.is_over() {
+      flight.tick(edit thread)
+      track.push(thread.puck())
+    }
+
+    expect passes(board.pegs, thread.strand.points) == passes(board.pegs, track)
+    expect Weave.of(thread).points(board) == thread.strand.points
+  }
+
+  for spot in reverse track[1..] { expect thread.slide(spot) }
+  expect thread == board.new_thread()
 }
 
 test "a quarter turn round the middle peg passes the corners between its two tangents" {
