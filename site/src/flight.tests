@@ -1,5 +1,7 @@
 import ./board { Board }
-import ./geometry { point }
+import ./catalog
+import ./geometry { misses, point }
+import ./helpers { random_throws }
 import ./wraps { spell }
 
 // All of the thread is out, and the puck is level with the knot.
@@ -94,6 +96,22 @@ test "the puck stays on the cloth, and only bounces when it hits something" (
       from_peg = pegs.map(peg => distance(peg, thread.puck())).min() else 0
       expect from_middle <= 9500 and from_peg >= 1100
       expect flight.bounces == bounces or from_middle > 9350 or from_peg < 1250
+    }
+  }
+}
+
+test "the thread refuses no move of a real throw, unless the puck hits a peg" (seed: u32) {
+  set_time_limit(120s)
+  board = each(catalog.patterns + catalog.free_boards).board
+  var thread = board.new_thread()
+  for throw in random_throws(seed, 8) {
+    var flight = Flight(thread, throw)
+    while not flight.is_over() {
+      from = thread.puck()
+      to = Flight { ..flight, pace: max(0, flight.pace - friction) }.plan(thread).to
+      is_free = is_on_cloth(to) and board.pegs.all(peg => misses(from, to, peg, 1100))
+      flight.tick(edit thread)
+      expect thread.puck() == if is_free { to } else { from }
     }
   }
 }

@@ -143,3 +143,32 @@ proof fn scaling_keeps_the_sign(a: Int, a_scale: Int, b: Int, b_scale: Int) {
   require a_scale > 0, b_scale > 0, a * a_scale == b * b_scale
   claim (a > 0) == (b > 0) and (a < 0) == (b < 0)
 }
+
+pub proof fn a_triangle_is_inside_its_box(a: Point, b: Point, c: Point, spot: Point) {
+  spec outside = -side(a, b, c)
+
+  require outside != 0
+  require side(a, b, spot) != outside, side(b, c, spot) != outside, side(c, a, spot) != outside
+
+  claim min(a.x, min(b.x, c.x)) <= spot.x <= max(a.x, max(b.x, c.x))
+  claim min(a.y, min(b.y, c.y)) <= spot.y <= max(a.y, max(b.y, c.y))
+
+  (u, v, w) = (area(b, c, spot), area(c, a, spot), area(a, b, spot))
+  prove u + v + w == area(a, b, c)
+  signs_balance(u, a.x - spot.x, v, b.x - spot.x, w, c.x - spot.x)
+  signs_balance(u, a.y - spot.y, v, b.y - spot.y, w, c.y - spot.y)
+}
+
+pub spec fn sign_of_product(a: Int, b: Int) -> Int {
+  if a == 0 or b == 0 { 0 } else if (a > 0) == (b > 0) { 1 } else { -1 }
+}
+
+// If three products add up to zero, then one is positive exactly when one is negative.
+pub proof fn signs_balance(p: Int, a: Int, q: Int, b: Int, r: Int, c: Int) {
+  require p * a + q * b + r * c == 0
+
+  spec u = sign_of_product(p, a)
+  spec v = sign_of_product(q, b)
+  spec w = sign_of_product(r, c)
+  claim (u > 0 or v > 0 or w > 0) == (u < 0 or v < 0 or w < 0)
+}

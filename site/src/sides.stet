@@ -2,7 +2,7 @@
 //
 // Count how often a line passes above a peg, adding one for a pass to the right and taking one off
 // for a pass to the left. If a line with fixed ends jumps the peg, that count changes by one.
-import ./geometry { Point, area, misses, surrounds }
+import ./geometry { Point, area, misses, sign_of_product, signs_balance, surrounds }
 
 // How one straight stretch passes above a peg.
 pub spec fn pass(from: Point, to: Point, peg: Point) -> Int {
@@ -52,19 +52,6 @@ pub proof fn only_a_jump_changes_the_count(a: Point, b: Point, c: Point, peg: Po
     area(a, b, peg),
     c.x - peg.x,
   )
-}
-
-spec fn sign_of_product(a: Int, b: Int) -> Int {
-  if a == 0 or b == 0 { 0 } else if (a > 0) == (b > 0) { 1 } else { -1 }
-}
-
-proof fn signs_balance(p: Int, a: Int, q: Int, b: Int, r: Int, c: Int) {
-  require p * a + q * b + r * c == 0
-
-  spec u = sign_of_product(p, a)
-  spec v = sign_of_product(q, b)
-  spec w = sign_of_product(r, c)
-  claim (u > 0 or v > 0 or w > 0) == (u < 0 or v < 0 or w < 0)
 }
 
 proof fn missing_keeps_off_the_center(from: Point, to: Point, peg: Point, radius: u16) {

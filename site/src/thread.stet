@@ -2,7 +2,7 @@
 // laid on the board is wound on the puck.
 import ./geometry { Point, distance, misses }
 import ./pegs { Wrap, corner_count, first_catch, hold }
-import ./strand { Strand, keeps_sides }
+import ./strand { Strand, is_empty, keeps_sides }
 
 // The middle of the puck stays this far from the middle of a peg.
 pub const puck_clearance = 1100
@@ -15,11 +15,15 @@ pub type Thread { pub readonly strand: Strand, pub readonly length: Int, pub rea
 
 fn laid_length(points: [Point]) -> Int {
   require points.size >= 1
-  claim result == range_list(1, points.size).sum(i => distance(points[i - 1], points[i]))
+  claim result == length_of(points)
 
   var total = 0
   for i in 1..points.size { total += distance(points[i - 1], points[i]) }
   total
+}
+
+spec fn length_of(line: [Point]) -> Int {
+  range_list(1, line.size).sum(i => distance(line[i - 1], line[i]))
 }
 
 fn hold_at(strand: Strand, at: Int) -> Wrap? {
@@ -65,6 +69,15 @@ pub fn Thread.slide(edit self, to: Point) -> Bool {
   claim if result { @puck() == to } else { identical(self, old self) }
   claim @follows_the_puck(old self)
 
+  spec start = old @strand
+  spec is_way_clear = every peg in start.pegs { misses(start.end(), to, peg, puck_clearance) }
+  claim if result { is_way_clear }
+
+  // A simple move is refused for no other reason.
+  claim if simply_tightened(start.pegs, start.points + [to]) is some(line) {
+    result == (is_way_clear and length_of(line) <= @length) and if result { @strand.points == line }
+  }
+
   if @peg_in_the_way(to) is not none { return false }
   var moved = @strand
   if not moved.extend(to) or not pull_taut(edit moved) { return false }
@@ -73,6 +86,37 @@ pub fn Thread.slide(edit self, to: Point) -> Bool {
   @strand = moved
   @laid = laid
   true
+}
+
+// Where a line comes to lie when it's pulled tight, if that's simple: it comes off any number of
+// corners, and then catches on at most one, and crosses only bare cloth. Otherwise this is none.
+spec fn simply_tightened(pegs: [Point], line: [Point]) -> [Point]? {
+  if line.size < 3 or is_taut(pegs, line) { return line }
+  next = try straightened(pegs, line)
+  if next.size < line.size { return simply_tightened(pegs, next) }
+  if is_taut(pegs, next) { next } else { none }
+}
+
+spec fn is_taut(pegs: [Point], line: [Point]) -> Bool {
+  every at in 1..line.size - 1 { hold(pegs, line[at - 1], line[at], line[at + 1]) is not none }
+}
+
+// A line with its last bend taken out, or moved to the one corner that catches it.
+spec fn straightened(pegs: [Point], line: [Point]) -> [Point]? {
+  require line.size >= 3
+
+  at = line.size - 2
+  (before, bend, end) = (line[at - 1], line[at], line[at + 1])
+  if first_catch(pegs, before, bend, end) is some(corner) {
+    is_bare = is_empty(pegs, before, corner, bend) and is_empty(pegs, corner, bend, end)
+    if is_bare and first_catch(pegs, corner, bend, end) is none {
+      return line[..at] + [corner, end]
+    }
+  } else if is_empty(pegs, before, bend, end) {
+    return line[..at] + [end]
+  }
+
+  none
 }
 
 // Pulls out the last bend, and then any others that go slack because of that.
@@ -84,8 +128,19 @@ fn pull_taut(edit strand: Strand) -> Bool {
     every i in 1..strand.points.size - 1 { hold_at(strand, i) is not none }
   }
 
+  spec goal = simply_tightened((old strand).pegs, (old strand).points)
+  claim if goal is some(line) { result and strand.points == line }
+
   var at = strand.points.size - 2
   while at < strand.points.size - 1 {
+    invariant at >= 1 and strand.pegs == (old strand).pegs
+    invariant every i in 1..min(at, strand.points.size - 1) { hold_at(strand, i) is not none }
+    invariant if goal is not none {
+      at == strand.points.size - 2 or is_taut(strand.pegs, strand.points)
+    }
+
+    invariant if goal is not none { simply_tightened(strand.pegs, strand.points) == goal }
+
     if hold_at(strand, at) is not none {
       at += 1
     } else {
@@ -103,9 +158,26 @@ fn pull_out(edit strand: Strand, at: Int) -> Bool {
   claim has_same_route(strand, old strand)
   claim strand.points.size > at and every i in 0..at { strand.points[i] == (old strand).points[i] }
 
+  spec start = old strand
+  spec goal = if at == start.points.size - 2 {
+    straightened(start.pegs, start.points)
+  } else {
+    none
+  }
+
+  claim if goal is some(line) { result and strand.points == line }
+
   (bend, after) = (strand.points[at], strand.points[at + 1])
   var slack = at
   while first_catch(strand.pegs, strand.points[slack - 1], bend, after) is some(corner) {
+    invariant at <= slack and strand.pegs == start.pegs
+    invariant if slack == at { strand.points == start.points }
+    invariant if slack > at and goal is not none {
+      slack == at + 1
+        and first_catch(start.pegs, start.points[at - 1], bend, after) is some(first)
+        and strand.points == start.points[..at] + [first, bend, after]
+    }
+
     if not strand.add_bend(slack, corner) { return false }
     slack += 1
   }

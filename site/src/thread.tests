@@ -1,3 +1,4 @@
+import random
 import ./geometry { point }
 
 // Three pegs stand in a row across the middle, and the knot is to their left.
@@ -62,4 +63,32 @@ test "going round a peg uses more thread than going straight" {
   expect straight.slide(point(-2000, 3000))
   expect round.slide(point(-2000, -3000))
   expect not round.slide(point(-2000, 3000))
+}
+
+test "however much a slide winds or unwinds, it's refused just when the thread is too short" (
+  seed: u32,
+) {
+  var rng = random.new(seed)
+  var thread = thread_of(15_000), endless = thread_of(10_000_000)
+  for _ in 0..40 {
+    to = point(rng.between(-8000, 8000), rng.between(-4000, 4000))
+    if thread.peg_in_the_way(to) is not none { continue }
+    var trial = endless
+    expect trial.slide(to)
+    expect thread.slide(to) == (trial.laid <= 15_000)
+    if trial.laid <= 15_000 { endless = trial }
+    expect thread.strand == endless.strand
+  }
+}
+
+// The claim that a simple move is accepted would say little if these weren't simple.
+test "swinging, catching on a corner and coming off corners are all simple moves" {
+  var thread = thread_of(90_000)
+  for (x, y, bends) in [
+    (-2000, -3000, 0), (-2000, -800, 1), (-2000, -700, 1), (-2000, 0, 2), (-2000, -3000, 0),
+  ] {
+    line = thread.strand.points + [point(x, y)]
+    claim simply_tightened(thread.strand.pegs, line)?.size == bends + 2
+    expect thread.slide(point(x, y))
+  }
 }
