@@ -22,6 +22,7 @@ pub data Gallery is Json {
 
 pub fn Gallery.add(edit self, design: Design) {
   claim @designs == if (old @designs).has(design) { old @designs } else { [design] + old @designs }
+  claim identical(@fewest_throws, old @fewest_throws)
 
   if not @designs.has(design) { @designs.insert(0, design) }
 }
@@ -29,13 +30,16 @@ pub fn Gallery.add(edit self, design: Design) {
 pub fn Gallery.remove(edit self, design: Design) {
   claim not @designs.has(design) and identical(@fewest_throws, old @fewest_throws)
   claim every other in old @designs { other == design or @designs.has(other) }
+  claim every other in @designs { (old @designs).has(other) }
 
   @designs.retain(other => other != design)
 }
 
 // Keeps a thread that has just been finished, and scores it if it matches.
 pub fn Gallery.keep(edit self, puzzle: Puzzle, design: Design) {
+  proved require design.puzzle_id == puzzle.id
   claim @designs.has(design) and every other in old @designs { @designs.has(other) }
+  claim every other in @designs { other == design or (old @designs).has(other) }
   claim if design.matches(puzzle) {
     @fewest_throws.get(puzzle.id) is some(best) and best <= design.throws.size
   } else {
@@ -45,6 +49,12 @@ pub fn Gallery.keep(edit self, puzzle: Puzzle, design: Design) {
   // Playing again never spoils a best result.
   claim every id, before in old @fewest_throws {
     @fewest_throws.get(id) is some(best) and best <= before
+  }
+
+  // A result that changes is this design's own: on the puzzle it was made for, in the throws it
+  // took.
+  claim every id, best in @fewest_throws {
+    (old @fewest_throws).get(id) == best or (id == design.puzzle_id and best == design.throws.size)
   }
 
   @add(design)

@@ -22,3 +22,11 @@ test "stars come from the best match, against a par of four" {
 
   expect stars == [0, 1, 2, 2, 3, 3] and gallery.designs.size == 6
 }
+
+test "a match records just its own throws, on just its own pattern" {
+  var gallery = Gallery {}
+  gallery.fewest_throws["snail"] = 9
+  gallery.keep(slalom, design("A+ B- C+", 7))
+  gallery.add(design("A+ B- C+", 2))
+  expect gallery.fewest_throws.map((id, best) => "{id} {best}") == ["snail 9", "slalom 7"]
+}

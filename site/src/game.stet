@@ -11,6 +11,7 @@ pub type Game { pub readonly thread: Thread, flight: Flight? = none, turns: List
 // The game as it stands once these throws have been played.
 pub fn Game.new(board: Board, throws: [Throw] = []) -> Game {
   claim result.thread.length == board.thread_length and result.thread.strand.pegs == board.pegs
+  claim result.throws() == throws and not result.is_moving()
 
   var game = Game { thread: board.new_thread() }
   for throw in throws {
@@ -23,7 +24,11 @@ pub fn Game.new(board: Board, throws: [Throw] = []) -> Game {
 
 pub fn Game.is_moving(self) -> Bool { @flight is not none }
 
-pub fn Game.throws(self) -> List<Throw> { @turns.map(turn => turn.throw) }
+pub fn Game.throws(self) -> List<Throw> {
+  claim result.size == @turns.size and every i, turn in @turns { result[i] == turn.throw }
+
+  @turns.map(turn => turn.throw)
+}
 
 // A throw begins wherever the puck stopped. A puck that's still moving can't be thrown.
 pub fn Game.throw(edit self, throw: Throw) {
@@ -57,6 +62,8 @@ pub fn Game.undo(edit self) -> Throw? {
   claim if (old @turns).last() is some(turn) {
     result == turn.throw and @thread == turn.before and not @is_moving()
   }
+
+  claim @turns == (old @turns)[..max(0, (old @turns).size - 1)]
 
   turn = try @turns.pop()
   @thread = turn.before

@@ -14,7 +14,11 @@ pub live designs = @kept.value.designs
 
 pub fn stars(puzzle: Puzzle) -> Int { @kept.value.stars(puzzle) }
 
-pub fn keep(puzzle: Puzzle, design: Design) { @kept.change(it => it.keep(puzzle, design)) }
+pub fn keep(puzzle: Puzzle, design: Design) {
+  proved require design.puzzle_id == puzzle.id
+
+  @kept.change(it => it.keep(puzzle, design))
+}
 
 pub fn remove(design: Design) { @kept.change(it => it.remove(design)) }
 
