@@ -1,10 +1,33 @@
+import ./bench { Bench }
 import ./catalog
 import ./challenge
+import ./gallery { Gallery }
 import ./gallery_screen
 import ./layout { Layout, NotFound }
 import ./patterns_screen
 import ./play { Play }
 import ./saved
+
+// These claims cover every handler and task. A design is kept only as the bench gave it, so it's
+// the player's own thread, at rest.
+claim before saved.keep(_, design) {
+  any Bench.design(_) returned given { given == design }
+}
+
+claim never uses Gallery.keep except [saved.keep]
+
+// The only other way into the gallery is to put back what was just removed.
+claim before saved.put_back(design) { saved.remove(design) called }
+claim never uses Gallery.add except [saved.keep, saved.put_back]
+
+// A solution can't become the player's own by being saved as a draft, or put on a new bench.
+claim before saved.set_draft(_, throws) {
+  throws.is_empty() or any Bench.draft(_) returned own { own == throws }
+}
+
+claim before Bench.new(_, throws) {
+  throws.is_empty() or any saved.draft(_) returned own { own == throws }
+}
 
 view Home() at "/" in Layout {
   // This is chosen once, so that the board stays when its pattern has been matched.

@@ -1,4 +1,4 @@
-import test_tabs { css, open_tab, role, wait }
+import test_tabs { becomes_true, css, open_tab, role, wait }
 import ./catalog
 import ./helpers { caption, puck, tally, throw, yours }
 
@@ -61,6 +61,39 @@ test "Show me plays the solution, keeps nothing, and gives the player's thread b
   expect puck(tab) == own and yours(tab) == ["A clockwise"] and tab.is_enabled("Undo")
   tab.click("Gallery")
   expect tab.count(css(".tile")) == 0
+}
+
+test "however and whenever Show me is interrupted, none of it becomes the player's" {
+  set_time_limit(120s)
+  tab = open_tab("/play/snail")
+  throw(tab, 159, 20)
+  own = puck(tab)
+  tab.click("Show me")
+
+  // The solution is about to be thrown, is in flight, or lies matched.
+  wait(each(900ms, 2s, 4500ms))
+  match each("stop", "keys", "reload") {
+    "stop" => tab.click("Stop")
+    "keys" => for key in ["z", "space"] { tab.press_in(css("#play"), key) }
+    else => tab.reload()
+  }
+
+  wait(8s)
+  expect puck(tab) == own and tally(tab)[0] == "1 par 1"
+  expect tab.stored(:local, "gallery") is none
+}
+
+test "a thread can't be tied off in flight, even while it matches" {
+  tab = open_tab("/play/twice-round")
+  tab.click("Turn sound off")
+  tab.type("Direction", "290")
+  tab.type("Power", "100")
+  tab.click("Throw")
+  expect becomes_true(4s, () => yours(tab) == ["A counterclockwise", "A counterclockwise"])
+  expect tab.is_disabled("Tie off") and tab.is_disabled("Show me")
+  tab.click("Gallery")
+  wait(4s)
+  expect tab.stored(:local, "gallery") is none
 }
 
 test "every pattern can be matched on the page" {

@@ -1,11 +1,10 @@
 // The state of the board that's being played.
 import ./aim { across, from_pull }
+import ./bench { Bench }
 import ./flight { Throw, ticks_per_second }
 import ./gallery { Design }
-import ./game { Game }
 import ./saved
 import ./sound
-import ./weave { Weave }
 import ./puzzle { Puzzle }
 import ./vector { Vector }
 
@@ -16,17 +15,15 @@ pub data Pull { pointer: Int, from: Vector, to: Vector }
 fn spot(event: PointerEvent) -> Vector { Vector { x: event.x, y: event.y } / event.width }
 
 pub helper session(puzzle: Puzzle) {
-  pub var game = Game(puzzle.board, throws: saved.draft(puzzle.id))
-  pub var aim = across(@game.thread)
+  var bench = Bench(puzzle.board, throws: saved.draft(puzzle.id))
+  pub var aim = across(@bench.game.thread)
   pub var pull: Pull? = none
   pub var finished: Design? = none
 
-  // The player's own game waits here while the solution is played on the board.
-  var set_aside: Game? = none
-
+  pub live game = @bench.game
   pub live wraps = @game.thread.wraps()
   pub live verdict = puzzle.judge(@wraps)
-  pub live is_showing = @set_aside is not none
+  pub live is_showing = @bench.is_showing()
   pub live can_throw = not @game.is_moving() and not @is_showing and @finished is none
   pub live can_tie_off = @can_throw and not @wraps.is_empty()
   pub live can_undo = not @is_showing and not @game.throws().is_empty()
@@ -60,8 +57,8 @@ pub helper session(puzzle: Puzzle) {
   pub fn settle() {
     @pull = none
     @finished = none
-    if @set_aside.take() is some(own) {
-      @game = own
+    if @is_showing {
+      @bench.stop_showing()
       @aim = across(@game.thread)
     }
   }
@@ -69,26 +66,26 @@ pub helper session(puzzle: Puzzle) {
   pub fn launch() {
     if not @can_throw { return }
     @pull = none
-    @game.throw(@aim)
+    @bench.throw(@aim)
     sound.launch()
   }
 
   // The throw that's taken back becomes the aim, ready to be adjusted.
   pub fn undo() {
     settle()
-    if @game.undo() is some(throw) { @aim = throw }
+    if @bench.undo() is some(throw) { @aim = throw }
   }
 
   pub fn start_over() {
     settle()
-    @game = Game(puzzle.board)
+    @bench = Bench(puzzle.board)
     @aim = across(@game.thread)
   }
 
   pub fn tie_off() {
     if not @can_tie_off { return }
+    design = @bench.design(puzzle.id) else return
     settle()
-    design = Design { puzzle_id: puzzle.id, throws: @game.throws(), weave: Weave.of(@game.thread) }
     saved.keep(puzzle, design)
     @finished = design
     sound.flourish()
@@ -97,18 +94,19 @@ pub helper session(puzzle: Puzzle) {
   pub fn show_solution() {
     if not @can_throw { return }
     settle()
-    @set_aside = @game
-    @game = Game(puzzle.board)
+    @bench.start_showing(puzzle.board)
   }
 
   task play_solution {
     run while @is_showing
 
+    claim never uses Bench.throw
+
     for throw in puzzle.solution {
       @aim = throw
       await sleep(1s)
-      @game.throw(throw)
-      while @game.is_moving() { _ = await Window.next_frame() }
+      @bench.show_throw(throw)
+      await until not @game.is_moving()
     }
 
     await sleep(2s)
@@ -119,7 +117,7 @@ pub helper session(puzzle: Puzzle) {
     run while not @game.is_moving() and not @is_showing
     restart on @game.throws(), @finished
 
-    saved.set_draft(puzzle.id, if @finished is none { @game.throws() } else { [] })
+    saved.set_draft(puzzle.id, if @finished is none { @bench.draft() } else { [] })
   }
 
   task fly {
@@ -143,7 +141,7 @@ pub helper session(puzzle: Puzzle) {
   }
 
   fn tick() {
-    if @game.tick() { sound.knock() }
+    if @bench.tick() { sound.knock() }
     if @game.is_moving() { return }
 
     // A match that the puck only passes through doesn't count, and nor does one that's shown.
