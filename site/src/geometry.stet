@@ -77,6 +77,42 @@ pub proof fn missing_covers_the_whole_line(
   parabola_stays_up(span, nearest, start - radius * radius, part, whole)
 }
 
+// If a line doesn't miss a circle, then a spot on it really is inside, so no move is refused for a
+// peg that it clears.
+pub proof fn not_missing_is_a_real_hit(from: Point, to: Point, center: Point, radius: u16) {
+  require not misses(from, to, center, radius)
+
+  spec whole = max(1, squared_distance(from, to))
+  spec part = min(max(0, along(from, to, center)), whole)
+  spec x = (from.x - center.x) * whole + (to.x - from.x) * part
+  spec y = (from.y - center.y) * whole + (to.y - from.y) * part
+  claim x * x + y * y < radius * radius * whole * whole
+
+  if part == 0 {
+    prove x * x + y * y == squared_distance(from, center) * (whole * whole)
+    scaling_keeps_the_order(squared_distance(from, center), radius * radius, whole * whole)
+  } else if part == whole {
+    prove x * x + y * y == squared_distance(to, center) * (whole * whole)
+    scaling_keeps_the_order(squared_distance(to, center), radius * radius, whole * whole)
+  } else {
+    across = area(from, to, center)
+    prove whole == squared_distance(from, to) and part == along(from, to, center)
+    prove x == across * (to.y - from.y) and y == across * (from.x - to.x)
+    scaling_scales_the_length(x, y, across, to.y - from.y, from.x - to.x, whole)
+    scaling_keeps_the_order(across * across, radius * radius * whole, whole)
+  }
+}
+
+proof fn scaling_scales_the_length(x: Int, y: Int, scale: Int, a: Int, b: Int, squared: Int) {
+  require x == scale * a, y == scale * b, squared == a * a + b * b
+  claim x * x + y * y == scale * scale * squared
+}
+
+proof fn scaling_keeps_the_order(a: Int, b: Int, scale: Int) {
+  require a < b, scale > 0
+  claim a * scale < b * scale
+}
+
 // The parabola a t² - 2 b t + c is lowest at t = b / a. If it's not negative at the t from 0 to 1
 // that's nearest to that, then it's not negative at any of them.
 proof fn parabola_stays_up(a: Int, b: Int, c: Int, part: Int, whole: Int) {
