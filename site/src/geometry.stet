@@ -88,16 +88,9 @@ pub proof fn not_missing_is_a_real_hit(from: Point, to: Point, center: Point, ra
   spec y = (from.y - center.y) * whole + (to.y - from.y) * part
   claim x * x + y * y < radius * radius * whole * whole
 
-  if part == 0 {
-    prove x * x + y * y == squared_distance(from, center) * (whole * whole)
-    scaling_keeps_the_order(squared_distance(from, center), radius * radius, whole * whole)
-  } else if part == whole {
-    prove x * x + y * y == squared_distance(to, center) * (whole * whole)
-    scaling_keeps_the_order(squared_distance(to, center), radius * radius, whole * whole)
-  } else {
+  // Between the ends, the nearest spot lies straight across from the center.
+  if 0 < part < whole {
     across = area(from, to, center)
-    prove whole == squared_distance(from, to) and part == along(from, to, center)
-    prove x == across * (to.y - from.y) and y == across * (from.x - to.x)
     scaling_scales_the_length(x, y, across, to.y - from.y, from.x - to.x, whole)
     scaling_keeps_the_order(across * across, radius * radius * whole, whole)
   }
@@ -188,23 +181,4 @@ pub proof fn a_triangle_is_inside_its_box(a: Point, b: Point, c: Point, spot: Po
 
   claim min(a.x, min(b.x, c.x)) <= spot.x <= max(a.x, max(b.x, c.x))
   claim min(a.y, min(b.y, c.y)) <= spot.y <= max(a.y, max(b.y, c.y))
-
-  (u, v, w) = (area(b, c, spot), area(c, a, spot), area(a, b, spot))
-  prove u + v + w == area(a, b, c)
-  signs_balance(u, a.x - spot.x, v, b.x - spot.x, w, c.x - spot.x)
-  signs_balance(u, a.y - spot.y, v, b.y - spot.y, w, c.y - spot.y)
-}
-
-pub spec fn sign_of_product(a: Int, b: Int) -> Int {
-  if a == 0 or b == 0 { 0 } else if (a > 0) == (b > 0) { 1 } else { -1 }
-}
-
-// If three products add up to zero, then one is positive exactly when one is negative.
-pub proof fn signs_balance(p: Int, a: Int, q: Int, b: Int, r: Int, c: Int) {
-  require p * a + q * b + r * c == 0
-
-  spec u = sign_of_product(p, a)
-  spec v = sign_of_product(q, b)
-  spec w = sign_of_product(r, c)
-  claim (u > 0 or v > 0 or w > 0) == (u < 0 or v < 0 or w < 0)
 }

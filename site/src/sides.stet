@@ -2,7 +2,7 @@
 //
 // Count how often a line passes above a peg, adding one for a pass to the right and taking one off
 // for a pass to the left. If a line with fixed ends jumps the peg, that count changes by one.
-import ./geometry { Point, area, misses, sign_of_product, signs_balance, surrounds }
+import ./geometry { Point, area, misses, surrounds }
 
 // How one straight stretch passes above a peg.
 pub spec fn pass(from: Point, to: Point, peg: Point) -> Int {
@@ -28,7 +28,6 @@ pub proof fn passes_with_a_bend(line: [Point], at: Int, peg: Point) {
   straight = line[..at] + line[at + 1..]
   if at < line.size - 2 {
     passes_with_a_bend(shorter, at, peg)
-    prove straight[..straight.size - 1] == shorter[..at] + shorter[at + 1..]
   } else {
     prove straight[..straight.size - 1] == shorter[..shorter.size - 1]
   }
@@ -43,7 +42,8 @@ pub proof fn only_a_jump_changes_the_count(a: Point, b: Point, c: Point, peg: Po
   missing_keeps_off_the_center(a, b, peg, radius)
   missing_keeps_off_the_center(b, c, peg, radius)
   missing_keeps_off_the_center(a, c, peg, radius)
-  prove area(c, a, peg) == -area(a, c, peg)
+
+  // Weighted by the areas opposite them, the corners balance on the peg.
   signs_balance(
     area(b, c, peg),
     a.x - peg.x,
@@ -52,6 +52,20 @@ pub proof fn only_a_jump_changes_the_count(a: Point, b: Point, c: Point, peg: Po
     area(a, b, peg),
     c.x - peg.x,
   )
+}
+
+spec fn sign_of_product(a: Int, b: Int) -> Int {
+  if a == 0 or b == 0 { 0 } else if (a > 0) == (b > 0) { 1 } else { -1 }
+}
+
+// If three products add up to zero, then one is positive exactly when one is negative.
+proof fn signs_balance(p: Int, a: Int, q: Int, b: Int, r: Int, c: Int) {
+  require p * a + q * b + r * c == 0
+
+  spec u = sign_of_product(p, a)
+  spec v = sign_of_product(q, b)
+  spec w = sign_of_product(r, c)
+  claim (u > 0 or v > 0 or w > 0) == (u < 0 or v < 0 or w < 0)
 }
 
 proof fn missing_keeps_off_the_center(from: Point, to: Point, peg: Point, radius: u16) {
@@ -86,5 +100,4 @@ proof fn no_fraction_is_the_center(
     or (peg.y - from.y) * whole != (to.y - from.y) * part
 
   geometry.missing_covers_the_whole_line(from, to, peg, radius, part, whole)
-  prove radius * radius * whole * whole > 0
 }

@@ -55,7 +55,6 @@ pub fn Strand.add_bend(edit self, at: Int, bend: Point) -> Bool {
 
   if not is_empty(@pegs, @points[at - 1], bend, @points[at]) { return false }
   @points.insert(at, bend)
-  prove @points[..at] + @points[at + 1..] == before
   proof sweeping_keeps_sides(@pegs, @points, at)
   true
 }

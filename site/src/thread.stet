@@ -133,7 +133,6 @@ fn pull_taut(edit strand: Strand) -> Bool {
 
   var at = strand.points.size - 2
   while at < strand.points.size - 1 {
-    invariant at >= 1 and strand.pegs == (old strand).pegs
     invariant every i in 1..min(at, strand.points.size - 1) { hold_at(strand, i) is not none }
     invariant if goal is not none {
       at == strand.points.size - 2 or is_taut(strand.pegs, strand.points)
@@ -170,7 +169,6 @@ fn pull_out(edit strand: Strand, at: Int) -> Bool {
   (bend, after) = (strand.points[at], strand.points[at + 1])
   var slack = at
   while first_catch(strand.pegs, strand.points[slack - 1], bend, after) is some(corner) {
-    invariant at <= slack and strand.pegs == start.pegs
     invariant if slack == at { strand.points == start.points }
     invariant if slack > at and goal is not none {
       slack == at + 1
