@@ -29,21 +29,45 @@ The brief left these open:
 
 The thread lies on whole-number coordinates, and goes round a peg by the corners of a 16-sided polygon. The puck's motion uses floats, but it only suggests a move, which the thread checks and may refuse.
 
-| Rule | Proved | Only tested |
-|-|-|-|
-| The thread never passes through a peg. | No part of a thread is ever inside a peg. Each of the three ways to move it is checked on every call, and refused exactly when it would sweep over a peg. | Over many moves, the thread goes round the pegs just as the puck did. A move that's possible isn't refused. |
-| It never grows longer. | No throw or undo changes the thread's length, its knot or the pegs. No more is laid than that length, which is checked on every move. | The puck swings when the thread runs out. |
-| A match depends on the exact pegs and directions. | A list of wraps is judged a match exactly when it equals the picture's. Keeping a design changes the best results only if it matches. | The page judges the thread when the puck stops. |
-| An unwound wrap disappears. | Every bend is held by a peg on the inside of its turn. The list has just the pegs and directions that hold the thread now, in order. | How many times in a row a coiled peg is listed. Going back the same way unwinds everything. |
+**The thread never passes through a peg.**
 
-It's also proved that a moving puck slows at every tick, and that keeping a design loses no other and spoils no best result.
+- Proved: no part of a thread is ever inside a peg. At every tick of a throw, it keeps to its side of each peg, and goes round it just as often as the puck takes it round. Each of the three ways to move it is checked on every call, and refused exactly when it would sweep over a peg.
+- Only tested: that proof takes one peg at a time. That the thread goes round several in the same order as the puck did is tested, by real throws on every board.
+
+**It never grows longer, and it lets the puck go wherever it can.**
+
+- Proved: no throw or undo changes the thread's length, its knot or the pegs. No more is laid than that length, which is checked on every move.
+- Proved: a simple move is refused only if the puck would hit a peg, or the thread wouldn't reach. A move is simple if the thread comes off any number of corners, then catches on at most one, and is then taut, having crossed only bare cloth.
+- Only tested: that no other move is wrongly refused, such as one that catches two corners at once, and that the puck swings when the thread runs out.
+
+**A match depends on the exact list of wraps, and an unwound wrap disappears.**
+
+- Proved: a list of wraps is judged a match exactly when it equals the picture's. Every bend is held by a peg on the inside of its turn. The list has just the pegs and directions that hold the thread now, in order. A coiled peg is listed once for 1 to 16 bends in a row, twice for 17 to 32, and so on.
+- Only tested: that the 17th bend is at the corner where the thread met the peg, less than 22.7° before a full turn. That going back the same way unwinds everything, and that the page judges the thread when the puck stops.
+
+**A best result is one that was earned.**
+
+- Proved: keeping a design changes the best results only if it matches. Then it changes only its own puzzle's, to the lesser of the old best and the design's throws. It loses no other design, and adds no other. Removing a design or putting one back changes no result.
+- Only tested: the stars that a result earns. Nothing checks that what the browser has stored was earned.
+
+**The page keeps only the player's own thread, at rest.**
+
+- Proved, for every handler and task: a design that's kept has the throws, wraps and end of the player's own game, taken while the puck was still and Show me was off. The only other way into the gallery is to put back a design that was just removed.
+- Proved: no throw, tick or undo during Show me touches the player's game, and Stop gives it back as it was. The solution's throws are never saved as the player's unfinished thread.
+- Only tested: that each button and key does what it says, and that replaying a design's throws makes its thread. The claims about handlers rely on Stet's experimental model of a page.
+
+**A link or an unfinished thread always makes the same thread.**
+
+- Only tested: replay.tests records what five links and a saved draft make, and a checksum of 360 throws on each board. The checksums are of native code, and `stet test --js site/src/replay.tests` tries them as JavaScript.
+
+It's also proved that a moving puck slows at every tick. A proof says nothing about a call that panics or never ends, and it's only tested that pulling the thread taut does neither.
 
 Everything else is only tested: the swings and bounces, that every pattern can be matched, the pictures, saving, links, and what the page shows. No test listens to the sounds.
 
 ## The code
 
-In site/src, the rules build up through `geometry`, `strand`, `pegs`, `thread`, `flight` and `game`. `wraps` compares lists, `weave` draws a thread from its list, and `catalog` has the boards. `session` and `saved` hold the state, and `play` is the main screen.
+In site/src, the rules build up through `geometry`, `strand`, `pegs`, `thread`, `flight`, `game` and `bench`. `sides` defines a thread's side of a peg for the claims, `wraps` compares lists, `weave` draws a thread from its list, and `catalog` has the boards. `session` and `saved` hold the state, and `play` is the main screen.
 
-solver/solver.stet finds the solutions that set par. Solutions, unfinished threads and shared links are all lists of throws, so a change to `flight` or to a board changes what they make.
+solver/solver.stet finds the solutions that set par. Solutions, unfinished threads and shared links are all lists of throws, so a change to `flight`, to the thread or to a board changes what they make. replay.tests then fails, and says what to do.
 
 The page uses Stet's look, icons, dialog, toasts, tooltips and shortcuts. It leaves out extra/undo, since the game already keeps its list of throws and has no redo, and tabs, since each screen has its own address.
