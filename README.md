@@ -54,7 +54,7 @@ The thread lies on whole-number coordinates, and goes round a peg by the corners
 
 - Proved, for every handler and task: a design that's kept has the throws, wraps and end of the player's own game, taken while the puck was still and Show me was off. The only other way into the gallery is to put back a design that was just removed.
 - Proved: no throw, tick or undo during Show me touches the player's game, and Stop gives it back as it was. The solution's throws are never saved as the player's unfinished thread.
-- Only tested: that each button and key does what it says, and that replaying a design's throws makes its thread. The claims about handlers rely on Stet's experimental model of a page.
+- Only tested: that each button and key does what it says, that the gallery reaches the browser's storage, and that replaying a design's throws makes its thread. The claims about handlers rely on Stet's experimental model of a page.
 
 **A link or an unfinished thread always makes the same thread.**
 

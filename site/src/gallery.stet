@@ -13,12 +13,17 @@ pub fn Design.matches(self, puzzle: Puzzle) -> Bool {
   puzzle.judge(@weave.wraps) is some(:matched)
 }
 
-pub data Gallery is Json {
+// Other files can't write these fields, so the claims below cover every change.
+pub type Gallery {
   // The newest is first.
-  designs: List<Design> = [],
+  pub readonly designs: List<Design> = [],
   // This is by the puzzle's id, and outlasts the design that set it.
   fewest_throws: Map<Text, Int> = Map(),
 }
+
+pub Gallery is Json
+
+pub fn Gallery.new() -> Gallery { Gallery {} }
 
 pub fn Gallery.add(edit self, design: Design) {
   claim @designs == if (old @designs).has(design) { old @designs } else { [design] + old @designs }

@@ -5,7 +5,7 @@ import ./flight { Throw }
 import ./gallery { Design, Gallery }
 import ./puzzle { Puzzle }
 
-live kept = storage.slot("gallery", Gallery {})
+live kept = storage.slot("gallery", Gallery())
 
 // The throws so far on each board that has been left unfinished.
 live drafts = storage.slot("drafts", Map<Text, List<Throw>>())
