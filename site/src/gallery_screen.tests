@@ -85,3 +85,11 @@ test "a friend who opens a challenge gets that design as their picture" {
   friend.click("Patterns")
   expect friend.count(css(".earned")) == 0
 }
+
+test "best results that the first version saved still earn their stars" {
+  tab = open_tab("/patterns")
+  tab.store(:local, "gallery", `{"designs": [], "fewest_throws": {"snail": 2}}`)
+  tab.reload()
+  expect tab.attribute(css("a[href='/play/snail'] .stars"), "aria-label") == "2 of 3 stars"
+  expect tab.count(css(".earned")) == 2
+}
