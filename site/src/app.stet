@@ -20,11 +20,13 @@ claim never uses Gallery.keep except [saved.keep]
 claim before saved.put_back(design) { saved.remove(design) called }
 claim never uses Gallery.add except [saved.keep, saved.put_back]
 
-// A solution can't become the player's own by being saved as a draft, or put on a new bench.
+// A draft is the player's own throws, until the browser has stored them as a design.
 claim before saved.set_draft(_, throws) {
-  throws.is_empty() or any Bench.draft(_) returned own { own == throws }
+  (throws.is_empty() and saved.keep returned true)
+    or any Bench.draft(_) returned own { own == throws }
 }
 
+// A solution can't become the player's own by being put on a new bench.
 claim before Bench.new(_, throws) {
   throws.is_empty() or any saved.draft(_) returned own { own == throws }
 }

@@ -14,10 +14,12 @@ pub live designs = @kept.value.designs
 
 pub fn stars(puzzle: Puzzle) -> Int { @kept.value.stars(puzzle) }
 
-pub fn keep(puzzle: Puzzle, design: Design) {
+// Returns whether the browser stored it. If not, it may only last until the page is closed.
+pub fn keep(puzzle: Puzzle, design: Design) -> Bool {
   proved require design.puzzle_id == puzzle.id
 
   @kept.change(it => it.keep(puzzle, design))
+  not @kept.has_failed
 }
 
 pub fn remove(design: Design) { @kept.change(it => it.remove(design)) }

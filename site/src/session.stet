@@ -86,7 +86,7 @@ pub helper session(puzzle: Puzzle) {
     if not @can_tie_off { return }
     design = @bench.design(puzzle.id) else return
     settle()
-    saved.keep(puzzle, design)
+    _ = saved.keep(puzzle, design)
     @finished = design
     sound.flourish()
   }
