@@ -41,17 +41,17 @@ fn keep_arrows(event: KeyEvent) {
   if event.key.starts_with("Arrow") { event.stop_propagation() }
 }
 
-pub view Controls(puzzle: Puzzle, play: session) {
-  fn start_over() {
-    throws = play.game.throws().size
-    if throws >= throws_worth_asking_about {
-      detail = "Your {throws} throws will be unpicked."
-      if not await dialog.confirm("Start over?", detail: detail, accept: "Unpick them") { return }
-    }
-
-    play.start_over()
+pub fn start_over(play: session) {
+  throws = play.game.throws().size
+  if throws >= throws_worth_asking_about and not play.is_kept {
+    detail = "Your {throws} throws will be unpicked."
+    if not await dialog.confirm("Start over?", detail: detail, accept: "Unpick them") { return }
   }
 
+  play.start_over()
+}
+
+pub view Controls(puzzle: Puzzle, play: session) {
   <div class="aiming">
     <label>
       <span>"Direction" <b aria-hidden="true">"{play.aim.bearing}°"</b></span>
@@ -88,7 +88,7 @@ pub view Controls(puzzle: Puzzle, play: session) {
     <button disabled={not play.can_undo} on.click={play.undo()}>
       <Icon name={icons.undo_2}/>"Undo"
     </button>
-    <button disabled={not play.can_undo} on.click={await start_over()}>
+    <button disabled={not play.can_undo} on.click={await start_over(play)}>
       <Icon name={icons.refresh_ccw}/>"Start over"
     </button>
     <button disabled={not play.can_tie_off} on.click={play.tie_off()}>

@@ -15,8 +15,10 @@ pub view Play(puzzle: Puzzle) {
     "Here's one way. Your own thread will be back in a moment."
   } else if @play.game.is_moving() {
     ""
-  } else if @play.finished is not none {
+  } else if @play.is_kept {
     "Tied off, and kept in your gallery."
+  } else if @play.finished is not none {
+    "Tied off, but this browser couldn't save it."
   } else if @play.pull is not none {
     "Let go to throw."
   } else if not @play.can_undo {
@@ -27,8 +29,10 @@ pub view Play(puzzle: Puzzle) {
 
   var listener = shortcuts.Listener()
 
+  fn order_for(event: KeyEvent) -> keys.Order? { @listener.press(event, keys.commands) }
+
   fn press(event: KeyEvent) {
-    order = @listener.press(event, keys.commands) else return
+    order = order_for(event) else return
     match order {
       :nudge(degrees, power) => @play.set_aim(nudged(@play.aim, degrees, power))
       :throw => if not event.repeat { @play.launch() }

@@ -1,5 +1,6 @@
 // What's said of a finished thread.
 import icons { Icon }
+import ./controls { start_over }
 import ./gallery { Design }
 import ./puzzle { Puzzle, max_stars }
 import ./saved
@@ -41,8 +42,8 @@ pub view Result(puzzle: Puzzle, design: Design, play: session) {
       <a class="button primary" href="/patterns" autofocus>"You've matched them all"</a>
     }
     <div>
-      <button on.click={play.settle()}>"Weave on"</button>
-      <button on.click={play.start_over()}>"Start over"</button>
+      <button on.click={play.weave_on()}>"Weave on"</button>
+      <button on.click={await start_over(play)}>"Start over"</button>
     </div>
   </div>
 }

@@ -3,7 +3,7 @@ import json
 import test_tabs { BrowserTab, open_tab }
 import ./app
 import ./flight { Throw }
-import ./helpers { caption, tally }
+import ./helpers { caption, tally, throw }
 
 with test_tabs
 
@@ -26,4 +26,22 @@ test "a thread that the gallery has no room for stays on its board" {
   tab.reload()
   expect tally(tab)[0] == "150"
   expect said == "Tied off, but this browser couldn't save it."
+}
+
+test "Start over asks about a finished thread only if it couldn't be saved" {
+  tab = open_tab("/play/free-wheel")
+  for power in [20, 1, 1] { throw(tab, 55, power) }
+  tab.set_storage_full(true)
+  tab.click("Tie off")
+  tab.click("Start over")
+  tab.click("Cancel")
+
+  tab.set_storage_full(false)
+  tab.click("Weave on")
+  tab.click("Tie off")
+  expect caption(tab) == "Tied off, and kept in your gallery."
+  tab.click("Start over")
+  expect tally(tab)[0] == "0"
+  tab.visit("/gallery")
+  expect tab.is_visible("1 wrap in 3 throws")
 }

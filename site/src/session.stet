@@ -20,6 +20,9 @@ pub helper session(puzzle: Puzzle) {
   pub var pull: Pull? = none
   pub var finished: Design? = none
 
+  // Whether the thread is finished, and the browser has stored it in the gallery.
+  pub var is_kept = false
+
   pub live game = @bench.game
   pub live wraps = @game.thread.wraps()
   pub live verdict = puzzle.judge(@wraps)
@@ -57,6 +60,7 @@ pub helper session(puzzle: Puzzle) {
   pub fn settle() {
     @pull = none
     @finished = none
+    @is_kept = false
     if @is_showing {
       @bench.stop_showing()
       @aim = across(@game.thread)
@@ -74,21 +78,29 @@ pub helper session(puzzle: Puzzle) {
   pub fn undo() {
     settle()
     if @bench.undo() is some(throw) { @aim = throw }
+    save_draft()
   }
 
   pub fn start_over() {
     settle()
     @bench = Bench(puzzle.board)
     @aim = across(@game.thread)
+    save_draft()
   }
 
   pub fn tie_off() {
     if not @can_tie_off { return }
     design = @bench.design(puzzle.id) else return
     settle()
-    _ = saved.keep(puzzle, design)
     @finished = design
+    @is_kept = saved.keep(puzzle, design)
+    if @is_kept { saved.set_draft(puzzle.id, []) }
     sound.flourish()
+  }
+
+  pub fn weave_on() {
+    settle()
+    save_draft()
   }
 
   pub fn show_solution() {
@@ -113,12 +125,7 @@ pub helper session(puzzle: Puzzle) {
     settle()
   }
 
-  task save_draft {
-    run while not @game.is_moving() and not @is_showing
-    restart on @game.throws(), @finished
-
-    saved.set_draft(puzzle.id, if @finished is none { @bench.draft() } else { [] })
-  }
+  fn save_draft() { saved.set_draft(puzzle.id, @bench.draft()) }
 
   task fly {
     run while @game.is_moving()
@@ -143,6 +150,7 @@ pub helper session(puzzle: Puzzle) {
   fn tick() {
     if @bench.tick() { sound.knock() }
     if @game.is_moving() { return }
+    save_draft()
 
     // A match that the puck only passes through doesn't count, and nor does one that's shown.
     @aim = across(@game.thread)
