@@ -1,6 +1,6 @@
 // Nothing that a player weaves is lost, unless they take it back themselves.
 import json
-import test_tabs { BrowserTab, open_tab }
+import test_tabs { BrowserTab, open_tab, wait }
 import ./app
 import ./flight { Throw }
 import ./helpers { caption, tally, throw }
@@ -44,4 +44,17 @@ test "Start over asks about a finished thread only if it couldn't be saved" {
   expect tally(tab)[0] == "0"
   tab.visit("/gallery")
   expect tab.is_visible("1 wrap in 3 throws")
+}
+
+test "a tab that was left open on a board doesn't erase what another has woven there" {
+  idle = open_tab("/play/snail")
+  busy = open_tab("/play/snail")
+  for _ in 0..4 { throw(busy, 159, 3) }
+  busy.close()
+
+  idle.click("Show me")
+  wait(8s)
+  expect tally(open_tab("/play/snail"))[0] == "4 par 1"
+  throw(idle, 159, 3)
+  expect tally(open_tab("/play/snail"))[0] == "5 par 1"
 }
