@@ -1,6 +1,6 @@
 // Nothing that a player weaves is lost, unless they take it back themselves.
 import json
-import test_tabs { BrowserTab, open_tab, wait }
+import test_tabs { BrowserTab, css, open_tab, wait }
 import ./app
 import ./flight { Throw }
 import ./helpers { caption, tally, throw }
@@ -57,4 +57,57 @@ test "a tab that was left open on a board doesn't erase what another has woven t
   expect tally(open_tab("/play/snail"))[0] == "4 par 1"
   throw(idle, 159, 3)
   expect tally(open_tab("/play/snail"))[0] == "5 par 1"
+}
+
+type Step = throw(Throw) | undo | start_over | tie_off(weaves_on: Bool) | show_me | reload
+type Steps = List<(Bool, Step)> where it.size <= 8
+
+// Takes a step in a tab, and does to `woven` what that should do to the unfinished thread.
+fn take_step(tab: BrowserTab, step: Step, edit woven: List<Throw>) {
+  match step {
+    :throw(aim) => {
+      throw(tab, aim.bearing, aim.power)
+      woven.push(aim)
+    }
+    :undo => {
+      tab.press_in(css("#play"), "z")
+      _ = woven.pop()
+    }
+    :start_over => {
+      if tab.is_enabled("Start over") { tab.click("Start over") }
+      if woven.size >= 3 { tab.click("Unpick them") }
+      woven.clear()
+    }
+    :tie_off(weaves_on) => {
+      if tab.is_disabled("Tie off") { return }
+      tab.click("Tie off")
+      if weaves_on {
+        tab.click("Weave on")
+      } else {
+        tab.reload()
+        woven.clear()
+      }
+    }
+    :show_me => {
+      tab.click("Show me")
+      wait(5s)
+      tab.click("Stop")
+    }
+    :reload => tab.reload()
+  }
+}
+
+test "a board has one unfinished thread, whichever tab each step is taken in" (steps: Steps) {
+  set_time_limit(120s)
+  tabs = [open_tab("/play/star"), open_tab("/play/star")]
+
+  // Starting with a wrap gives most runs something to tie off.
+  var woven = List<Throw>()
+  take_step(tabs[0], :throw(Throw { bearing: 152, power: 85 }), edit woven)
+  for (is_second, step) in steps {
+    take_step(tabs[if is_second { 1 } else { 0 }], step, edit woven)
+    drafts = json.decode<Map<Text, List<Throw>>>(tabs[0].stored(:local, "drafts") else "")
+    expect (drafts.get("star") else []) == woven
+    for tab in tabs { expect tally(tab)[0] == "{woven.size} par 10" }
+  }
 }
