@@ -21,7 +21,7 @@ claim before saved.put_back(design) { saved.remove(design) called }
 claim never uses Gallery.add except [saved.keep, saved.put_back]
 
 // A draft is the player's own throws, until the browser has stored them as a design.
-claim before saved.set_draft(_, throws) {
+claim before saved.set_draft(_, _, throws) {
   (throws.is_empty() and saved.keep returned true)
     or any Bench.draft(_) returned own { own == throws }
 }

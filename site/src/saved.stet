@@ -1,14 +1,13 @@
 // What the browser keeps between visits.
 import storage
 import ./catalog
+import ./drafts { Drafts }
 import ./flight { Throw }
 import ./gallery { Design, Gallery }
 import ./puzzle { Puzzle }
 
 live kept = storage.slot("gallery", Gallery())
-
-// The throws so far on each board that has been left unfinished.
-live drafts = storage.slot("drafts", Map<Text, List<Throw>>())
+live unfinished = storage.slot("drafts", Drafts())
 
 pub live designs = @kept.value.designs
 
@@ -26,11 +25,12 @@ pub fn remove(design: Design) { @kept.change(it => it.remove(design)) }
 
 pub fn put_back(design: Design) { @kept.change(it => it.add(design)) }
 
-pub fn draft(id: Str) -> List<Throw> { @drafts.value.get(id) else [] }
+pub fn draft(id: Str) -> List<Throw> { drafts.find(@unfinished.value, id) }
 
-pub fn set_draft(id: Str, throws: [Throw]) {
-  if draft(id) == throws { return }
-  @drafts.change(it => if throws.is_empty() { _ = it.swap_remove(id) } else { it[id] = throws })
+pub fn set_draft(id: Str, seen: [Throw], throws: [Throw]) {
+  if throws != seen {
+    @unfinished.change(it => drafts.update(edit it, id, seen, throws))
+  }
 }
 
 // The next pattern that hasn't been matched, going round to the start if need be.

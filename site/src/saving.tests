@@ -1,9 +1,10 @@
 // Nothing that a player weaves is lost, unless they take it back themselves.
 import json
+import random
 import test_tabs { BrowserTab, css, open_tab, wait }
 import ./app
 import ./flight { Throw }
-import ./helpers { caption, tally, throw }
+import ./helpers { caption, random_throws, tally, throw }
 
 with test_tabs
 
@@ -59,8 +60,36 @@ test "a tab that was left open on a board doesn't erase what another has woven t
   expect tally(open_tab("/play/snail"))[0] == "5 par 1"
 }
 
+test "a tab that slept through another's throws takes them up, in place of saving over them" {
+  tab = open_tab("/play/snail")
+  woven = json.fill(`{"snail": ?}`, List.filled(4, Throw { bearing: 159, power: 3 }))
+  tab.store(:local, "drafts", woven, is_heard: false)
+  throw(tab, 159, 3)
+  expect tally(tab)[0] == "4 par 1"
+  tab.reload()
+  expect tally(tab)[0] == "4 par 1"
+}
+
+test "play goes on while nothing can be saved, and is saved once there's room" {
+  tab = open_tab("/play/snail")
+  tab.set_storage_full(true)
+  for _ in 0..2 { throw(tab, 159, 3) }
+  tab.set_storage_full(false)
+  throw(tab, 159, 3)
+  tab.reload()
+  expect tally(tab)[0] == "3 par 1"
+}
+
 type Step = throw(Throw) | undo | start_over | tie_off(weaves_on: Bool) | show_me | reload
-type Steps = List<(Bool, Step)> where it.size <= 8
+
+// Every kind of step twice, among ten throws, in any order.
+fn random_steps(seed: u32) -> List<Step> {
+  kinds: List<Step> = [:undo, :start_over, :tie_off(true), :tie_off(false), :show_me, :reload]
+  var steps = kinds + kinds + random_throws(seed, 10).map(aim => Step.throw(aim))
+  var rng = random.new(seed)
+  rng.shuffle(edit steps)
+  steps
+}
 
 // Takes a step in a tab, and does to `woven` what that should do to the unfinished thread.
 fn take_step(tab: BrowserTab, step: Step, edit woven: List<Throw>) {
@@ -97,16 +126,15 @@ fn take_step(tab: BrowserTab, step: Step, edit woven: List<Throw>) {
   }
 }
 
-test "a board has one unfinished thread, whichever tab each step is taken in" (steps: Steps) {
+test "a board has one unfinished thread, whichever tab each step is taken in" {
   set_time_limit(120s)
+  seed = u32(each(0..6))
   tabs = [open_tab("/play/star"), open_tab("/play/star")]
-
-  // Starting with a wrap gives most runs something to tie off.
-  var woven = List<Throw>()
-  take_step(tabs[0], :throw(Throw { bearing: 152, power: 85 }), edit woven)
-  for (is_second, step) in steps {
-    take_step(tabs[if is_second { 1 } else { 0 }], step, edit woven)
-    drafts = json.decode<Map<Text, List<Throw>>>(tabs[0].stored(:local, "drafts") else "")
+  tabs[0].click("Turn sound off")
+  var rng = random.new(seed), woven = List<Throw>()
+  for step in random_steps(seed) {
+    take_step(tabs[rng.below(2)], step, edit woven)
+    drafts = json.decode<Map<Text, List<Throw>>>(tabs[0].stored(:local, "drafts") else `{}`)
     expect (drafts.get("star") else []) == woven
     for tab in tabs { expect tally(tab)[0] == "{woven.size} par 10" }
   }

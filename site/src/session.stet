@@ -15,6 +15,9 @@ pub data Pull { pointer: Int, from: Vector, to: Vector }
 fn spot(event: PointerEvent) -> Vector { Vector { x: event.x, y: event.y } / event.width }
 
 pub helper session(puzzle: Puzzle) {
+  // The draft as this tab last read or saved it.
+  var seen_draft = saved.draft(puzzle.id)
+
   var bench = Bench(puzzle.board, throws: saved.draft(puzzle.id))
   pub var aim = across(@bench.game.thread)
   pub var pull: Pull? = none
@@ -94,7 +97,7 @@ pub helper session(puzzle: Puzzle) {
     settle()
     @finished = design
     @is_kept = saved.keep(puzzle, design)
-    if @is_kept { saved.set_draft(puzzle.id, []) }
+    if @is_kept { set_draft([]) }
     sound.flourish()
   }
 
@@ -125,7 +128,22 @@ pub helper session(puzzle: Puzzle) {
     settle()
   }
 
-  fn save_draft() { saved.set_draft(puzzle.id, @bench.draft()) }
+  fn save_draft() { set_draft(@bench.draft()) }
+
+  fn set_draft(throws: [Throw]) {
+    saved.set_draft(puzzle.id, @seen_draft, throws)
+    @seen_draft = throws
+  }
+
+  task follow_other_tabs {
+    run while saved.draft(puzzle.id) != @seen_draft
+
+    settle()
+    throws = saved.draft(puzzle.id)
+    @bench = Bench(puzzle.board, throws: throws)
+    @aim = across(@game.thread)
+    @seen_draft = throws
+  }
 
   task fly {
     run while @game.is_moving()
