@@ -80,6 +80,20 @@ test "play goes on while nothing can be saved, and is saved once there's room" {
   expect tally(tab)[0] == "3 par 1"
 }
 
+test "a winning throw isn't lost by leaving before the puck stops" {
+  tab = open_tab("/play/first-catch")
+  tab.click("Turn sound off")
+  tab.type("Power", "30")
+  tab.click("Throw")
+  wait(1s)
+  tab.click("Gallery")
+  tab.back()
+  expect tally(tab)[0] == "1 par 1"
+  expect caption(tab) == "That's the picture! Tie it off, or weave on."
+  tab.click("Tie off")
+  expect tab.is_visible("Matched in 1 throw.")
+}
+
 type Step = throw(Throw) | undo | start_over | tie_off(weaves_on: Bool) | show_me | reload
 
 // Every kind of step twice, among ten throws, in any order.
