@@ -94,11 +94,20 @@ test "a winning throw isn't lost by leaving before the puck stops" {
   expect tab.is_visible("Matched in 1 throw.")
 }
 
-type Step = throw(Throw) | undo | start_over | tie_off(weaves_on: Bool) | show_me | reload
+type Step =
+  | throw(Throw)
+  | throw_and_leave
+  | undo
+  | start_over
+  | tie_off(weaves_on: Bool)
+  | show_me
+  | reload
 
 // Every kind of step twice, among ten throws, in any order.
 fn random_steps(seed: u32) -> List<Step> {
-  kinds: List<Step> = [:undo, :start_over, :tie_off(true), :tie_off(false), :show_me, :reload]
+  kinds: List<Step> = [
+    :throw_and_leave, :undo, :start_over, :tie_off(true), :tie_off(false), :show_me, :reload,
+  ]
   var steps = kinds + kinds + random_throws(seed, 10).map(aim => Step.throw(aim))
   var rng = random.new(seed)
   rng.shuffle(edit steps)
@@ -111,6 +120,13 @@ fn take_step(tab: BrowserTab, step: Step, edit woven: List<Throw>) {
     :throw(aim) => {
       throw(tab, aim.bearing, aim.power)
       woven.push(aim)
+    }
+    :throw_and_leave => {
+      tab.type("Direction", "200")
+      tab.type("Power", "60")
+      tab.click("Throw")
+      tab.reload()
+      woven.push(Throw { bearing: 200, power: 60 })
     }
     :undo => {
       tab.press_in(css("#play"), "z")
