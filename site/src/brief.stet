@@ -45,7 +45,7 @@ view WrapList(label: Str, wraps: [Wrap], right: Int, rest_are_stray: Bool = fals
 
 pub fn advice(verdict: Verdict) -> Text {
   match verdict {
-    :matched => "That's the picture!"
+    :matched => "That's the picture! Tie it off, or weave on."
     :needs(wrap) => "Next, wrap {describe(wrap)}."
     :stray(wrap) => "Peg {describe(wrap)} is out of place. Unwind it, or undo."
   }

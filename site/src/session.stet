@@ -74,6 +74,7 @@ pub helper session(puzzle: Puzzle) {
     if not @can_throw { return }
     @pull = none
     @bench.throw(@aim)
+    save_draft()
     sound.launch()
   }
 
@@ -168,7 +169,6 @@ pub helper session(puzzle: Puzzle) {
   fn tick() {
     if @bench.tick() { sound.knock() }
     if @game.is_moving() { return }
-    save_draft()
 
     // A match that the puck only passes through doesn't count, and nor does one that's shown.
     @aim = across(@game.thread)
