@@ -1,3 +1,5 @@
+import test_tabs { css, open_tab }
+import ./app
 import ./geometry { point }
 import ./wraps { spelled }
 
@@ -10,4 +12,14 @@ test "a thread is cut where it leaves a peg, and no stretch is lost" {
 test "each extra lap of a peg gets a wider ring" {
   expect coils(spelled("A+ B- B- B- A+ A+")) == [(1, 770), (1, 940), (0, 770)]
   expect coils([]).is_empty()
+}
+
+const long_coil = "free-grid_73-100_279-33_157-72_204-86_75-99_169-56_169-100_220-82_291-99_86-94"
+  + "_342-86_37-49_194-84_206-70_211-86_298-71_67-86_207-76_262-89_319-61"
+
+test "a long coil isn't drawn through the next peg" with test_tabs {
+  tab = open_tab("/play/{long_coil}")
+  expect tab.count(css("[aria-label=Wanted] li", text: "D clockwise")) > 20
+  next_peg = tab.bounding_box(css(".picture .peg", text: "E"))
+  expect not tab.bounding_boxes(css(".picture .coil")).any(ring => ring.overlaps(next_peg))
 }
