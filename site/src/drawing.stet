@@ -11,6 +11,9 @@ const head_radius = 510
 const coil_spacing = 170
 const picture_margin = 1900
 
+// Every peg of every board has room round it for a ring this wide.
+const max_coil_radius = 1300
+
 // Tells a stretch between two pegs from the short ones that go round a peg.
 fn is_span(from: Point, to: Point) -> Bool { distance(from, to) > corner_radius / 2 }
 
@@ -28,6 +31,8 @@ fn pieces(points: [Point]) -> List<Text> {
 
 // A second lap of a peg would hide the first, so each gets a ring of its own, further out.
 fn coils(wraps: [Wrap]) -> List<(Int, Int)> {
+  claim every (_, radius) in result { head_radius < radius <= max_coil_radius }
+
   var rings = List<(Int, Int)>(), laps = 0
   for i in 1..max(1, wraps.size) {
     laps = if wraps[i] == wraps[i - 1] { laps + 1 } else { 0 }

@@ -1,5 +1,7 @@
 import test_tabs { css, open_tab }
 import ./app
+import ./board { hoop_radius }
+import ./catalog
 import ./geometry { point }
 import ./wraps { spelled }
 
@@ -12,6 +14,18 @@ test "a thread is cut where it leaves a peg, and no stretch is lost" {
 test "each extra lap of a peg gets a wider ring" {
   expect coils(spelled("A+ B- B- B- A+ A+")) == [(1, 770), (1, 940), (0, 770)]
   expect coils([]).is_empty()
+}
+
+test "the widest ring clears the other pegs and the hoop, on every board" {
+  board = each(catalog.patterns + catalog.free_boards).board
+
+  // drawing.css gives a picture's rings a line of 180, and scales them by 1.3.
+  outer_edge = (max_coil_radius + 90) * 13 / 10
+  expect outer_edge < picture_margin
+  for peg in board.pegs {
+    expect distance(peg, point(0, 0)) + outer_edge < hoop_radius
+    expect board.pegs.all(other => other == peg or distance(peg, other) > outer_edge + head_radius)
+  }
 }
 
 const long_coil = "free-grid_73-100_279-33_157-72_204-86_75-99_169-56_169-100_220-82_291-99_86-94"
