@@ -29,16 +29,15 @@ fn pieces(points: [Point]) -> List<Text> {
   found
 }
 
-// A second lap of a peg would hide the first, so each gets a ring of its own, further out.
+// A second lap of a peg would hide the first, so each gets a wider ring, while there's room.
 fn coils(wraps: [Wrap]) -> List<(Int, Int)> {
   claim every (_, radius) in result { head_radius < radius <= max_coil_radius }
 
   var rings = List<(Int, Int)>(), laps = 0
   for i in 1..max(1, wraps.size) {
     laps = if wraps[i] == wraps[i - 1] { laps + 1 } else { 0 }
-    if laps > 0 {
-      rings.push((wraps[i].peg, corner_radius + laps * coil_spacing))
-    }
+    radius = corner_radius + laps * coil_spacing
+    if laps > 0 and radius <= max_coil_radius { rings.push((wraps[i].peg, radius)) }
   }
 
   rings
