@@ -55,6 +55,19 @@ test "a design can be opened, removed and put back, and its stars stay" {
   expect outcomes(tab) == ["Matched in 1 throw"]
 }
 
+test "an older design that's put back doesn't jump ahead of a newer one" {
+  tab = open_tab("/play/free-wheel")
+  throw(tab, 55, 20)
+  tab.click("Tie off")
+  tab.visit("/")
+  throw(tab, 55, 30)
+  tab.click("Gallery")
+  tab.click(css("li:last-child .tile"))
+  tab.click("Remove")
+  tab.click("Undo")
+  expect tab.texts(css(".tile strong")) == ["First Catch", "Wheel"]
+}
+
 test "a saved design that doesn't fit a board is left out, and the rest still show" {
   designs = [("star", 4), ("star", 5), ("star", -1), ("gone", 0)].map(
     ((id, peg)) => json.fill(
