@@ -1,6 +1,7 @@
 import json
 import test_tabs { BrowserTab, css, open_tab }
-import ./helpers { throw, yours }
+import ./catalog
+import ./helpers { random_throws, throw, yours }
 
 with test_tabs
 
@@ -66,6 +67,26 @@ test "an older design that's put back doesn't jump ahead of a newer one" {
   tab.click("Remove")
   tab.click("Undo")
   expect tab.texts(css(".tile strong")) == ["First Catch", "Wheel"]
+}
+
+test "removing any design and putting it back leaves the gallery as it was" {
+  count = each(1..=4)
+  weave = catalog.patterns[1].picture else panic("a pattern has a picture")
+  designs = List.filled_by(count, i => Design {
+    puzzle_id: "snail",
+    throws: random_throws(0, i + 1),
+    weave,
+  })
+
+  tab = open_tab("/gallery")
+  tab.store(:local, "gallery", json.fill(`{"designs": ?}`, designs))
+  before = outcomes(tab)
+  place = each(0..count)
+  tab.click(css("li:nth-child({place + 1}) .tile"))
+  tab.click("Remove")
+  expect outcomes(tab) == before[..place] + before[place + 1..]
+  tab.click("Undo")
+  expect outcomes(tab) == before
 }
 
 test "a saved design that doesn't fit a board is left out, and the rest still show" {
