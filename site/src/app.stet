@@ -17,7 +17,7 @@ claim before saved.keep(_, design) {
 claim never uses Gallery.keep except [saved.keep]
 
 // The only other way into the gallery is to put back what was just removed.
-claim before saved.put_back(design) { saved.remove(design) called }
+claim before saved.put_back(design, _) { saved.remove(design) called }
 claim never uses Gallery.add except [saved.keep, saved.put_back]
 
 // A draft is the player's own throws, until the browser has stored them as a design.

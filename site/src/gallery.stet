@@ -25,11 +25,14 @@ pub Gallery is Json
 
 pub fn Gallery.new() -> Gallery { Gallery {} }
 
-pub fn Gallery.add(edit self, design: Design) {
-  claim @designs == if (old @designs).has(design) { old @designs } else { [design] + old @designs }
+// If there are no longer enough designs to reach `place`, it goes last.
+pub fn Gallery.add(edit self, design: Design, place: Size = 0) {
+  spec before = old @designs
+  spec at = min(place, before.size)
+  claim @designs == if before.has(design) { before } else { before[..at] + [design] + before[at..] }
   claim identical(@fewest_throws, old @fewest_throws)
 
-  if not @designs.has(design) { @designs.insert(0, design) }
+  if not @designs.has(design) { @designs.insert(min(place, @designs.size), design) }
 }
 
 pub fn Gallery.remove(edit self, design: Design) {

@@ -24,8 +24,12 @@ fn exhibit(design: Design) -> Exhibit? {
 action remove(design: Design) {
   overlap if running
 
+  // Another tab may have removed it already.
+  place = saved.designs.find(design) else return
   saved.remove(design)
-  if await toasts.show_with_button("The design was removed.", "Undo") { saved.put_back(design) }
+  if await toasts.show_with_button("The design was removed.", "Undo") {
+    saved.put_back(design, place)
+  }
 }
 
 fn copy_link(take id: Text) {

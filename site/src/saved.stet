@@ -23,7 +23,7 @@ pub fn keep(puzzle: Puzzle, design: Design) -> Bool {
 
 pub fn remove(design: Design) { @kept.change(it => it.remove(design)) }
 
-pub fn put_back(design: Design) { @kept.change(it => it.add(design)) }
+pub fn put_back(design: Design, place: Size) { @kept.change(it => it.add(design, place: place)) }
 
 pub fn draft(id: Str) -> List<Throw> { drafts.find(@unfinished.value, id) }
 
