@@ -142,6 +142,13 @@ test "Space on a button presses it, and doesn't throw" {
   expect tally(tab)[0] == "0 par 1"
 }
 
+test "Space throws after a slider has set the aim" {
+  tab = open_tab("/")
+  tab.press_in("Power", "left")
+  tab.press("space")
+  expect tally(tab)[0] == "1 par 1"
+}
+
 test "Escape cancels a pull" {
   tab = open_tab("/")
   pull_down(tab)
