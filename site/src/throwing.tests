@@ -149,6 +149,17 @@ test "Space throws after a slider has set the aim" {
   expect tally(tab)[0] == "1 par 1"
 }
 
+test "Space throws once and Z undoes it, from anywhere that a throw is aimed" {
+  tab = open_tab("/")
+  tab.click("Turn sound off")
+  tab.focus(each(css("#play"), "Direction", "Power", "Throw"))
+  tab.press("space")
+  wait(3s)
+  expect tally(tab)[0] == "1 par 1"
+  tab.press("z")
+  expect tally(tab)[0] == "0 par 1"
+}
+
 test "Escape cancels a pull" {
   tab = open_tab("/")
   pull_down(tab)
