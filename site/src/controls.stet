@@ -41,6 +41,11 @@ fn keep_arrows(event: KeyEvent) {
   if event.key.starts_with("Arrow") { event.stop_propagation() }
 }
 
+// A button that has the focus is pressed by Space, in place of a throw.
+pub fn keep_space(event: KeyEvent) {
+  if event.key == " " and not event.target_is_self { event.stop_propagation() }
+}
+
 pub fn start_over(play: session) {
   throws = play.game.throws().size
   if throws >= throws_worth_asking_about and not play.is_kept {
@@ -84,7 +89,7 @@ pub view Controls(puzzle: Puzzle, play: session) {
       "Throw"
     </button>
   </div>
-  <div class="actions">
+  <div class="actions" on.keydown={keep_space(event)}>
     <button disabled={not play.can_undo} on.click={play.undo()}>
       <Icon name={icons.undo_2}/>"Undo"
     </button>

@@ -50,12 +50,7 @@ pub view Play(puzzle: Puzzle) {
       <Slingshot play={@play}/>
       <p class="caption" role="status">{@caption}</p>
     </div>
-    // Space presses whichever button has the focus.
-    <section
-      class="panel controls"
-      aria-label="Controls"
-      on.keydown={if event.key == " " and not event.target_is_self { event.stop_propagation() }}
-    >
+    <section class="panel controls" aria-label="Controls">
       <Tally puzzle={puzzle} play={@play}/>
       if @play.finished is some(design) {
         <Result puzzle={puzzle} design={design} play={@play}/>

@@ -1,6 +1,6 @@
 // What's said of a finished thread.
 import icons { Icon }
-import ./controls { start_over }
+import ./controls { keep_space, start_over }
 import ./gallery { Design }
 import ./puzzle { Puzzle, max_stars }
 import ./saved
@@ -28,7 +28,7 @@ pub view Stars(count: Int) {
 pub view Result(puzzle: Puzzle, design: Design, play: session) {
   is_match = design.matches(puzzle)
 
-  <div class="result">
+  <div class="result" on.keydown={keep_space(event)}>
     if is_match { <Stars count={puzzle.stars(design.throws.size)}/> }
     <h2>
       if is_match { "That's the picture!" } else { "A design of your own" }

@@ -140,6 +140,13 @@ test "Space on a button presses it, and doesn't throw" {
   wait(3s)
   tab.press_in("Undo", "space")
   expect tally(tab)[0] == "0 par 1"
+  throw(tab, 55, 30)
+  tab.press_in("Weave on", "space")
+  expect tally(tab)[0] == "1 par 1" and tab.is_visible("Throw")
+
+  // That button has gone, so Space throws again.
+  tab.press("space")
+  expect tally(tab)[0] == "2 par 1"
 }
 
 test "Space throws after a slider has set the aim" {
