@@ -167,6 +167,14 @@ test "Space throws once and Z undoes it, from anywhere that a throw is aimed" {
   expect tally(tab)[0] == "0 par 1"
 }
 
+test "Z that's held a moment too long takes back just one throw" {
+  tab = open_tab("/")
+  for _ in 0..4 { throw(tab, 60, 1) }
+  tab.key_down("z")
+  for _ in 0..3 { tab.key_repeat("z") }
+  expect tally(tab)[0] == "3 par 1"
+}
+
 test "Escape cancels a pull" {
   tab = open_tab("/")
   pull_down(tab)
