@@ -1,6 +1,7 @@
 import test_tabs { BrowserTab, css, open_blank_tab, open_tab, wait }
 import ./app
 import ./helpers { aim, puck, tally, throw }
+import ./keys
 
 with test_tabs
 
@@ -173,6 +174,18 @@ test "Z that's held a moment too long takes back just one throw" {
   tab.key_down("z")
   for _ in 0..3 { tab.key_repeat("z") }
   expect tally(tab)[0] == "3 par 1"
+}
+
+test "no key changes the thread by repeating" {
+  key = each(keys.commands).keys
+  tab = open_tab("/play/free-ring")
+  for _ in 0..2 { throw(tab, 60, 5) }
+  tab.focus(css("#play"))
+  tab.key_down(key)
+  wait(4s)
+  pressed_once = (tally(tab), puck(tab))
+  tab.key_repeat(key)
+  expect (tally(tab), puck(tab)) == pressed_once
 }
 
 test "Escape cancels a pull" {
