@@ -36,7 +36,7 @@ pub view Play(puzzle: Puzzle) {
     match order {
       :nudge(degrees, power) => @play.set_aim(nudged(@play.aim, degrees, power))
       :throw => if not event.repeat { @play.launch() }
-      :undo => if @play.can_undo { @play.undo() }
+      :undo => if @play.can_undo and not event.repeat { @play.undo() }
       :cancel => @play.cancel_pull()
     }
   }
