@@ -31,6 +31,13 @@ spec fn Bench.keeps_games_apart(self, earlier: Bench) -> Bool {
 pub fn Bench.throw(edit self, throw: Throw) {
   claim @keeps_games_apart(old self)
 
+  spec before = (old self).own()
+  claim if @is_showing() or before.is_moving() {
+    identical(@own(), before)
+  } else {
+    @own().throws() == before.throws() + [throw] and @own().thread == before.thread
+  }
+
   if not @is_showing() { @game.throw(throw) }
 }
 
@@ -43,13 +50,16 @@ pub fn Bench.show_throw(edit self, throw: Throw) {
 
 // Moves the puck on by one tick, and returns whether it bounced.
 pub fn Bench.tick(edit self) -> Bool {
-  claim @keeps_games_apart(old self)
+  claim @keeps_games_apart(old self) and @own().throws() == (old self).own().throws()
 
   @game.tick()
 }
 
 pub fn Bench.undo(edit self) -> Throw? {
   claim @keeps_games_apart(old self)
+
+  spec before = (old self).own().throws()
+  claim @is_showing() or @own().throws() == before[..max(0, before.size - 1)]
 
   @game.undo()
 }

@@ -2,12 +2,16 @@
 import ./board { Board }
 import ./geometry { Coordinate, Point, distance, point }
 import ./pegs { Wrap, corner_radius }
+import ./strand { peg_radius }
 import ./vector { Vector }
 import ./weave { Weave }
 import ./wraps { describe, letter }
 
-// A peg is drawn a little smaller than the rules take it to be, to allow for the thread's width.
+// A peg is drawn a little smaller than the rules take it to be, to allow for the thread's width,
+// which drawing.css sets to 140.
 const head_radius = 510
+claim head_radius + 140 / 2 <= peg_radius
+
 const coil_spacing = 170
 const picture_margin = 1900
 

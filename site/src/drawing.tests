@@ -1,5 +1,4 @@
 import test_tabs { css, open_tab }
-import ./app
 import ./board { hoop_radius }
 import ./catalog
 import ./geometry { point }

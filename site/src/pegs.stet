@@ -34,6 +34,9 @@ spec fn is_corner(peg: Point, spot: Point) -> Bool {
 
 // A peg holds a bend if it touches it, and is on the inside of the turn.
 pub fn holds(peg: Point, before: Point, bend: Point, after: Point, direction: Direction) -> Bool {
+  // The thread's claims rely on this function, so they alone would let a far peg count as wrapped.
+  claim if result { squared_distance(peg, bend) <= 600 * 600 }
+
   turn = if direction == :clockwise { 1 } else { -1 }
   squared_distance(peg, bend) <= corner_radius * corner_radius
     and side(before, bend, after) == turn
