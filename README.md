@@ -9,6 +9,15 @@ It's a web page of HTML and SVG, written in Stet. Stet's pages are experimental,
     stet prove
     stet release        # writes site/dist; the host has to answer every path with index.html
 
+## Questions for the owner
+
+- Should a second wrap need a full 360°? It now counts up to 22.7° early, so Twice Round can be matched with less than one whole turn. Changing that would change the pictures of some shared links.
+- Should a thread that only touches a peg be a wrap? It now has to bend, and any bend will do. So the middle peg of a straight row isn't listed, and a bend too slight to see is.
+- Should a design be opened again from the gallery, to weave on? That now works only until the player leaves the board.
+- Should a design of over 200 throws be shared, or say why it can't be? It now just has no button.
+- Is it worth changing the saved format for either of these? A browser that's killed can lose its last minute of saves. And the gallery replays the link of each design that was made on a challenge, whenever it opens or changes: ten of 40 throws take under a second, and ten of 200 take 4 to 9.
+- Should the page say when the saved gallery can't be read? It now shows as empty, and the next save moves the old text to the key `gallery.unread`.
+
 ## How to play
 
 - Pull back anywhere on the cloth, and let go. Or use the sliders, or the arrow keys and Space.
@@ -24,6 +33,10 @@ The brief left these open:
 - The thread and the puck pass freely over the thread and its knot.
 - A match earns three stars within par, two within twice par, and otherwise one.
 - Designs, stars and unfinished threads are kept in the browser. Removing a design leaves its stars. A design of over 200 throws can't be shared.
+- A throw is saved as it's made. If it ends in a match while the player is away, it waits for **Tie off**.
+- A board has one unfinished thread, which all of a browser's tabs share. A throw from a tab that's out of date is dropped.
+- If the browser can't store a design, the page says so, and the thread stays on its board.
+- Each extra lap of a peg is drawn as a ring, up to four rings.
 
 ## The rules, and how they're kept
 
@@ -32,7 +45,7 @@ The thread lies on whole-number coordinates, and goes round a peg by the corners
 **The thread never passes through a peg.**
 
 - Proved: no part of a thread is ever inside a peg. At every tick of a throw, it keeps to its side of each peg, and goes round it just as often as the puck takes it round. Each of the three ways to move it is checked on every call, and refused exactly when it would sweep over a peg.
-- Only tested: that proof takes one peg at a time. That the thread goes round several in the same order as the puck did is tested, by real throws on every board.
+- Only tested: that proof takes one peg at a time. That the thread goes round several in the same order as the puck did is tested, by real throws on every board. So is what's drawn, except that a coil's rings are proved to stay near their own peg.
 
 **It never grows longer, and it lets the puck go wherever it can.**
 
@@ -43,7 +56,7 @@ The thread lies on whole-number coordinates, and goes round a peg by the corners
 **A match depends on the exact list of wraps, and an unwound wrap disappears.**
 
 - Proved: a list of wraps is judged a match exactly when it equals the picture's. Every bend is held by a peg on the inside of its turn. The list has just the pegs and directions that hold the thread now, in order. A coiled peg is listed once for 1 to 16 bends in a row, twice for 17 to 32, and so on.
-- Only tested: that the 17th bend is at the corner where the thread met the peg, less than 22.7° before a full turn. That going back the same way unwinds everything, and that the page judges the thread when the puck stops.
+- Only tested: that the 17th bend is at the corner where the thread met the peg, less than 22.7° before a full turn. Which way round is called clockwise. That going back the same way unwinds everything, and that the page judges the thread when the puck stops.
 
 **A best result is one that was earned.**
 
@@ -56,6 +69,13 @@ The thread lies on whole-number coordinates, and goes round a peg by the corners
 - Proved: no throw, tick or undo during Show me touches the player's game, and Stop gives it back as it was. The solution's throws are never saved as the player's unfinished thread.
 - Only tested: that each button and key does what it says, that the gallery reaches the browser's storage, and that replaying a design's throws makes its thread. The claims about handlers rely on Stet's experimental model of a page.
 
+**Nothing that a player weaves is lost.**
+
+- Proved: a throw adds just itself to the player's throws, a tick leaves them as they are, and an undo takes back just the last.
+- Proved, for every handler and task: what's saved as an unfinished thread is the player's throws. It's otherwise emptied only after keeping a design has reported success.
+- Proved: a save replaces an unfinished thread exactly when it's the one that the tab says it last saw, and leaves other boards' alone.
+- Only tested: that keeping a design reports full storage, that every change is saved under its own board, that a tab knows what it last saw and follows the others, and that nothing else clears the board.
+
 **A link or an unfinished thread always makes the same thread.**
 
 - Only tested: replay.tests records what five links and a saved draft make, and a checksum of 360 throws on each board. The checksums are of native code, and `stet test --js site/src/replay.tests` tries them as JavaScript.
@@ -66,7 +86,7 @@ Everything else is only tested: the swings and bounces, that every pattern can b
 
 ## The code
 
-In site/src, the rules build up through `geometry`, `strand`, `pegs`, `thread`, `flight`, `game` and `bench`. `sides` defines a thread's side of a peg for the claims, `wraps` compares lists, `weave` draws a thread from its list, and `catalog` has the boards. `session` and `saved` hold the state, and `play` is the main screen.
+In site/src, the rules build up through `geometry`, `strand`, `pegs`, `thread`, `flight`, `game` and `bench`. `sides` defines a thread's side of a peg for the claims, `wraps` compares lists, `weave` draws a thread from its list, and `catalog` has the boards. `gallery` and `drafts` say how what's saved may change, `session` and `saved` hold the state, and `play` is the main screen.
 
 solver/solver.stet finds the solutions that set par. Solutions, unfinished threads and shared links are all lists of throws, so a change to `flight`, to the thread or to a board changes what they make. replay.tests then fails, and says what to do.
 
