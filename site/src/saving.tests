@@ -4,7 +4,7 @@ import random
 import test_tabs { BrowserTab, css, open_tab, wait }
 import ./app
 import ./flight { Throw }
-import ./helpers { caption, random_throws, tally, throw }
+import ./helpers { caption, puck, random_throws, tally, throw }
 
 with test_tabs
 
@@ -58,6 +58,18 @@ test "a tab that was left open on a board doesn't erase what another has woven t
   expect tally(open_tab("/play/snail"))[0] == "4 par 1"
   throw(idle, 159, 3)
   expect tally(open_tab("/play/snail"))[0] == "5 par 1"
+}
+
+test "a throw in a second tab, while the first one's puck is moving, comes after it" {
+  first = open_tab("/play/star")
+  second = open_tab("/play/star")
+  first.click("Turn sound off")
+  first.click("Throw")
+  wait(300ms)
+  second.click("Throw")
+  wait(3s)
+  expect tally(first)[0] == "2 par 10" and tally(second) == tally(first)
+  expect puck(second) == puck(first)
 }
 
 test "a tab that slept through another's throws takes them up, in place of saving over them" {
