@@ -15,7 +15,7 @@ It's a web page of HTML and SVG, written in Stet. Stet's pages are experimental,
 - Should a thread that only touches a peg be a wrap? It now has to bend, and any bend will do. So the middle peg of a straight row isn't listed, and a bend too slight to see is.
 - Should a design be opened again from the gallery, to weave on? That now works only until the player leaves the board.
 - Should a design of over 200 throws be shared, or say why it can't be? It now just has no button.
-- Is it worth changing the saved format for either of these? A browser that's killed can lose its last minute of saves. And the gallery replays the link of each design that was made on a challenge, whenever it opens or changes: ten of 40 throws take under a second, and ten of 200 take 4 to 9.
+- Is it worth changing the saved format for either of these? A browser that's killed can lose its last minute of saves. And the gallery replays the link of each design that was made on a challenge, whenever it opens or changes: ten of 40 throws take about a second, and ten of 200 take 4 to 11.
 - Should the page say when the saved gallery can't be read? It now shows as empty, and the next save moves the old text to the key `gallery.unread`.
 
 ## How to play
