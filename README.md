@@ -9,15 +9,6 @@ It's a web page of HTML and SVG, written in Stet. Stet's pages are experimental,
     stet prove
     stet release        # writes site/dist; the host has to answer every path with index.html
 
-## Questions for the owner
-
-- Should a second wrap need a full 360°? It now counts up to 22.7° early, so Twice Round can be matched with less than one whole turn. Changing that would change the pictures of some shared links.
-- Should a thread that only touches a peg be a wrap? It now has to bend, and any bend will do. So the middle peg of a straight row isn't listed, and a bend too slight to see is.
-- Should a design be opened again from the gallery, to weave on? That now works only until the player leaves the board.
-- Should a design of over 200 throws be shared, or say why it can't be? It now just has no button.
-- Is it worth changing the saved format for either of these? A browser that's killed can lose its last minute of saves. And the gallery replays the link of each design that was made on a challenge, whenever it opens or changes: ten of 40 throws take about a second, and ten of 200 take 4 to 11.
-- Should the page say when the saved gallery can't be read? It now shows as empty, and the next save moves the old text to the key `gallery.unread`.
-
 ## How to play
 
 - Pull back anywhere on the cloth, and let go. Or use the sliders, or the arrow keys and Space.
@@ -27,13 +18,16 @@ It's a web page of HTML and SVG, written in Stet. Stet's pages are experimental,
 
 The brief left these open:
 
-- Any bend at a peg is a wrap, however slight.
+- A wrap needs a bend, and any bend will do. So the middle peg of a straight row isn't listed, and a bend too slight to see is.
 - The thread goes round a peg by 16 corners, and another wrap begins each time that it bends again at the corner where it met the peg. That's its 17th bend in a row there, its 33rd, and so on. This comes before the thread has turned by a full 360°, by as much as its first bend there falls short of a whole corner. So it's less than 22.7° early, and never late.
 - Where the puck ends up doesn't affect a match, and a match that it only passes through doesn't count.
 - The thread and the puck pass freely over the thread and its knot.
 - A match earns three stars within par, two within twice par, and otherwise one.
 - Designs, stars and unfinished threads are kept in the browser. Removing a design leaves its stars. A design of over 200 throws can't be shared.
+- A design isn't reopened from the gallery. **Weave on** works only until the player leaves the board.
+- Stored stars aren't checked, so a player can edit their own.
 - A throw is saved as it's made. If it ends in a match while the player is away, it waits for **Tie off**.
+- A browser that's killed may lose its last minute of saves.
 - A board has one unfinished thread, which all of a browser's tabs share. A throw from a tab that's out of date is dropped.
 - If the browser can't store a design, the page says so, and the thread stays on its board.
 - Each extra lap of a peg is drawn as a ring, up to four rings.
