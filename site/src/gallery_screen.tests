@@ -127,3 +127,31 @@ test "best results that the first version saved still earn their stars" {
   expect tab.attribute(css("a[href='/play/snail'] .stars"), "aria-label") == "2 of 3 stars"
   expect tab.count(css(".earned")) == 2
 }
+
+fn longest_link(n: Int) -> Text {
+  "free-grid_" + List.filled_by(200, i => "{(n + 97 * i) % 360}-80").join("_")
+}
+
+// The page's clock stands still while it works, so it's the time limit that judges this. Replaying
+// each link once fits it many times over, and replaying them all at every step is far beyond it.
+test "ten designs from the longest links are quick to show, open, remove and put back" {
+  set_time_limit(120s)
+  tab = open_tab("/")
+  for n in 0..10 {
+    tab.visit("/play/{longest_link(n)}")
+    throw(tab, 60, 50)
+    tab.click("Tie off")
+  }
+
+  tab.click("Gallery")
+  shown = outcomes(tab)
+  expect shown.size == 10
+  for _ in 0..20 {
+    tab.reload()
+    tab.click(css("li:first-child .tile"))
+    tab.click("Remove")
+    expect outcomes(tab) == shown[1..]
+    tab.click("Undo")
+    expect outcomes(tab) == shown
+  }
+}
