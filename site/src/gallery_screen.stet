@@ -6,6 +6,7 @@ import widgets/toasts
 import ./brief { Comparison }
 import ./challenge
 import ./drawing { Picture }
+import ./flight { Flight }
 import ./gallery { Design }
 import ./layout { Layout }
 import ./puzzle { Puzzle }
@@ -42,6 +43,9 @@ fn copy_link(take id: Text) {
 }
 
 view GalleryScreen() at "/gallery" in Layout {
+  // Replaying throws is slow, so nothing that this screen draws or does may move a puck.
+  claim never uses Flight.tick
+
   var opened: Exhibit? = none
   live exhibits = saved.designs.filter_map(exhibit)
 
