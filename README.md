@@ -30,6 +30,7 @@ The brief left these open:
 - A browser that's killed may lose its last minute of saves.
 - A board has one unfinished thread, which all of a browser's tabs share. A throw from a tab that's out of date is dropped.
 - If the browser can't store a design, the page says so, and the thread stays on its board.
+- A challenge's picture is saved with a design that's made on it, under the key `pictures`. The gallery makes any that are missing, so it can be slow once, and for as long as nothing can be saved.
 - Each extra lap of a peg is drawn as a ring, up to four rings.
 
 ## The rules, and how they're kept
@@ -70,6 +71,12 @@ The thread lies on whole-number coordinates, and goes round a peg by the corners
 - Proved: a save replaces an unfinished thread exactly when it's the one that the tab says it last saw, and leaves other boards' alone.
 - Only tested: that keeping a design reports full storage, that every change is saved under its own board, that a tab knows what it last saw and follows the others, and that nothing else clears the board.
 
+**The gallery says of a challenge's design just what its board says, without replaying the link.**
+
+- Proved: if the saved pictures are the ones that their links make, then once the missing ones are made, the gallery finds the very puzzle that each design's link opens. They stay right when some are dropped, or one is taken from its link's puzzle. Nothing checks a picture that was edited in storage, except that it fits its board.
+- Checked by the compiler: away from a board's screen, throws are replayed only to make pictures. It's proved that a picture isn't made if there's one that can be used.
+- Only tested: that the page gives those rules the right puzzles and designs, that the pictures reach storage, and that the gallery is quick.
+
 **A link or an unfinished thread always makes the same thread.**
 
 - Only tested: replay.tests records what five links and a saved draft make, and a checksum of 360 throws on each board. The checksums are of native code, and `stet test --js site/src/replay.tests` tries them as JavaScript.
@@ -80,7 +87,7 @@ Everything else is only tested: the swings and bounces, that every pattern can b
 
 ## The code
 
-In site/src, the rules build up through `geometry`, `strand`, `pegs`, `thread`, `flight`, `game` and `bench`. `sides` defines a thread's side of a peg for the claims, `wraps` compares lists, `weave` draws a thread from its list, and `catalog` has the boards. `gallery` and `drafts` say how what's saved may change, `session` and `saved` hold the state, and `play` is the main screen.
+In site/src, the rules build up through `geometry`, `strand`, `pegs`, `thread`, `flight`, `game` and `bench`. `sides` defines a thread's side of a peg for the claims, `wraps` compares lists, `weave` draws a thread from its list, and `catalog` has the boards. `gallery`, `drafts` and `pictures` say how what's saved may change, `session` and `saved` hold the state, and `play` is the main screen.
 
 solver/solver.stet finds the solutions that set par. Solutions, unfinished threads and shared links are all lists of throws, so a change to `flight`, to the thread or to a board changes what they make. replay.tests then fails, and says what to do.
 

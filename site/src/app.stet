@@ -1,6 +1,7 @@
 import ./bench { Bench }
 import ./catalog
 import ./challenge
+import ./flight { Flight }
 import ./gallery { Gallery }
 import ./gallery_screen
 import ./layout { Layout, NotFound }
@@ -30,6 +31,9 @@ claim before saved.set_draft(_, _, throws) {
 claim before Bench.new(_, throws) {
   throws.is_empty() or any saved.draft(_) returned own { own == throws }
 }
+
+// Replaying throws is slow, so away from a board it's only done for a picture that's missing.
+claim never uses Flight.tick except [Home, Chosen, saved.fill_pictures]
 
 view Home() at "/" in Layout {
   // This is chosen once, so that the board stays when its pattern has been matched.

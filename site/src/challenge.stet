@@ -17,13 +17,23 @@ pub fn id_for(design: Design) -> Text? {
 }
 
 // Finds a board from the catalog, or a challenge on one.
-pub fn find_puzzle(id: Str) -> Puzzle? {
+pub fn find_puzzle(id: Str) -> Puzzle? { puzzle_with(id, replay(id)) }
+
+// The picture that a challenge's throws make. For the longest links, this can take a second.
+pub fn replay(id: Str) -> Weave? {
+  (board_id, written) = id.cut('_')
+  base = try catalog.find(board_id)
+  Weave.of(Game(base.board, throws: try parse_throws(try written)).thread)
+}
+
+// Finds the puzzle without a replay, given what one would make.
+pub fn puzzle_with(id: Str, replayed: read Weave?) -> Puzzle? {
   (board_id, rest) = id.cut('_')
   base = try catalog.find(board_id)
   written = rest else return base
   solution = try parse_throws(written)
-  picture = Weave.of(Game(base.board, throws: solution).thread)
-  if picture.wraps.is_empty() { return none }
+  picture = try replayed
+  if picture.wraps.is_empty() or not picture.fits(base.board) { return none }
   tip = "Someone wove this in {solution.size.with_noun("throw")}. Can you match it?"
   Puzzle { ..base, id, name: "A Challenge", tip, picture, solution }
 }

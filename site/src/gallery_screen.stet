@@ -6,7 +6,6 @@ import widgets/toasts
 import ./brief { Comparison }
 import ./challenge
 import ./drawing { Picture }
-import ./flight { Flight }
 import ./gallery { Design }
 import ./layout { Layout }
 import ./puzzle { Puzzle }
@@ -17,19 +16,19 @@ data Exhibit { design: Design, puzzle: Puzzle }
 
 // A design that was saved by another version of the page may name a board or a peg that isn't here.
 fn exhibit(design: Design) -> Exhibit? {
-  puzzle = try challenge.find_puzzle(design.puzzle_id)
-  if not design.weave.wraps.all(wrap => 0 <= wrap.peg < puzzle.board.pegs.size) { return none }
+  puzzle = try saved.find_puzzle(design.puzzle_id)
+  if not design.weave.fits(puzzle.board) { return none }
   Exhibit { design, puzzle }
 }
 
-action remove(design: Design) {
+action remove(design: Design, puzzle: Puzzle) {
   overlap if running
 
   // Another tab may have removed it already.
   place = saved.designs.find(design) else return
   saved.remove(design)
   if await toasts.show_with_button("The design was removed.", "Undo") {
-    saved.put_back(design, place)
+    saved.put_back(design, place, puzzle)
   }
 }
 
@@ -43,11 +42,15 @@ fn copy_link(take id: Text) {
 }
 
 view GalleryScreen() at "/gallery" in Layout {
-  // Replaying throws is slow, so nothing that this screen draws or does may move a puck.
-  claim never uses Flight.tick
-
   var opened: Exhibit? = none
   live exhibits = saved.designs.filter_map(exhibit)
+
+  // A view's tasks start before it's drawn, so no design is ever missing for want of a picture.
+  task fill_pictures {
+    restart on saved.designs, saved.known_pictures
+
+    saved.fill_pictures()
+  }
 
   <title>"Gallery · Thread Around the Dots"</title>
   <main class="shelf gallery" tabindex="-1">
@@ -94,7 +97,7 @@ view CloseUp(shown: Exhibit, on.close) {
       <footer>
         <button
           on.click={
-            remove(design)
+            remove(design, puzzle)
             on.close()
           }
         >

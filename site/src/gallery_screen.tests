@@ -1,7 +1,8 @@
 import json
-import test_tabs { BrowserTab, css, open_tab }
+import test_tabs { BrowserTab, css, open_blank_tab, open_tab }
 import ./catalog
 import ./helpers { random_throws, throw, yours }
+import ./pictures { Pictures }
 
 with test_tabs
 
@@ -128,30 +129,130 @@ test "best results that the first version saved still earn their stars" {
   expect tab.count(css(".earned")) == 2
 }
 
+// This is the text that the page saved for `weave_on_a_challenge`, before it saved any pictures.
+const old_gallery = `{"designs":[{"puzzle_id":"snail_159-50","throws":[{"bearing":159,"power":20}],`
+  + `"weave":{"wraps":[{"peg":0,"direction":"clockwise"}],"end":{"x":6706,"y":1834}}},`
+  + `{"puzzle_id":"snail_159-50","throws":[{"bearing":159,"power":3},{"bearing":159,"power":55}],`
+  + `"weave":{"wraps":[{"peg":0,"direction":"clockwise"},{"peg":1,"direction":"clockwise"}],`
+  + `"end":{"x":-5348,"y":7211}}}],"fewest_throws":{"snail_159-50":2}}`
+
+fn weave_on_a_challenge() -> BrowserTab {
+  tab = open_tab("/play/snail_159-50")
+  for power in [3, 55] { throw(tab, 159, power) }
+  tab.click("Start over")
+  throw(tab, 159, 20)
+  tab.click("Tie off")
+  tab
+}
+
+fn expect_both_challenge_designs(tab: BrowserTab) {
+  expect tab.texts(css(".tile strong")) == ["A Challenge", "A Challenge"]
+  expect outcomes(tab) == ["No match: it stops before B clockwise", "Matched in 2 throws"]
+  expect tab.count(css(".stars")) == 1 and tab.count(css("li:last-child .earned")) == 2
+  tab.click(css("li:first-child .tile"))
+  expect wanted(tab) == ["A clockwise", "B clockwise"]
+  tab.click("Challenge a friend")
+  expect (tab.copied() else "").ends_with("/play/snail_159-20")
+  tab.click("Close")
+}
+
+fn wanted(tab: BrowserTab) -> List<Text> { tab.texts(css("[aria-label=Wanted] li")) }
+
+fn pictured_links(tab: BrowserTab) -> List<Text> {
+  json.decode<Pictures>(tab.stored(:local, "pictures") else `{}`).keys()
+}
+
+test "designs made on a challenge are judged by its picture, in another tab and after a reload" {
+  watching = open_tab("/gallery")
+  _ = weave_on_a_challenge()
+  expect_both_challenge_designs(watching)
+  watching.reload()
+  expect_both_challenge_designs(watching)
+}
+
+test "a gallery that was saved without pictures opens whole, even if storage is full" {
+  tab = open_blank_tab()
+  tab.store(:local, "gallery", old_gallery)
+  tab.set_storage_full(each(false, true))
+  tab.visit("/gallery")
+  expect_both_challenge_designs(tab)
+  expect not tab.has_text(css("body"), "couldn't")
+
+  tab.set_storage_full(false)
+  tab.click("Patterns")
+  tab.click("Gallery")
+  expect pictured_links(tab) == ["snail_159-50"] and tab.stored(:local, "gallery") == old_gallery
+
+  tab.visit("/play/snail_159-50")
+  throw(tab, 159, 20)
+  tab.click("Tie off")
+  tab.visit("/gallery")
+  expect_both_challenge_designs(tab)
+}
+
+test "a picture that's lost or can't be used is made again" {
+  tab = open_tab("/gallery")
+  tab.store(:local, "gallery", old_gallery)
+  made = tab.stored(:local, "pictures") else panic("the gallery saves its pictures")
+  damaged: List<Text?> = [none, made.first_bytes(30), made.replace(`"peg":1`, `"peg":999`)]
+  tab.store(:local, "pictures", each(damaged))
+  expect_both_challenge_designs(tab)
+
+  // An open tab takes text that it can't read for a newer page's, and won't save over it.
+  tab.reload()
+  expect tab.stored(:local, "pictures") == made
+}
+
+test "a challenge's picture is saved for just as long as a design needs it" {
+  tab = weave_on_a_challenge()
+  for _ in 0..2 {
+    expect pictured_links(tab) == ["snail_159-50"]
+    tab.visit("/gallery")
+    tab.click(css("li:first-child .tile"))
+    tab.click("Remove")
+  }
+
+  tab.click("Patterns")
+  expect pictured_links(tab).is_empty()
+  tab.click("Undo")
+  expect pictured_links(tab) == ["snail_159-50"]
+}
+
 fn longest_link(n: Int) -> Text {
   "free-grid_" + List.filled_by(200, i => "{(n + 97 * i) % 360}-80").join("_")
 }
 
 // The page's clock stands still while it works, so it's the time limit that judges this. Replaying
-// each link once fits it many times over, and replaying them all at every step is far beyond it.
+// each link twice fits it easily, and replaying them all at every step is far beyond it.
 test "ten designs from the longest links are quick to show, open, remove and put back" {
-  set_time_limit(120s)
+  set_time_limit(300s)
   tab = open_tab("/")
+  var on_boards = List<(List<Text>, Text)>()
   for n in 0..10 {
     tab.visit("/play/{longest_link(n)}")
     throw(tab, 60, 50)
     tab.click("Tie off")
+    on_boards.insert(0, (wanted(tab), tab.texts(css(".result p"))[0]))
   }
 
   tab.click("Gallery")
   shown = outcomes(tab)
   expect shown.size == 10
-  for _ in 0..20 {
+  for was_saved_without_pictures in [false, true] {
+    if was_saved_without_pictures {
+      tab.store(:local, "pictures", none, is_heard: false)
+      tab.reload()
+    }
+
+    expect pictured_links(tab).size == 10
     tab.reload()
-    tab.click(css("li:first-child .tile"))
-    tab.click("Remove")
-    expect outcomes(tab) == shown[1..]
-    tab.click("Undo")
-    expect outcomes(tab) == shown
+    for place in 0..10 {
+      tab.click(css("li:nth-child({place + 1}) .tile"))
+      expect (wanted(tab), "{shown[place]}.") == on_boards[place]
+      tab.click("Remove")
+      expect outcomes(tab) == shown[..place] + shown[place + 1..]
+      tab.click("Undo")
+      expect outcomes(tab) == shown
+    }
   }
 }

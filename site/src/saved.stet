@@ -4,12 +4,17 @@ import ./catalog
 import ./drafts { Drafts }
 import ./flight { Throw }
 import ./gallery { Design, Gallery }
+import ./pictures { Pictures }
 import ./puzzle { Puzzle }
 
 live kept = storage.slot("gallery", Gallery())
 live unfinished = storage.slot("drafts", Drafts())
 
+// These only save time, so the player isn't told if they can't be stored.
+live replayed = storage.slot("pictures", Pictures(), shows_notice: false)
+
 pub live designs = @kept.value.designs
+pub live known_pictures = @replayed.value
 
 pub fn stars(puzzle: Puzzle) -> Int { @kept.value.stars(puzzle) }
 
@@ -17,13 +22,36 @@ pub fn stars(puzzle: Puzzle) -> Int { @kept.value.stars(puzzle) }
 pub fn keep(puzzle: Puzzle, design: Design) -> Bool {
   proved require design.puzzle_id == puzzle.id
 
+  change_pictures(it => pictures.add(edit it, puzzle))
   @kept.change(it => it.keep(puzzle, design))
   not @kept.has_failed
 }
 
-pub fn remove(design: Design) { @kept.change(it => it.remove(design)) }
+pub fn remove(design: Design) {
+  @kept.change(it => it.remove(design))
+  left = @designs
+  change_pictures(it => pictures.prune(edit it, left))
+}
 
-pub fn put_back(design: Design, place: Size) { @kept.change(it => it.add(design, place: place)) }
+pub fn put_back(design: Design, place: Size, puzzle: Puzzle) {
+  change_pictures(it => pictures.add(edit it, puzzle))
+  @kept.change(it => it.add(design, place: place))
+}
+
+// A challenge is found only once its picture is known, which `fill_pictures` sees to.
+pub fn find_puzzle(id: Str) -> Puzzle? { pictures.find_puzzle(@known_pictures, id) }
+
+pub fn fill_pictures() {
+  shown = @designs
+  change_pictures(it => pictures.fill(edit it, shown))
+}
+
+// If two tabs save at once, the picture that's lost is made again when it's needed.
+fn change_pictures(change: fn(edit Pictures)) {
+  var changed = copy @known_pictures
+  change(edit changed)
+  if changed != @known_pictures or @replayed.has_failed { @replayed.set(changed) }
+}
 
 pub fn draft(id: Str) -> List<Throw> { drafts.find(@unfinished.value, id) }
 

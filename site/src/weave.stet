@@ -10,6 +10,11 @@ pub data Weave is Json { wraps: List<Wrap>, end: Point }
 
 pub fn Weave.of(thread: Thread) -> Weave { Weave { wraps: thread.wraps(), end: thread.puck() } }
 
+// One that was saved by another version of the page may name a peg that isn't there.
+pub fn Weave.fits(self, board: Board) -> Bool {
+  @wraps.all(wrap => 0 <= wrap.peg < board.pegs.size)
+}
+
 // Something that the thread goes round, with its corners in the order that it passes them. The knot
 // and the end are stops with one corner.
 data Stop { corners: List<Point>, extra_laps: Int = 0 }
