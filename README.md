@@ -30,7 +30,7 @@ The brief left these open:
 - A browser that's killed may lose its last minute of saves.
 - A board has one unfinished thread, which all of a browser's tabs share. A throw from a tab that's out of date is dropped.
 - If the browser can't store a design, the page says so, and the thread stays on its board.
-- A challenge's picture is saved with a design that's made on it, under the key `pictures`. The gallery makes any that are missing, so it can be slow once, and for as long as nothing can be saved.
+- A challenge's picture is saved with a design that's made on it, under the key `pictures`. The gallery makes any that are missing, so it can be slow once, and for as long as nothing can be saved. Pictures give up their room to a design or a throw that needs it.
 - Each extra lap of a peg is drawn as a ring, up to four rings.
 
 ## The rules, and how they're kept
@@ -75,7 +75,7 @@ The thread lies on whole-number coordinates, and goes round a peg by the corners
 
 - Proved: if the saved pictures are the ones that their links make, then once the missing ones are made, the gallery finds the very puzzle that each design's link opens. They stay right when some are dropped, or one is taken from its link's puzzle. Nothing checks a picture that was edited in storage, except that it fits its board.
 - Checked by the compiler: away from a board's screen, throws are replayed only to make pictures. It's proved that a picture isn't made if there's one that can be used.
-- Only tested: that the page gives those rules the right puzzles and designs, that the pictures reach storage, and that the gallery is quick.
+- Only tested: that the page gives those rules the right puzzles and designs, that the pictures reach storage and give up their room, and that the gallery is quick.
 
 **A link or an unfinished thread always makes the same thread.**
 

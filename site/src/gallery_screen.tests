@@ -1,7 +1,7 @@
 import json
 import test_tabs { BrowserTab, css, open_blank_tab, open_tab }
 import ./catalog
-import ./helpers { random_throws, throw, yours }
+import ./helpers { old_gallery, random_throws, throw, yours }
 import ./pictures { Pictures }
 
 with test_tabs
@@ -128,13 +128,6 @@ test "best results that the first version saved still earn their stars" {
   expect tab.attribute(css("a[href='/play/snail'] .stars"), "aria-label") == "2 of 3 stars"
   expect tab.count(css(".earned")) == 2
 }
-
-// This is the text that the page saved for `weave_on_a_challenge`, before it saved any pictures.
-const old_gallery = `{"designs":[{"puzzle_id":"snail_159-50","throws":[{"bearing":159,"power":20}],`
-  + `"weave":{"wraps":[{"peg":0,"direction":"clockwise"}],"end":{"x":6706,"y":1834}}},`
-  + `{"puzzle_id":"snail_159-50","throws":[{"bearing":159,"power":3},{"bearing":159,"power":55}],`
-  + `"weave":{"wraps":[{"peg":0,"direction":"clockwise"},{"peg":1,"direction":"clockwise"}],`
-  + `"end":{"x":-5348,"y":7211}}}],"fewest_throws":{"snail_159-50":2}}`
 
 fn weave_on_a_challenge() -> BrowserTab {
   tab = open_tab("/play/snail_159-50")

@@ -2,6 +2,14 @@ import random
 import test_tabs { BrowserTab, css, wait }
 import ./flight { Throw }
 
+// Two designs from one challenge, as the page saved them before it saved any pictures.
+pub const old_gallery =
+  `{"designs":[{"puzzle_id":"snail_159-50","throws":[{"bearing":159,"power":20}],`
+    + `"weave":{"wraps":[{"peg":0,"direction":"clockwise"}],"end":{"x":6706,"y":1834}}},`
+    + `{"puzzle_id":"snail_159-50","throws":[{"bearing":159,"power":3},{"bearing":159,"power":55}],`
+    + `"weave":{"wraps":[{"peg":0,"direction":"clockwise"},{"peg":1,"direction":"clockwise"}],`
+    + `"end":{"x":-5348,"y":7211}}}],"fewest_throws":{"snail_159-50":2}}`
+
 // These are spread evenly. Generated throws lean toward small numbers, and wrap little.
 pub fn random_throws(seed: u32, count: Size) -> List<Throw> {
   var rng = random.new(seed)

@@ -7,11 +7,13 @@ import ./gallery { Design, Gallery }
 import ./pictures { Pictures }
 import ./puzzle { Puzzle }
 
+const pictures_key = "pictures"
+
 live kept = storage.slot("gallery", Gallery())
 live unfinished = storage.slot("drafts", Drafts())
 
 // These only save time, so the player isn't told if they can't be stored.
-live replayed = storage.slot("pictures", Pictures(), shows_notice: false)
+live replayed = storage.slot(pictures_key, Pictures(), shows_notice: false)
 
 pub live designs = @kept.value.designs
 pub live known_pictures = @replayed.value
@@ -24,6 +26,7 @@ pub fn keep(puzzle: Puzzle, design: Design) -> Bool {
 
   change_pictures(it => pictures.add(edit it, puzzle))
   @kept.change(it => it.keep(puzzle, design))
+  make_room()
   not @kept.has_failed
 }
 
@@ -36,6 +39,7 @@ pub fn remove(design: Design) {
 pub fn put_back(design: Design, place: Size, puzzle: Puzzle) {
   change_pictures(it => pictures.add(edit it, puzzle))
   @kept.change(it => it.add(design, place: place))
+  make_room()
 }
 
 // A challenge is found only once its picture is known, which `fill_pictures` sees to.
@@ -53,11 +57,31 @@ fn change_pictures(change: fn(edit Pictures)) {
   if changed != @known_pictures or @replayed.has_failed { @replayed.set(changed) }
 }
 
+// Pictures can be made again, so a save that failed gets another try with their room.
+fn make_room() {
+  if not @kept.has_failed and not @unfinished.has_failed { return }
+  if Storage.get(:local, pictures_key) is none { return }
+  known = @known_pictures
+  _ = Storage.set(:local, pictures_key, none)
+
+  // A slot's next save includes the change that failed.
+  if @kept.has_failed {
+    @kept.change(_ => {})
+  }
+
+  if @unfinished.has_failed {
+    @unfinished.change(_ => {})
+  }
+
+  @replayed.set(known)
+}
+
 pub fn draft(id: Str) -> List<Throw> { drafts.find(@unfinished.value, id) }
 
 pub fn set_draft(id: Str, seen: [Throw], throws: [Throw]) {
   if throws != seen {
     @unfinished.change(it => drafts.update(edit it, id, seen, throws))
+    make_room()
   }
 }
 

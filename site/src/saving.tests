@@ -4,16 +4,17 @@ import random
 import test_tabs { BrowserTab, css, open_tab, wait }
 import ./app
 import ./flight { Throw }
-import ./helpers { caption, puck, random_throws, tally, throw }
+import ./helpers { caption, old_gallery, puck, random_throws, tally, throw }
 
 with test_tabs
 
 const chromium_quota = 5 * 1024 * 1024
 
-// Leaves about 2 KB. Unlike `set_storage_full`, this lets a value shrink, as a real browser does.
-fn fill_storage(tab: BrowserTab) {
+// Stet takes about 100 bytes of the room, for a key that tests aren't shown.
+// Unlike `set_storage_full`, this lets a value shrink, as a real browser does.
+fn fill_storage(tab: BrowserTab, room: Int = 2000) {
   used = tab.stored_keys(:local).sum(key => key.size + (tab.stored(:local, key)?.size else 0))
-  tab.store(:local, "filler", "x".repeat(chromium_quota - used - 2000))
+  tab.store(:local, "filler", "x".repeat(chromium_quota - used - room))
 }
 
 test "a thread that the gallery has no room for stays on its board" {
@@ -27,6 +28,42 @@ test "a thread that the gallery has no room for stays on its board" {
   tab.reload()
   expect tally(tab)[0] == "150"
   expect said == "Tied off, but this browser couldn't save it."
+}
+
+test "a picture doesn't take the room that a removed design needs to come back" {
+  tab = open_tab("/patterns")
+  tab.store(:local, "gallery", old_gallery)
+  tab.click("Turn sound off")
+  fill_storage(tab, room: 150)
+  tab.click("Gallery")
+  expect tab.stored(:local, "pictures") is none
+  tab.click(css("li:last-child .tile"))
+  tab.click("Remove")
+  expect tab.stored(:local, "pictures") is not none
+  tab.click("Undo")
+  expect tab.stored(:local, "gallery") == old_gallery
+  expect tab.count(css(".tile")) == 2 and not tab.has_text(css("body"), "couldn't")
+}
+
+test "a picture doesn't take the room that a new throw or design needs" {
+  set_time_limit(120s)
+  tab = open_tab("/gallery")
+  tab.store(:local, "gallery", old_gallery)
+  tab.visit("/play/snail_159-55")
+  throw(tab, 159, 55)
+  tab.visit("/play/free-wheel")
+  throw(tab, 55, 20)
+  fill_storage(tab, room: 150)
+  if each("throw", "design") == "throw" {
+    for _ in 0..4 { throw(tab, 135, 1) }
+    tab.reload()
+    expect tally(tab)[0] == "5"
+  } else {
+    tab.click("Tie off")
+    expect caption(tab) == "Tied off, and kept in your gallery."
+    tab.visit("/gallery")
+    expect tab.count(css(".tile")) == 4
+  }
 }
 
 test "Start over asks about a finished thread only if it couldn't be saved" {
