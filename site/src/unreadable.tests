@@ -1,7 +1,7 @@
 // A saved gallery that can't be read is never passed off as an empty one.
 import test_tabs { BrowserTab, css, open_blank_tab, open_tab }
 import ./app
-import ./helpers { throw }
+import ./helpers { old_gallery, throw }
 
 with test_tabs
 
@@ -31,4 +31,42 @@ test "a gallery that was cut short is reported, until a design is stored and it'
   tab.visit("/gallery")
   expect not tab.is_visible(message) and tab.count(css(".tile")) == 1
   expect tab.stored(:local, "gallery.unread") == cut_gallery
+}
+
+const screens: List<Text> = ["/", "/play/snail_159-50", "/patterns", "/gallery", "/nothing"]
+
+test "every screen reports any gallery that can't be read, and leaves its text alone" {
+  set_time_limit(120s)
+  text: Str = each(cut_gallery, "", "[]", `{"designs": [], "fewest_throws": {"snail": "two"}}`)
+  tab = open_with(text, "/")
+  for address in screens {
+    tab.visit(address)
+    expect tab.is_visible(message) and not says_nothing_hangs(tab)
+    expect tab.stored(:local, "gallery") == text and tab.stored_keys(:local) == ["gallery"]
+  }
+}
+
+test "no screen reports a gallery that can be read, or was never saved" {
+  set_time_limit(120s)
+  readable: List<Text?> = [none, `{"designs": []}`, old_gallery]
+  text = each(readable)
+  tab = open_with(text, "/")
+  for address in screens {
+    tab.visit(address)
+    expect not tab.is_visible(message)
+    expect says_nothing_hangs(tab) == (address == "/gallery" and text != old_gallery)
+  }
+}
+
+test "the message and the old text stay through a throw, and a design that couldn't be stored" {
+  tab = open_with(cut_gallery, "/play/free-wheel")
+  throw(tab, 55, 20)
+  tab.set_storage_full(true)
+  tab.click("Tie off")
+  expect tab.is_visible(message) and tab.stored(:local, "gallery") == cut_gallery
+
+  tab.set_storage_full(false)
+  tab.click("Weave on")
+  tab.click("Tie off")
+  expect not tab.is_visible(message) and tab.stored(:local, "gallery.unread") == cut_gallery
 }
