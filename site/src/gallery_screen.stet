@@ -56,7 +56,10 @@ view GalleryScreen() at "/gallery" in Layout {
   <main class="shelf gallery" tabindex="-1">
     <h1>"Gallery"</h1>
     if @exhibits.is_empty() {
-      <p>"Nothing hangs here yet. Match a pattern, or tie off a design of your own."</p>
+      <p>
+        if not saved.is_gallery_unreadable { "Nothing hangs here yet. " }
+        "Match a pattern, or tie off a design of your own."
+      </p>
       <a class="button primary" href="/">"Start weaving"</a>
     } else {
       <p>"{@exhibits.size.with_noun("design")}, kept in this browser."</p>

@@ -4,6 +4,7 @@ import router
 import widgets/dialog
 import widgets/toasts
 import widgets/tooltips
+import ./saved
 import ./sound
 import ./help { Help }
 
@@ -45,6 +46,12 @@ pub view Layout(children: view()) {
       <Icon name={icons.circle_question_mark}/>
     </button>
   </header>
+  if saved.is_gallery_unreadable {
+    <p class="alert warning" role="alert">
+      "Your saved gallery and stars couldn't be read. "
+      "The next design that you keep will start a new gallery."
+    </p>
+  }
   children()
   if @shows_help { <Help on.close={close_help()}/> }
   <dialog.ConfirmDialog/>
