@@ -191,7 +191,7 @@ test "a picture that's lost or can't be used is made again" {
   tab.store(:local, "pictures", each(damaged))
   expect_both_challenge_designs(tab)
 
-  // An open tab takes text that it can't read for a newer page's, and won't save over it.
+  // An open tab keeps the pictures that it has, if it can't read the new text.
   tab.reload()
   expect tab.stored(:local, "pictures") == made
 }
