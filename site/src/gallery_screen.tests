@@ -1,6 +1,7 @@
 import json
 import test_tabs { BrowserTab, css, open_blank_tab, open_tab }
 import ./catalog
+import ./flight { Throw }
 import ./helpers { old_gallery, random_throws, throw, yours }
 import ./pictures { Pictures }
 
@@ -119,6 +120,26 @@ test "a friend who opens a challenge gets that design as their picture" {
   expect outcomes(friend) == ["Matched in 1 throw"]
   friend.click("Patterns")
   expect friend.count(css(".earned")) == 0
+}
+
+// Ties off a design of this many throws on the Wheel, and opens its close-up.
+fn open_design_of(count: Size) -> BrowserTab {
+  throws =
+    [Throw { bearing: 55, power: 20 }] + List.filled(count - 1, Throw { bearing: 135, power: 1 })
+  tab = open_tab("/patterns")
+  tab.click("Turn sound off")
+  tab.store(:local, "drafts", json.fill(`{"free-wheel": ?}`, throws))
+  tab.visit("/play/free-wheel")
+  tab.click("Tie off")
+  tab.click("See the gallery")
+  tab.click(css(".tile"))
+  tab
+}
+
+test "a design that's too long for a link says so, in place of the button" {
+  tab = open_design_of(201)
+  expect tab.is_visible("A link holds up to 200 throws, and this design has 201.")
+  expect not tab.is_visible("Challenge a friend")
 }
 
 test "best results that the first version saved still earn their stars" {
