@@ -142,6 +142,15 @@ test "a design that's too long for a link says so, in place of the button" {
   expect not tab.is_visible("Challenge a friend")
 }
 
+test "every design has a link or the reason that it can't, with its own number" {
+  set_time_limit(120s)
+  count = each(1, 200, 202, 350)
+  tab = open_design_of(count)
+  reason = "A link holds up to 200 throws, and this design has {count}."
+  expect tab.texts(css(".close-up footer > *"))
+    == ["Remove", if count <= 200 { "Challenge a friend" } else { reason }]
+}
+
 test "best results that the first version saved still earn their stars" {
   tab = open_tab("/patterns")
   tab.store(:local, "gallery", `{"designs": [], "fewest_throws": {"snail": 2}}`)
