@@ -23,7 +23,8 @@ The brief left these open:
 - Where the puck ends up doesn't affect a match, and a match that it only passes through doesn't count.
 - The thread and the puck pass freely over the thread and its knot.
 - A match earns three stars within par, two within twice par, and otherwise one.
-- Designs, stars and unfinished threads are kept in the browser. Removing a design leaves its stars. A design of over 200 throws can't be shared.
+- Designs, stars and unfinished threads are kept in the browser. Removing a design leaves its stars.
+- A link holds up to 200 throws. A longer design says so, with its own number, in place of **Challenge a friend**.
 - A design isn't reopened from the gallery. **Weave on** works only until the player leaves the board.
 - Stored stars aren't checked, so a player can edit their own.
 - A throw is saved as it's made. If it ends in a match while the player is away, it waits for **Tie off**.
@@ -82,7 +83,7 @@ The thread lies on whole-number coordinates, and goes round a peg by the corners
 
 - Only tested: replay.tests records what five links and a saved draft make, and a checksum of 360 throws on each board. The checksums are of native code, and `stet test --js site/src/replay.tests` tries them as JavaScript.
 
-It's also proved that a moving puck slows at every tick. A proof says nothing about a call that panics or never ends, and it's only tested that pulling the thread taut does neither.
+It's also proved that a design is refused a link exactly when it has over 200 throws, and that a moving puck slows at every tick. A proof says nothing about a call that panics or never ends, and it's only tested that pulling the thread taut does neither.
 
 Everything else is only tested: the swings and bounces, that every pattern can be matched, the pictures, saving, links, and what the page shows. No test listens to the sounds.
 

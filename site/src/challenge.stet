@@ -8,9 +8,11 @@ import ./puzzle { Puzzle }
 import ./weave { Weave }
 
 // This keeps a link short enough to send, and quick to open.
-const max_throws = 200
+pub const max_throws = 200
 
 pub fn id_for(design: Design) -> Text? {
+  claim (result is none) == (design.throws.size > 200)
+
   if design.throws.size > max_throws { return none }
   (board_id, _) = design.puzzle_id.cut('_')
   "{board_id}_{design.throws.map(throw => "{throw.bearing}-{throw.power}").join("_")}"

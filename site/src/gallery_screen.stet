@@ -110,6 +110,11 @@ view CloseUp(shown: Exhibit, on.close) {
           <button class="primary" on.click={await copy_link(id)}>
             <Icon name={icons.link}/>"Challenge a friend"
           </button>
+        } else {
+          <p class="muted">
+            "A link holds up to {challenge.max_throws} throws, "
+            "and this design has {design.throws.size}."
+          </p>
         }
       </footer>
     </div>
