@@ -30,6 +30,7 @@ The brief left these open:
 - A throw is saved as it's made. If it ends in a match while the player is away, it waits for **Tie off**.
 - A browser that's killed may lose its last minute of saves.
 - A board has one unfinished thread, which all of a browser's tabs share. A throw from a tab that's out of date is dropped.
+- A challenge has an unfinished thread of its own, apart from its board's and from any other challenge's.
 - If the browser can't store a design, the page says so, and the thread stays on its board.
 - While the saved gallery can't be read, every screen says so, and play goes on. Its text is left alone until a design is stored, and is then set aside whole under the key `gallery.unread`.
 - A challenge's picture is saved with a design that's made on it, under the key `pictures`. The gallery makes any that are missing, so it can be slow once, and for as long as nothing can be saved. Pictures give up their room to a design or a throw that needs it.
@@ -71,7 +72,8 @@ The thread lies on whole-number coordinates, and goes round a peg by the corners
 - Proved: a throw adds just itself to the player's throws, a tick leaves them as they are, and an undo takes back just the last.
 - Proved, for every handler and task: what's saved as an unfinished thread is the player's throws. It's otherwise emptied only after keeping a design has reported success.
 - Proved: a save replaces an unfinished thread exactly when it's the one that the tab says it last saw, and leaves other boards' alone.
-- Only tested: that keeping a design reports full storage, that a gallery that can't be read is reported and set aside, that every change is saved under its own board, that a tab knows what it last saw and follows the others, and that nothing else clears the board.
+- Proved: an unfinished thread is read by the whole id that's asked for, and saving one changes none with another id. A challenge's id is its whole link.
+- Only tested: that keeping a design reports full storage, that a gallery that can't be read is reported and set aside, that every change is saved under the id of the board or challenge that's being played, that a tab knows what it last saw and follows the others, and that nothing else clears the board.
 
 **The gallery says of a challenge's design just what its board says, without replaying the link.**
 

@@ -77,11 +77,22 @@ fn make_room() {
   @replayed.set(known)
 }
 
-pub fn draft(id: Str) -> List<Throw> { drafts.find(@unfinished.value, id) }
+// Drafts go by a puzzle's whole id, so a challenge's is apart from its board's and from any
+// other's.
+pub fn draft(id: Str) -> List<Throw> {
+  claim any drafts.find(_, asked) returned found { asked == id and found == result }
+
+  drafts.find(@unfinished.value, id)
+}
 
 pub fn set_draft(id: Str, seen: [Throw], throws: [Throw]) {
   if throws != seen {
-    @unfinished.change(it => drafts.update(edit it, id, seen, throws))
+    @unfinished.change(it => {
+      claim before drafts.update(_, changed, _, _) { changed == id }
+
+      drafts.update(edit it, id, seen, throws)
+    })
+
     make_room()
   }
 }

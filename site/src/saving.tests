@@ -143,6 +143,36 @@ test "a winning throw isn't lost by leaving before the puck stops" {
   expect tab.is_visible("Matched in 1 throw.")
 }
 
+test "matching a friend's challenge doesn't erase the unfinished thread of its board" {
+  tab = open_tab("/play/snail")
+  throw(tab, 159, 3)
+  tab.visit("/play/snail_159-50")
+  expect tally(tab)[0] == "0 par 1"
+  throw(tab, 159, 3)
+  tab.visit("/play/snail_159-20")
+  expect tally(tab)[0] == "0 par 1"
+  tab.visit("/play/snail_159-50")
+  throw(tab, 159, 55)
+  expect tab.is_visible("Matched in 2 throws.")
+  tab.visit("/play/snail")
+  expect tally(tab)[0] == "1 par 1"
+}
+
+test "each puzzle has its own unfinished thread, however alike their ids are" {
+  set_time_limit(120s)
+  ids: List<Text> = ["snail", "snail_159-50", "snail_159-55", "snail_159-50_135-1"]
+  tab = open_tab("/")
+  for i, id in ids {
+    tab.visit("/play/{id}")
+    for _ in 0..=i { throw(tab, 159, 3) }
+  }
+
+  for i, id in ids {
+    tab.visit("/play/{id}")
+    expect tally(tab)[0].starts_with("{i + 1} par")
+  }
+}
+
 type Step =
   | throw(Throw)
   | throw_and_leave
