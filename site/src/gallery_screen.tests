@@ -241,6 +241,16 @@ test "a challenge's picture is saved for just as long as a design needs it" {
   expect pictured_links(tab) == ["snail_159-50"]
 }
 
+test "a tab that slept through another's pictures adds to them" {
+  elsewhere = open_tab("/gallery", browser: "other")
+  elsewhere.store(:local, "gallery", old_gallery)
+  tab = open_tab("/play/snail_159-55")
+  tab.store(:local, "gallery", old_gallery, is_heard: false)
+  tab.store(:local, "pictures", elsewhere.stored(:local, "pictures"), is_heard: false)
+  throw(tab, 159, 55)
+  expect pictured_links(tab) == ["snail_159-50", "snail_159-55"]
+}
+
 fn longest_link(n: Int) -> Text {
   "free-grid_" + List.filled_by(200, i => "{(n + 97 * i) % 360}-80").join("_")
 }

@@ -53,6 +53,7 @@ pub fn fill_pictures() {
 
 // If two tabs save at once, the picture that's lost is made again when it's needed.
 fn change_pictures(change: fn(edit Pictures)) {
+  @replayed.read_again()
   var changed = copy @known_pictures
   change(edit changed)
   if changed != @known_pictures or @replayed.has_failed { @replayed.set(changed) }
