@@ -72,7 +72,7 @@ The thread lies on whole-number coordinates, and goes round a peg by the corners
 - Proved: a throw adds just itself to the player's throws, a tick leaves them as they are, and an undo takes back just the last.
 - Proved, for every handler and task: what's saved as an unfinished thread is the player's throws. It's otherwise emptied only after keeping a design has reported success.
 - Proved: a save replaces an unfinished thread exactly when it's the one that the tab says it last saw, and leaves other boards' alone.
-- Proved: an unfinished thread is read by the whole id that's asked for, and saving one changes none with another id. A challenge's id is its whole link.
+- Proved: reading or saving an unfinished thread goes by the whole id that it's given, and never a part of it. A challenge's id is its whole link.
 - Only tested: that keeping a design reports full storage, that a gallery that can't be read is reported and set aside, that every change is saved under the id of the board or challenge that's being played, that a tab knows what it last saw and follows the others, and that nothing else clears the board.
 
 **The gallery says of a challenge's design just what its board says, without replaying the link.**

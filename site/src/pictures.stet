@@ -26,14 +26,17 @@ pub fn fill(edit pictures: Pictures, designs: [Design]) {
     }
   }
 
-  for design in designs { fill_one(edit pictures, design.puzzle_id) }
-}
+  claim before challenge.replay(id) { find_puzzle(old pictures, id) is none }
 
-fn fill_one(edit pictures: Pictures, id: Str) {
-  claim if find_puzzle(old pictures, id) is not none { challenge.replay never called }
+  for design in designs {
+    invariant every known: Text {
+      find_puzzle(old pictures, known) is none or pictures.get(known) == (old pictures).get(known)
+    }
 
-  if find_puzzle(pictures, id) is none and challenge.replay(id) is some(picture) {
-    pictures[id] = picture
+    id = design.puzzle_id
+    if find_puzzle(pictures, id) is none and challenge.replay(id) is some(picture) {
+      pictures[id] = picture
+    }
   }
 }
 
