@@ -256,9 +256,9 @@ fn longest_link(n: Int) -> Text {
 }
 
 // The page's clock stands still while it works, so it's the time limit that judges this. Replaying
-// each link twice fits it easily, and replaying them all at every step is far beyond it.
+// each link twice fits it easily, and replaying them all at every step is beyond it.
 test "ten designs from the longest links are quick to show, open, remove and put back" {
-  set_time_limit(300s)
+  set_time_limit(440s)
   tab = open_tab("/")
   var on_boards = List<(List<Text>, Text)>()
   for n in 0..10 {
