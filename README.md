@@ -1,6 +1,6 @@
 # Thread Around the Dots
 
-A puzzle in an embroidery hoop. Throw a puck on a thread, so that it winds round the pegs as a small picture shows. There are twelve patterns and three free boards. Finished threads hang in a gallery, and one can be sent to a friend as a puzzle of its own.
+A puzzle in an embroidery hoop. Throw a puck on a thread, so that it winds round the pegs as a small picture shows. There are twelve patterns and three free boards, and players can make boards of their own. Finished threads hang in a gallery, and one can be sent to a friend as a puzzle of its own.
 
 It's a web page of HTML and SVG, written in Stet. Stet's pages are experimental, and this one has only been tried in Chromium.
 
@@ -32,9 +32,45 @@ The brief left these open:
 - A board has one unfinished thread, which all of a browser's tabs share. A throw from a tab that's out of date is dropped.
 - A challenge has an unfinished thread of its own, apart from its board's and from any other challenge's.
 - If the browser can't store a design, the page says so, and the thread stays on its board.
-- While the saved gallery can't be read, every screen says so, and play goes on. Its text is left alone until a design is stored, and is then set aside whole under the key `gallery.unread`.
-- A challenge's picture is saved with a design that's made on it, under the key `pictures`. The gallery makes any that are missing, so it can be slow once, and for as long as nothing can be saved. Pictures give up their room to a design or a throw that needs it.
+- While the saved gallery can't be read, every screen says so, and play goes on. Its text is left alone until a design is stored, and is then set aside whole under the key `gallery.unread`. The same goes for Your boards and for unfinished threads, each until the next save of its own kind, under `boards.unread` and `drafts.unread`.
+- A challenge's picture is saved with a design that's made on it, under the key `pictures`. The gallery makes any that are missing, so it can be slow once, and for as long as nothing can be saved. Pictures give up their room to a design, a throw or a board that needs it.
 - Each extra lap of a peg is drawn as a ring, up to four rings.
+
+## Making a board
+
+**Make a board** is on Patterns, under Your boards. Tap bare cloth to add a peg, and drag the pegs, the knot and the puck. Or use **Add a peg**, choose a piece from the list, and type its spot. Outside a field, the arrow keys move the chosen piece, and Delete removes a peg.
+
+Spots are whole centimeters, right and down from the hoop's middle. Distances are between middles, and are never rounded. **Save and play** is disabled, and the maker says why, until the board keeps these rules:
+
+- It has 1 to 12 pegs, each at most 14 cm from the middle and at least 7 cm from every other.
+- The knot and the puck are each at most 18 cm from the middle, and at least 3 cm apart.
+- The straight thread between them, ends included, stays at least 3 cm from every peg.
+- The length is 10 to 300 whole cm, and at least 1 cm more than that straight thread.
+- The name has 1 to 24 characters of any kind, once spaces at its ends are dropped.
+
+A made board plays like a free board, and its screen also has **Copy link** and **Edit a copy**. Opening a link adds nothing to Your boards. Boards are the same only if their pegs in order, knot, puck, length, color and name all agree, and saving one that's listed just opens it. Removing one leaves its designs, stars, links and unfinished thread.
+
+The ticket left these open:
+
+- A character is what a reader sees as one, so a flag, or a letter and its accent, counts once. Spaces of every kind are dropped from a name's ends.
+- While a spot's field doesn't hold a whole number within 20,000 of zero, the board can't be saved. A piece that's typed beyond the frame is drawn at its edge.
+- A challenge on a made board looks like any other, so it has neither **Copy link** nor **Edit a copy**.
+- A board that couldn't be stored stays listed until the page is closed, and is stored with the next board if there's room.
+- If a stored board breaks a rule, Your boards counts as unreadable.
+
+### A made board's address
+
+    /play/made~NAME~PEGS~KNOT~PUCK~LENGTH~COLOR
+    /play/made~4b697465~0x0p9x-4p-3x-11~0x14~-10x4~80~gold
+
+The second is "Kite", with pegs at (0, 0), (9, -4) and (-3, -11).
+
+- NAME is the name's UTF-8 bytes in lowercase hex, without spaces at its ends.
+- A spot is RIGHT`x`DOWN. PEGS is the pegs' spots in order, with `p` between them.
+- Numbers are whole centimeters, with no plus sign or leading zero.
+- COLOR is `coral`, `gold`, `mint`, `rose` or `sky`.
+
+A board has just this one spelling, and any other counts as garbled. A challenge adds `_DIRECTION-POWER` for each throw, as in `…~gold_10-60`. With `/make/` in place of `/play/`, a board's address opens the maker.
 
 ## The rules, and how they're kept
 
