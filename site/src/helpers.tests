@@ -1,6 +1,8 @@
 import random
 import test_tabs { BrowserTab, css, wait }
 import ./flight { Throw }
+import ./geometry { point }
+import ./plan { Plan, new_plan }
 
 // Two designs from one challenge, as the page saved them before it saved any pictures.
 pub const old_gallery =
@@ -9,6 +11,17 @@ pub const old_gallery =
     + `{"puzzle_id":"snail_159-50","throws":[{"bearing":159,"power":3},{"bearing":159,"power":55}],`
     + `"weave":{"wraps":[{"peg":0,"direction":"clockwise"},{"peg":1,"direction":"clockwise"}],`
     + `"end":{"x":-5348,"y":7211}}}],"fewest_throws":{"snail_159-50":2}}`
+
+// As many pegs and as much thread as a board may have.
+pub const full_plan = Plan {
+  ..new_plan,
+  pegs: [
+    point(0, 0), point(7, 0), point(-7, 0), point(14, 0), point(-14, 0), point(0, -7), point(7, -7),
+    point(-7, -7), point(0, -14), point(0, 7), point(7, 7), point(-7, 7),
+  ],
+  puck: point(-6, 14),
+  length: 300,
+}
 
 // These are spread evenly. Generated throws lean toward small numbers, and wrap little.
 pub fn random_throws(seed: u32, count: Size) -> List<Throw> {

@@ -1,0 +1,103 @@
+// The rules that a made board has to keep, and the ways in which a plan can break them.
+import unicode
+import ./geometry { distance, misses, point, squared_distance }
+import ./plan { Piece, Plan, Spot }
+
+pub const max_pegs = 12
+pub const max_name_size = 24
+
+// These are in centimeters. The ends are the thread's: the knot and the puck.
+pub const peg_reach = 14
+pub const peg_spacing = 7
+pub const end_reach = 18
+pub const end_spacing = 3
+pub const thread_clearance = 3
+pub const min_length = 10
+pub const max_length = 300
+const min_spare = 1
+
+pub type Fault =
+  | no_pegs
+  | extra_peg(Int)
+  | too_far_out(Piece)
+  | pegs_too_close(Int, Int)
+  | near_the_thread(Int)
+  | ends_too_close
+  | length_out_of_range
+  | too_short(needed: Int)
+  | no_name
+  | name_too_long(size: Int)
+
+// Links and saved boards depend on these numbers, so they aren't taken from the code.
+pub spec fn keeps_the_rules(plan: Plan) -> Bool {
+  Plan { name, pegs, knot, puck, length, .. } = plan
+
+  1 <= pegs.size <= 12
+    and (every peg in pegs { peg.x * peg.x + peg.y * peg.y <= 14 * 14 })
+    and (every later in 0..pegs.size {
+      every earlier in 0..later { squared_gap(pegs[earlier], pegs[later]) >= 7 * 7 }
+    })
+    and knot.x * knot.x + knot.y * knot.y <= 18 * 18
+    and puck.x * puck.x + puck.y * puck.y <= 18 * 18
+    and squared_gap(knot, puck) >= 3 * 3
+    and (every peg in pegs { misses(knot, puck, peg, 3) })
+    and 10 <= length <= 300
+    and (length - 1) * (length - 1) >= squared_gap(knot, puck)
+    and 1 <= unicode.grapheme_count(unicode.trim(name)) <= 24
+}
+
+spec fn squared_gap(a: Spot, b: Spot) -> Int {
+  (b.x - a.x) * (b.x - a.x) + (b.y - a.y) * (b.y - a.y)
+}
+
+pub fn find_faults(plan: Plan) -> List<Fault> {
+  claim result.is_empty() == keeps_the_rules(plan)
+
+  peg_faults(plan) + thread_faults(plan) + name_faults(plan.name)
+}
+
+pub fn is_within(spot: Spot, reach: u8) -> Bool {
+  squared_distance(point(0, 0), spot) <= Int(reach) * reach
+}
+
+fn peg_faults(plan: Plan) -> List<Fault> {
+  if plan.pegs.is_empty() { return [:no_pegs] }
+
+  var found = List<Fault>()
+  for i, peg in plan.pegs {
+    if i >= max_pegs { found.push(:extra_peg(i)) }
+    if not is_within(peg, peg_reach) { found.push(:too_far_out(:peg(i))) }
+    if not misses(plan.knot, plan.puck, peg, thread_clearance) { found.push(:near_the_thread(i)) }
+    for earlier in 0..i {
+      if squared_distance(plan.pegs[earlier], peg) < peg_spacing * peg_spacing {
+        found.push(:pegs_too_close(earlier, i))
+      }
+    }
+  }
+
+  found
+}
+
+fn thread_faults(plan: Plan) -> List<Fault> {
+  Plan { knot, puck, length, .. } = plan
+
+  var found = List<Fault>()
+  if not is_within(knot, end_reach) { found.push(:too_far_out(:knot)) }
+  if not is_within(puck, end_reach) { found.push(:too_far_out(:puck)) }
+  if squared_distance(knot, puck) < end_spacing * end_spacing { found.push(:ends_too_close) }
+
+  // The length is a whole number, so rounding the distance up changes no answer.
+  needed = distance(knot, puck) + min_spare
+  if length < min_length or length > max_length {
+    found.push(:length_out_of_range)
+  } else if length < needed {
+    found.push(:too_short(needed))
+  }
+
+  found
+}
+
+fn name_faults(name: Str) -> List<Fault> {
+  size = unicode.grapheme_count(unicode.trim(name))
+  if size == 0 { [:no_name] } else if size > max_name_size { [:name_too_long(size)] } else { [] }
+}

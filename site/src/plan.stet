@@ -1,0 +1,21 @@
+// A board as a player lays it out. It may break the rules in faults.stet while it's being made.
+import ./geometry { Point, point }
+import ./puzzle { Dye }
+
+// Whole centimeters, right and down from the hoop's middle.
+pub type Spot = Point
+
+// The length is in centimeters too.
+pub data Plan { name: Text, pegs: List<Spot>, knot: Spot, puck: Spot, length: Int, dye: Dye }
+
+pub const new_plan = Plan {
+  name: "My board",
+  pegs: [point(0, 0)],
+  knot: point(0, 14),
+  puck: point(-10, 4),
+  length: 100,
+  dye: :gold,
+}
+
+// A peg goes by its position in the list.
+pub type Piece = knot | puck | peg(Int)
