@@ -59,4 +59,4 @@ dialog { background: var(--paper) }
 .tile { color: inherit; display: grid; gap: 0.15rem; text-align: center; text-decoration: none; width: 100% }
 .tile > div { margin-bottom: 0.5rem; transition: scale 0.2s, rotate 0.2s }
 .tile:hover > div { rotate: -3deg; scale: 1.04 }
-.tile strong { font: 600 1.1rem var(--font-heading) }
+.tile strong { font: 600 1.1rem var(--font-heading); overflow-wrap: anywhere; white-space: pre-wrap }

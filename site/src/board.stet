@@ -5,6 +5,9 @@ import ./thread { Thread }
 pub const hoop_radius = 10_000
 pub const puck_radius = 500
 
+// That makes the cloth 40 cm across.
+pub const units_per_cm = 500
+
 pub data Board { pegs: List<Point>, knot: Point, puck: Point, thread_length: Int }
 
 pub fn Board.new_thread(self) -> Thread {

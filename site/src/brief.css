@@ -1,4 +1,4 @@
-h1 { font-size: 1.6rem; line-height: 1.15; margin: 0 }
+h1 { font-size: 1.6rem; line-height: 1.15; margin: 0; overflow-wrap: anywhere; white-space: pre-wrap }
 .pattern p { color: var(--muted-foreground); font-size: 0.875rem; line-height: 1.4; margin: 0.25rem 0 0 }
 figure { margin: 0.9rem auto 0; max-width: 32dvh }
 

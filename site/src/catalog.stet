@@ -216,7 +216,7 @@ pub const patterns: List<Puzzle> = [
   },
 ]
 
-const free_tip = "There's no picture to match. Weave what you like, and tie it off to keep it."
+pub const free_tip = "There's no picture to match. Weave what you like, and tie it off to keep it."
 
 pub const free_boards: List<Puzzle> = [
   Puzzle {

@@ -4,6 +4,7 @@ import ./catalog
 import ./flight { Bearing, Power, Throw }
 import ./gallery { Design }
 import ./game { Game }
+import ./made
 import ./puzzle { Puzzle }
 import ./weave { Weave }
 
@@ -18,20 +19,22 @@ pub fn id_for(design: Design) -> Text? {
   "{board_id}_{design.throws.map(throw => "{throw.bearing}-{throw.power}").join("_")}"
 }
 
-// Finds a board from the catalog, or a challenge on one.
+fn find_board(id: Str) -> Puzzle? { catalog.find(id) else made.find(id) }
+
+// Finds a board, whether it's from the catalog or a player made it, or a challenge on one.
 pub fn find_puzzle(id: Str) -> Puzzle? { puzzle_with(id, replay(id)) }
 
 // The picture that a challenge's throws make. For the longest links, this can take a second.
 pub fn replay(id: Str) -> Weave? {
   (board_id, written) = id.cut('_')
-  base = try catalog.find(board_id)
+  base = try find_board(board_id)
   Weave.of(Game(base.board, throws: try parse_throws(try written)).thread)
 }
 
 // Finds the puzzle without a replay, given what one would make.
 pub fn puzzle_with(id: Str, replayed: read Weave?) -> Puzzle? {
   (board_id, rest) = id.cut('_')
-  base = try catalog.find(board_id)
+  base = try find_board(board_id)
   written = rest else return base
   solution = try parse_throws(written)
   picture = try replayed

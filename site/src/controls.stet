@@ -1,16 +1,14 @@
 // The panel for aiming exactly, and for taking throws back.
 import icons { Icon }
 import widgets/dialog
+import ./board { units_per_cm }
 import ./flight { Throw }
 import ./puzzle { Puzzle }
 import ./session { session }
 
-// That makes the cloth 40 cm across.
-const units_per_cm = 500.0
-
 const throws_worth_asking_about = 3
 
-fn centimeters(length: Int) -> Text { (F64(length) / units_per_cm).to_fixed(0) }
+fn centimeters(length: Int) -> Text { (F64(length) / F64(units_per_cm)).to_fixed(0) }
 
 pub view Tally(puzzle: Puzzle, play: session) {
   thread = play.game.thread

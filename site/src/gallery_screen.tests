@@ -2,7 +2,7 @@ import json
 import test_tabs { BrowserTab, css, open_blank_tab, open_tab }
 import ./catalog
 import ./flight { Throw }
-import ./helpers { old_gallery, random_throws, throw, yours }
+import ./helpers { old_gallery, random_throws, throw, wanted, yours }
 import ./pictures { Pictures }
 
 with test_tabs
@@ -178,8 +178,6 @@ fn expect_both_challenge_designs(tab: BrowserTab) {
   expect (tab.copied() else "").ends_with("/play/snail_159-20")
   tab.click("Close")
 }
-
-fn wanted(tab: BrowserTab) -> List<Text> { tab.texts(css("[aria-label=Wanted] li")) }
 
 fn pictured_links(tab: BrowserTab) -> List<Text> {
   json.decode<Pictures>(tab.stored(:local, "pictures") else `{}`).keys()

@@ -12,6 +12,15 @@ pub const old_gallery =
     + `"weave":{"wraps":[{"peg":0,"direction":"clockwise"},{"peg":1,"direction":"clockwise"}],`
     + `"end":{"x":-5348,"y":7211}}}],"fewest_throws":{"snail_159-50":2}}`
 
+pub const kite = Plan {
+  ..new_plan,
+  name: "Kite",
+  pegs: [point(0, 0), point(9, -4), point(-3, -11)],
+  length: 80,
+}
+
+pub const kite_id = "made~4b697465~0x0p9x-4p-3x-11~0x14~-10x4~80~gold"
+
 // As many pegs and as much thread as a board may have.
 pub const full_plan = Plan {
   ..new_plan,
@@ -50,4 +59,12 @@ pub fn tally(tab: BrowserTab) -> List<Text> { tab.texts(css(".tally dd")) }
 
 pub fn yours(tab: BrowserTab) -> List<Text> { tab.texts(css("[aria-label=Yours] li")) }
 
+pub fn wanted(tab: BrowserTab) -> List<Text> { tab.texts(css("[aria-label=Wanted] li")) }
+
 pub fn caption(tab: BrowserTab) -> Text { tab.texts(css(".caption")).join("") }
+
+// The link on the clipboard, without its origin.
+pub fn copied_address(tab: BrowserTab) -> Text {
+  link = tab.copied() else panic("nothing was copied")
+  "/play/{link.cut_text("/play/").1 else panic("that isn't a board's link")}"
+}

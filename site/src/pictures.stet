@@ -11,7 +11,7 @@ spec fn are_right(pictures: Pictures) -> Bool {
   every id, picture in pictures { challenge.replay(id) == picture }
 }
 
-// Finds a board from the catalog, or a challenge whose picture is here.
+// Finds a board, or a challenge whose picture is here.
 pub fn find_puzzle(pictures: Pictures, id: Str) -> Puzzle? {
   claim if are_right(pictures) and result is not none { result == challenge.find_puzzle(id) }
 

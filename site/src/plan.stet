@@ -1,4 +1,5 @@
 // A board as a player lays it out. It may break the rules in faults.stet while it's being made.
+import ./board { Board, units_per_cm }
 import ./geometry { Point, point }
 import ./puzzle { Dye }
 
@@ -19,3 +20,14 @@ pub const new_plan = Plan {
 
 // A peg goes by its position in the list.
 pub type Piece = knot | puck | peg(Int)
+
+pub fn in_units(spot: Spot) -> Point { point(spot.x * units_per_cm, spot.y * units_per_cm) }
+
+pub fn Plan.board(self) -> Board {
+  Board {
+    pegs: @pegs.map(in_units),
+    knot: in_units(@knot),
+    puck: in_units(@puck),
+    thread_length: @length * units_per_cm,
+  }
+}
