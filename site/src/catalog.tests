@@ -1,6 +1,7 @@
 import ./board { hoop_radius, puck_radius }
 import ./flight { play }
 import ./geometry { distance }
+import ./helpers { boards }
 import ./strand { is_clear }
 import ./thread { puck_clearance }
 
@@ -27,8 +28,8 @@ test "every picture is of a thread that misses the pegs, and is short enough" {
   expect length <= puzzle.board.thread_length
 }
 
-test "the puck starts clear of the pegs, and has room to go round each" {
-  board = each(patterns + free_boards).board
+test "the puck starts clear of the pegs, and has room to go round each" (seed: u32) {
+  board = each(boards(seed))
   for peg in board.pegs {
     expect distance(peg, board.puck) > puck_clearance
     expect distance(peg, point(0, 0)) + puck_clearance + 1000 < hoop_radius - puck_radius

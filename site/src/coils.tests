@@ -1,14 +1,14 @@
 // Where another wrap of a peg begins. The proof counts bends, and these check that count against
 // where the bends are, and how far the thread turns at them.
 import ./board { Board }
-import ./catalog
 import ./flight { Bearing, Power, Throw, play }
 import ./geometry { Point, distance, point }
-import ./helpers { random_throws }
+import ./helpers { boards, random_throws }
 import ./pegs { Wrap }
 import ./thread { Thread }
 import ./vector { Vector }
 import ./wraps { spell }
+import ./catalog
 
 // The bends in a row that go one way round one peg.
 data Coil { wrap: Wrap, bends: List<Point> = [], degrees: F64 = 0.0 }
@@ -37,7 +37,7 @@ test "another wrap begins at the corner where the thread met the peg, less than 
   seed: u32,
 ) {
   set_time_limit(120s)
-  var thread = each(catalog.patterns + catalog.free_boards).board.new_thread()
+  var thread = each(boards(seed)).new_thread()
   for throw in random_throws(seed, 12) {
     play(edit thread, throw)
     var expected = List<Wrap>()

@@ -1,7 +1,7 @@
 import test_tabs { css, open_tab }
 import ./board { hoop_radius }
-import ./catalog
 import ./geometry { point }
+import ./helpers { boards }
 import ./wraps { spelled }
 
 test "a thread is cut where it leaves a peg, and no stretch is lost" {
@@ -15,8 +15,8 @@ test "each extra lap of a peg gets a wider ring" {
   expect coils([]).is_empty()
 }
 
-test "the widest ring clears the other pegs and the hoop, on every board" {
-  board = each(catalog.patterns + catalog.free_boards).board
+test "the widest ring clears the other pegs and the hoop, on every board" (seed: u32) {
+  board = each(boards(seed))
 
   // drawing.css gives a picture's rings a line of 180, and scales them by 1.3.
   outer_edge = (max_coil_radius + 90) * 13 / 10

@@ -1,7 +1,6 @@
 import ./board { Board }
-import ./catalog
 import ./geometry { misses, point }
-import ./helpers { random_throws }
+import ./helpers { boards, random_throws }
 import ./wraps { spell }
 
 // All of the thread is out, and the puck is level with the knot.
@@ -102,7 +101,7 @@ test "the puck stays on the cloth, and only bounces when it hits something" (
 
 test "the thread refuses no move of a real throw, unless the puck hits a peg" (seed: u32) {
   set_time_limit(120s)
-  board = each(catalog.patterns + catalog.free_boards).board
+  board = each(boards(seed))
   var thread = board.new_thread()
   for throw in random_throws(seed, 8) {
     var flight = Flight(thread, throw)

@@ -1,7 +1,10 @@
 import random
 import test_tabs { BrowserTab, css, wait }
+import ./board { Board }
+import ./catalog
+import ./faults { find_faults }
 import ./flight { Throw }
-import ./geometry { point }
+import ./geometry { distance, point }
 import ./plan { Plan, new_plan }
 
 // Two designs from one challenge, as the page saved them before it saved any pictures.
@@ -36,6 +39,31 @@ pub const full_plan = Plan {
 pub fn random_throws(seed: u32, count: Size) -> List<Throw> {
   var rng = random.new(seed)
   List.filled_by(count, _ => Throw { bearing: rng.between(0, 359), power: rng.between(1, 100) })
+}
+
+// A plan that keeps the rules, with its pieces anywhere and as little thread as it may have.
+pub fn random_plan(seed: u32) -> Plan {
+  var rng = random.new(seed), plan = new_plan
+  for step in 0..200 {
+    spot = point(rng.between(-18, 18), rng.between(-18, 18))
+    changed = match step % 4 {
+      0 => Plan { ..plan, knot: spot }
+      1 => Plan { ..plan, puck: spot }
+      2 => Plan { ..plan, pegs: plan.pegs[1..] + [spot] }
+      else => Plan { ..plan, pegs: plan.pegs + [spot] }
+    }
+
+    if find_faults(changed).is_empty() { plan = changed }
+  }
+
+  Plan { ..plan, length: max(10, distance(plan.knot, plan.puck) + 1) }
+}
+
+// The catalog's boards, and some that a player could make.
+pub fn boards(seed: u32) -> List<Board> {
+  short = random_plan(seed)
+  (catalog.patterns + catalog.free_boards).map(puzzle => puzzle.board)
+    + [full_plan, short, Plan { ..short, length: 300 }].map(plan => plan.board())
 }
 
 // Throws by the sliders, and waits for the puck to stop.

@@ -1,10 +1,9 @@
 // These lead or throw a puck about at random, and check its thread in three ways that owe nothing
 // to how it was pulled taut.
 import random
-import ./catalog
 import ./flight { Flight }
 import ./geometry { point }
-import ./helpers { random_throws }
+import ./helpers { boards, random_throws }
 import ./wraps { spelled }
 
 // A grid lines up corners exactly, which is the hardest case for the thread.
@@ -73,7 +72,7 @@ test "a thrown thread goes round as the puck did, lies where its wraps say, and 
   seed: u32,
 ) {
   set_time_limit(120s)
-  board = each(catalog.patterns + catalog.free_boards).board
+  board = each(boards(seed))
   var thread = board.new_thread()
   var track: List<Point> = [board.knot, board.puck]
   for throw in random_throws(seed, 8) {
