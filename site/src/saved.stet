@@ -17,6 +17,7 @@ live replayed = storage.slot(pictures_key, Pictures(), shows_notice: false)
 
 pub live designs = @kept.value.designs
 pub live is_gallery_unreadable = @kept.is_unreadable
+pub live are_drafts_unreadable = @unfinished.is_unreadable
 pub live known_pictures = @replayed.value
 
 pub fn stars(puzzle: Puzzle) -> Int { @kept.value.stars(puzzle) }

@@ -1,7 +1,7 @@
-// A saved gallery that can't be read is never passed off as an empty one.
+// What's saved and can't be read is never passed off as empty.
 import test_tabs { BrowserTab, css, open_blank_tab, open_tab }
 import ./app
-import ./helpers { old_gallery, throw }
+import ./helpers { old_gallery, tally, throw }
 
 with test_tabs
 
@@ -69,4 +69,33 @@ test "the message and the old text stay through a throw, and a design that could
   tab.click("Weave on")
   tab.click("Tie off")
   expect not tab.is_visible(message) and tab.stored(:local, "gallery.unread") == cut_gallery
+}
+
+fn warnings(tab: BrowserTab) -> List<Text> { tab.texts(css(".alert")) }
+
+const drafts_message =
+  "Your unfinished threads couldn't be read. The next throw will start saving them afresh."
+
+const cut_drafts = `{"snail": [{"bearing": 159, "po`
+
+test "unfinished threads that were cut short are reported, until a throw is stored" {
+  tab = open_with(old_gallery, "/")
+  tab.store(:local, "drafts", cut_drafts)
+  for address in screens {
+    tab.visit(address)
+    expect warnings(tab) == [drafts_message] and tab.stored(:local, "drafts") == cut_drafts
+  }
+
+  other = open_tab("/gallery")
+  expect other.count(css(".tile")) == 2
+  tab.visit("/play/free-wheel")
+  tab.set_storage_full(true)
+  throw(tab, 55, 20)
+  expect warnings(tab) == [drafts_message] and tab.stored(:local, "drafts") == cut_drafts
+
+  tab.set_storage_full(false)
+  throw(tab, 135, 1)
+  expect warnings(tab).is_empty() and warnings(other).is_empty()
+  tab.reload()
+  expect tally(tab)[0] == "2" and tab.stored(:local, "drafts.unread") == cut_drafts
 }
