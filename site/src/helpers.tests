@@ -89,6 +89,8 @@ pub fn yours(tab: BrowserTab) -> List<Text> { tab.texts(css("[aria-label=Yours] 
 
 pub fn wanted(tab: BrowserTab) -> List<Text> { tab.texts(css("[aria-label=Wanted] li")) }
 
+pub fn listed(tab: BrowserTab) -> List<Text> { tab.texts(css("[aria-label='Your boards'] strong")) }
+
 pub fn caption(tab: BrowserTab) -> Text { tab.texts(css(".caption")).join("") }
 
 // The link on the clipboard, without its origin.

@@ -52,6 +52,11 @@ pub view Layout(children: view()) {
       "The next design that you keep will start a new gallery."
     </p>
   }
+  if saved.are_boards_unreadable {
+    <p class="alert warning" role="alert">
+      "Your saved boards couldn't be read. The next board that you save will start a new list."
+    </p>
+  }
   if saved.are_drafts_unreadable {
     <p class="alert warning" role="alert">
       "Your unfinished threads couldn't be read. The next throw will start saving them afresh."

@@ -9,6 +9,8 @@ import ./geometry { Coordinate, point }
 import ./plan { Plan, Spot }
 import ./puzzle { Dye, Puzzle }
 
+pub type MadeId = Text where read_id(it) is not none
+
 // This is the only way for a made board to be played.
 pub fn find(id: Str) -> Puzzle? {
   plan = try read_id(id)

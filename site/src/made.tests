@@ -3,7 +3,7 @@ import test_tabs { css, open_tab }
 import ./app
 import ./challenge
 import ./flight { Throw }
-import ./helpers { full_plan, kite, kite_id, tally, throw, wanted, yours }
+import ./helpers { copied_address, full_plan, kite, kite_id, listed, tally, throw, wanted, yours }
 import ./plan { new_plan }
 
 test "an id has the form that README.md gives" {
@@ -98,6 +98,7 @@ test "a made board's design hangs in the gallery, and challenges a friend" with 
   expect friend.is_visible("Matched in 1 throw") and friend.count(css(".earned")) == 3
   friend.click("Patterns")
   expect friend.is_visible("0 of 12 matched. Finish within par for three stars.")
+  expect listed(friend).is_empty()
 }
 
 test "the longest challenge on the fullest board opens" with test_tabs {
@@ -113,7 +114,7 @@ test "the longest challenge on the fullest board opens" with test_tabs {
   tab.click(css(".tile"))
   tab.click("Challenge a friend")
 
-  wraps = wanted(open_tab(helpers.copied_address(tab), browser: "phone"))
+  wraps = wanted(open_tab(copied_address(tab), browser: "phone"))
   expect wraps.size == 26 and wraps.last() == "D clockwise"
   expect wraps[..3] == ["L clockwise", "E clockwise", "C counterclockwise"]
 }

@@ -4,6 +4,7 @@ import ./layout { Layout }
 import ./puzzle { Puzzle }
 import ./result { Stars }
 import ./saved
+import ./your_boards { YourBoards }
 
 view Patterns() at "/patterns" in Layout {
   live matched = catalog.patterns.count(puzzle => saved.stars(puzzle) > 0)
@@ -20,6 +21,7 @@ view Patterns() at "/patterns" in Layout {
     <ul>
       for puzzle in catalog.free_boards { <Tile puzzle={puzzle}/> }
     </ul>
+    <YourBoards/>
   </main>
 }
 

@@ -1,9 +1,11 @@
 // What the browser keeps between visits.
 import storage
+import ./board_list { BoardList }
 import ./catalog
 import ./drafts { Drafts }
 import ./flight { Throw }
 import ./gallery { Design, Gallery }
+import ./made { MadeId }
 import ./pictures { Pictures }
 import ./puzzle { Puzzle }
 
@@ -11,13 +13,16 @@ const pictures_key = "pictures"
 
 live kept = storage.slot("gallery", Gallery())
 live unfinished = storage.slot("drafts", Drafts())
+live listed = storage.slot("boards", BoardList())
 
 // These only save time, so the player isn't told if they can't be stored.
 live replayed = storage.slot(pictures_key, Pictures(), shows_notice: false)
 
 pub live designs = @kept.value.designs
+pub live board_ids = @listed.value.ids
 pub live is_gallery_unreadable = @kept.is_unreadable
 pub live are_drafts_unreadable = @unfinished.is_unreadable
+pub live are_boards_unreadable = @listed.is_unreadable
 pub live known_pictures = @replayed.value
 
 pub fn stars(puzzle: Puzzle) -> Int { @kept.value.stars(puzzle) }
@@ -44,6 +49,17 @@ pub fn put_back(design: Design, place: Size, puzzle: Puzzle) {
   make_room()
 }
 
+// Returns whether the browser stored it, as `keep` does.
+pub fn add_board(id: MadeId, place: Size = 0) -> Bool {
+  @listed.change(it => it.add(id, place))
+  make_room()
+  not @listed.has_failed
+}
+
+pub fn remove_board(id: MadeId) {
+  @listed.change(it => it.remove(id))
+}
+
 // A challenge is found only once its picture is known, which `fill_pictures` sees to.
 pub fn find_puzzle(id: Str) -> Puzzle? { pictures.find_puzzle(@known_pictures, id) }
 
@@ -62,7 +78,7 @@ fn change_pictures(change: fn(edit Pictures)) {
 
 // Pictures can be made again, so a save that failed gets another try with their room.
 fn make_room() {
-  if not @kept.has_failed and not @unfinished.has_failed { return }
+  if not @kept.has_failed and not @unfinished.has_failed and not @listed.has_failed { return }
   if Storage.get(:local, pictures_key) is none { return }
   known = @known_pictures
   _ = Storage.set(:local, pictures_key, none)
@@ -74,6 +90,10 @@ fn make_room() {
 
   if @unfinished.has_failed {
     @unfinished.change(_ => {})
+  }
+
+  if @listed.has_failed {
+    @listed.change(_ => {})
   }
 
   @replayed.set(known)

@@ -1,0 +1,2 @@
+ul { outline: none }
+li { align-content: space-between; display: grid; gap: 0.25rem; justify-items: center }

@@ -1,0 +1,41 @@
+// The part of the Patterns screen that lists the boards that a player has made.
+import icons { Icon }
+import widgets/toasts
+import ./drawing { Picture }
+import ./made { MadeId }
+import ./saved
+import ./weave { Weave }
+
+action remove(id: MadeId) {
+  overlap if running
+
+  // Another tab may have removed it already.
+  place = saved.board_ids.find(id) else return
+  saved.remove_board(id)
+  if await toasts.show_with_button("The board was removed.", "Undo") {
+    _ = saved.add_board(id, place: place)
+  }
+}
+
+pub view YourBoards() {
+  <h2>"Your boards"</h2>
+  <p>"Lay out a board, weave on it, and send it to a friend."</p>
+  <ul aria-label="Your boards" tabindex="-1">
+    for i, id in saved.board_ids key i { <Tile id={id}/> }
+  </ul>
+}
+
+view Tile(id: MadeId) {
+  puzzle = made.find(id) else panic("a MadeId is a board's")
+  unthrown = Weave { wraps: [], end: puzzle.board.puck }
+
+  <li>
+    <a class="tile dye-{puzzle.dye.name}" href="/play/{id}">
+      <div aria-hidden="true"><Picture board={puzzle.board} weave={unthrown}/></div>
+      <strong>{puzzle.name}</strong>
+    </a>
+    <button class="ghost small" aria-label="Remove {puzzle.name}" on.click={remove(id)}>
+      <Icon name={icons.trash_2}/>"Remove"
+    </button>
+  </li>
+}

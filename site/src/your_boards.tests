@@ -1,0 +1,65 @@
+import json
+import test_tabs { BrowserTab, css, open_tab }
+import ./app
+import ./helpers { copied_address, kite, kite_id, listed, tally, throw, wanted, yours }
+import ./plan { Plan }
+
+with test_tabs
+
+fn open_with(names: [Text]) -> BrowserTab {
+  ids = names.map(name => made.write_id(Plan { ..kite, name }))
+  tab = open_tab("/patterns")
+  tab.store(:local, "boards", json.fill(`{"ids": ?}`, ids))
+  tab
+}
+
+test "removing any board and putting it back leaves the list as it was" {
+  names: List<Text> = ["Crab", "Kite", "Owl"]
+  tab = open_with(names)
+  removed = each(names)
+  tab.click("Remove {removed}")
+  expect listed(tab) == names.filter(name => name != removed)
+  tab.click("Undo")
+  tab.reload()
+  expect listed(tab) == names
+}
+
+test "a removed board's designs, stars, links and unfinished thread all remain" {
+  tab = open_with(["Kite"])
+  tab.click("Kite")
+  throw(tab, 10, 60)
+  tab.click("Tie off")
+  tab.reload()
+  throw(tab, 340, 60)
+  tab.visit("/play/{kite_id}_10-60")
+  throw(tab, 10, 60)
+  tab.click("Patterns")
+  tab.click("Remove Kite")
+
+  tab.visit("/gallery")
+  expect tab.texts(css(".tile strong")) == ["A Challenge", "Kite"]
+  expect tab.count(css(".earned")) == 3
+  tab.click(css("li:last-child .tile"))
+  tab.click("Challenge a friend")
+  tab.visit(copied_address(tab))
+  expect wanted(tab) == ["A clockwise", "B clockwise"]
+  tab.visit("/play/{kite_id}")
+  expect tally(tab)[0] == "1" and yours(tab) == ["C clockwise"]
+  tab.click("Patterns")
+  expect listed(tab).is_empty()
+}
+
+test "the widest name fits a small phone, wherever it's shown" {
+  name = "W".repeat(24)
+  tab = open_with([name, "Kite"])
+  tab.resize(340, 700)
+  expect not tab.overflows_horizontally(css("li", showing: name))
+  tab.click(name)
+  throw(tab, 10, 60)
+  expect not tab.overflows_horizontally(css("html"))
+  tab.click("Tie off")
+  tab.click("See the gallery")
+  expect not tab.overflows_horizontally(css("li", showing: name))
+  tab.click(css(".tile"))
+  expect not tab.overflows_horizontally(css("dialog[open]"))
+}
