@@ -5,6 +5,7 @@ import ./flight { Flight }
 import ./gallery { Gallery }
 import ./gallery_screen
 import ./layout { Layout, NotFound }
+import ./maker
 import ./patterns_screen
 import ./play { Play }
 import ./saved

@@ -64,7 +64,7 @@ test "sound stays off once it's turned off" {
 }
 
 test "every screen fits a small phone" {
-  tab = open_tab(each("/play/compass-rose", "/patterns", "/gallery"))
+  tab = open_tab(each("/play/compass-rose", "/patterns", "/gallery", "/make"))
   tab.resize(340, 700)
   expect not tab.overflows_horizontally(css("html"))
 }

@@ -2,6 +2,7 @@
 import unicode
 import ./geometry { distance, misses, point, squared_distance }
 import ./plan { Piece, Plan, Spot }
+import ./wraps { letter }
 
 pub const max_pegs = 12
 pub const max_name_size = 24
@@ -27,6 +28,37 @@ pub type Fault =
   | too_short(needed: Int)
   | no_name
   | name_too_long(size: Int)
+
+pub fn Fault.describe(self) -> Text {
+  match self {
+    :no_pegs => "A board needs at least one peg."
+    :extra_peg(i) => "Peg {letter(i)} is a peg too many: a board has at most {max_pegs}."
+    :too_far_out(piece) => {
+      reach = if piece is :peg(_) { peg_reach } else { end_reach }
+      "{piece.label()} is too far out: keep it within {reach} cm of the middle."
+    }
+    :pegs_too_close(a, b) =>
+      "Pegs {letter(a)} and {letter(b)} are too close: keep them {peg_spacing} cm apart."
+    :near_the_thread(i) =>
+      "Peg {letter(i)} is too near the thread: keep it {thread_clearance} cm away."
+    :ends_too_close => "The knot and the puck are too close: keep them {end_spacing} cm apart."
+    :length_out_of_range => "The thread's length has to be {min_length} to {max_length} whole cm."
+    :too_short(needed) => "The thread is too short: this knot and puck need {needed} cm."
+    :no_name => "The board needs a name."
+    :name_too_long(size) => "A name has up to {max_name_size} characters, and this one has {size}."
+  }
+}
+
+// The pieces to mark on the hoop.
+pub fn Fault.pieces(self) -> List<Piece> {
+  match self {
+    :extra_peg(i) | :near_the_thread(i) => [:peg(i)]
+    :too_far_out(piece) => [piece]
+    :pegs_too_close(a, b) => [:peg(a), :peg(b)]
+    :ends_too_close | :too_short(_) => [:knot, :puck]
+    :no_pegs | :length_out_of_range | :no_name | :name_too_long(_) => []
+  }
+}
 
 // Links and saved boards depend on these numbers, so they aren't taken from the code.
 pub spec fn keeps_the_rules(plan: Plan) -> Bool {
@@ -100,4 +132,17 @@ fn thread_faults(plan: Plan) -> List<Fault> {
 fn name_faults(name: Str) -> List<Fault> {
   size = unicode.grapheme_count(unicode.trim(name))
   if size == 0 { [:no_name] } else if size > max_name_size { [:name_too_long(size)] } else { [] }
+}
+
+// Where to put a peg that's added without pointing. It breaks no rule if that can be helped, and
+// then it's as near the middle as it can be.
+pub fn free_spot(plan: Plan) -> Spot {
+  side = 2 * peg_reach + 1
+  square = List.filled_by(side * side, i => point(i % side - peg_reach, i / side - peg_reach))
+  best = square.max_by(spot => (
+    is_within(spot, peg_reach) and misses(plan.knot, plan.puck, spot, thread_clearance),
+    min(plan.pegs.map(peg => squared_distance(peg, spot)).min() else 0, peg_spacing * peg_spacing),
+    -squared_distance(point(0, 0), spot),
+  ))
+  best else panic("the square has spots")
 }

@@ -98,3 +98,26 @@ pub fn copied_address(tab: BrowserTab) -> Text {
   link = tab.copied() else panic("nothing was copied")
   "/play/{link.cut_text("/play/").1 else panic("that isn't a board's link")}"
 }
+
+// Types the spot of the piece that's chosen in the maker.
+pub fn type_spot(tab: BrowserTab, right: Int, down: Int) {
+  tab.type("Right (cm)", "{right}")
+  tab.type("Down (cm)", "{down}")
+}
+
+// Turns the maker's new board into this one.
+pub fn lay_out(tab: BrowserTab, plan: Plan) {
+  tab.click("Remove peg")
+  for peg in plan.pegs {
+    tab.click("Add a peg")
+    type_spot(tab, peg.x, peg.y)
+  }
+
+  tab.type("Piece", "The knot")
+  type_spot(tab, plan.knot.x, plan.knot.y)
+  tab.type("Piece", "The puck")
+  type_spot(tab, plan.puck.x, plan.puck.y)
+  tab.type("Thread length (cm)", "{plan.length}")
+  tab.type("Name", plan.name)
+  tab.click(plan.dye.name)
+}

@@ -1,6 +1,7 @@
 // The embroidery hoop that the game is played in.
 import ./board { hoop_radius, puck_radius }
 import ./drawing { Pegs, Yarn }
+import ./geometry { Point }
 import ./thread { Thread }
 import ./vector { Vector }
 
@@ -10,26 +11,26 @@ const view_box = "{-width / 2} {-width / 2} {width} {width}"
 // Converts from widths of the hoop, measured from its top left corner, to board units.
 pub fn board_spot(spot: Vector) -> Vector { (spot - Vector { x: 0.5, y: 0.5 }) * F64(width) }
 
-// The frame is a drawing of its own, so that the browser needn't repaint it as the puck moves.
 // `children` are drawn on the cloth, under the thread.
 pub view Hoop(thread: Thread, children: view(), ...div) {
   wraps = thread.wraps()
   pegs = thread.strand.pegs
+  <BareHoop ...>
+    children()
+    for i, wrap in wraps key i {
+      <circle class="ripple" r="600" transform="translate({pegs[wrap.peg].x} {pegs[wrap.peg].y})"/>
+    }
+    <Yarn pegs={pegs} points={thread.strand.points} wraps={wraps}/>
+    <Pegs pegs={pegs}/>
+    <Puck puck={thread.puck()} length={thread.length} laid={thread.laid}/>
+  </BareHoop>
+}
+
+// The frame is a drawing of its own, so that the browser needn't repaint it as the puck moves.
+pub view BareHoop(children: view(), ...div) {
   <div class="hoop" ...>
     <Frame/>
-    <svg class="field" viewBox={view_box} role="img" aria-label="The board">
-      children()
-      for i, wrap in wraps key i {
-        <circle
-          class="ripple"
-          r="600"
-          transform="translate({pegs[wrap.peg].x} {pegs[wrap.peg].y})"
-        />
-      }
-      <Yarn pegs={pegs} points={thread.strand.points} wraps={wraps}/>
-      <Pegs pegs={pegs}/>
-      <Puck thread={thread}/>
-    </svg>
+    <svg class="field" viewBox={view_box} role="img" aria-label="The board">children()</svg>
   </div>
 }
 
@@ -70,14 +71,13 @@ view Frame() {
 }
 
 // The puck is a bobbin, which turns and empties as its thread is let out.
-view Puck(thread: Thread) {
-  puck = thread.puck()
-  wound = 150 + 270 * (thread.length - thread.laid) / thread.length
+pub view Puck(puck: Point, length: Int, laid: Int) {
+  wound = 150 + 270 * (length - laid) / length
 
   <g class="puck" transform="translate({puck.x} {puck.y})">
     <circle class="shadow" cx="60" cy="110" r={puck_radius + 30}/>
     <circle class="body" r={puck_radius - 30} fill="url(#wood)"/>
     <circle class="wound" r={wound}/>
-    <path d="M-110 0H110M0 -110V110" transform="rotate({thread.laid / 12 % 360})"/>
+    <path d="M-110 0H110M0 -110V110" transform="rotate({laid / 12 % 360})"/>
   </g>
 }

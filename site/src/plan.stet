@@ -2,6 +2,7 @@
 import ./board { Board, units_per_cm }
 import ./geometry { Point, point }
 import ./puzzle { Dye }
+import ./wraps { letter }
 
 // Whole centimeters, right and down from the hoop's middle.
 pub type Spot = Point
@@ -20,6 +21,34 @@ pub const new_plan = Plan {
 
 // A peg goes by its position in the list.
 pub type Piece = knot | puck | peg(Int)
+
+pub fn Piece.label(self) -> Text {
+  match self {
+    :knot => "The knot"
+    :puck => "The puck"
+    :peg(i) => "Peg {letter(i)}"
+  }
+}
+
+pub fn Plan.pieces(self) -> List<Piece> {
+  List.filled_by(@pegs.size, i => Piece.peg(i)) + [Piece.knot, Piece.puck]
+}
+
+pub fn Plan.spot(self, piece: Piece) -> Spot {
+  match piece {
+    :knot => @knot
+    :puck => @puck
+    :peg(i) => @pegs[i]
+  }
+}
+
+pub fn Plan.move(edit self, piece: Piece, to: Spot) {
+  match piece {
+    :knot => @knot = to
+    :puck => @puck = to
+    :peg(i) => @pegs[i] = to
+  }
+}
 
 pub fn in_units(spot: Spot) -> Point { point(spot.x * units_per_cm, spot.y * units_per_cm) }
 

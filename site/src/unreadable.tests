@@ -33,7 +33,7 @@ test "a gallery that was cut short is reported, until a design is stored and it'
   expect tab.stored(:local, "gallery.unread") == cut_gallery
 }
 
-const screens: List<Text> = ["/", "/play/snail_159-50", "/patterns", "/gallery", "/nothing"]
+const screens: List<Text> = ["/", "/play/snail_159-50", "/patterns", "/gallery", "/make", "/nothing"]
 
 test "every screen reports any gallery that can't be read, and leaves its text alone" {
   set_time_limit(120s)
