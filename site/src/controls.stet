@@ -34,8 +34,8 @@ pub view Tally(puzzle: Puzzle, play: session) {
   </div>
 }
 
-// A slider that has the focus moves by the arrow keys, in place of the game's shortcuts.
-fn keep_arrows(event: KeyEvent) {
+// A slider or a choice that has the focus moves by the arrow keys, in place of the shortcuts.
+pub fn keep_arrows(event: KeyEvent) {
   if event.key.starts_with("Arrow") { event.stop_propagation() }
 }
 

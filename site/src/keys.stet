@@ -11,3 +11,14 @@ pub const commands: List<Command<Order>> = [
   Command { id: :undo, label: "Undo", keys: "z" },
   Command { id: :cancel, label: "Cancel a pull", keys: "escape" },
 ]
+
+pub type MakerOrder = nudge(right: Int, down: Int) | remove
+
+pub const maker_commands: List<Command<MakerOrder>> = [
+  Command { id: :nudge(-1, 0), label: "Move left", keys: "left" },
+  Command { id: :nudge(1, 0), label: "Move right", keys: "right" },
+  Command { id: :nudge(0, -1), label: "Move up", keys: "up" },
+  Command { id: :nudge(0, 1), label: "Move down", keys: "down" },
+  Command { id: :remove, label: "Remove the peg", keys: "delete" },
+  Command { id: :remove, label: "Remove the peg", keys: "backspace" },
+]

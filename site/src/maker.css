@@ -14,6 +14,7 @@
 .details { grid-area: details }
 .panel { display: flex; flex-direction: column; gap: 0.75rem; margin-top: max(0.5rem, 50dvh - 23rem) }
 
+.caption { font: italic 1.1rem / 1.3 var(--font-heading); margin: 0.25rem 0.75rem 0; text-align: center }
 h1 { font-size: 1.6rem; line-height: 1.15; margin: 0 }
 .pair { display: grid; gap: 0.75rem 0.5rem; grid-template-columns: repeat(2, minmax(0, 1fr)) }
 .pair input { min-width: 0; width: 100% }
@@ -42,5 +43,6 @@ fieldset { border: 0; display: flex; flex-direction: row; gap: 0.75rem; margin: 
   .maker { gap: 0.5rem; grid-template: "stage" "pieces" "details" / minmax(0, 1fr); padding-inline: 0 }
   .stage { justify-self: center; position: static; width: min(100%, 90dvh) }
   .panel { margin-inline: 0.75rem; padding: 1rem }
+  .caption { font-size: 1rem }
   h1 { font-size: 1.35rem }
 }

@@ -1,9 +1,12 @@
 // The screen on which a player lays out a board.
 import icons { Icon }
 import router
+import widgets/shortcuts
 import widgets/toasts
+import ./controls { keep_arrows }
 import ./faults { free_spot }
 import ./geometry { Coordinate, point }
+import ./keys
 import ./layout { Layout }
 import ./made { MadeId, write_id }
 import ./making { making }
@@ -48,14 +51,26 @@ view Maker(start: Plan) {
     @down = @work.spot.y
   }
 
+  var listener = shortcuts.Listener()
+
+  fn press(event: KeyEvent) {
+    order = @listener.press(event, keys.maker_commands) else return
+    match order {
+      :nudge(x, y) => @work.nudge(x, y)
+      :remove => if not event.repeat { @work.remove_peg() }
+    }
+  }
+
   <title>"Make a board · Thread Around the Dots"</title>
-  <main tabindex="-1" class="maker dye-{@work.plan.dye.name}">
+  <main tabindex="-1" class="maker dye-{@work.plan.dye.name}" on.keydown={press(event)}>
     <div class="stage">
       <PlanHoop work={@work}/>
+      <p class="caption">"Tap bare cloth to add a peg. Drag the pegs, the knot and the puck."</p>
     </div>
     <section class="panel pieces" aria-label="Pieces">
       <h1>"Make a board"</h1>
       <PieceFields work={@work} right={edit @right} down={edit @down}/>
+      <small class="muted wide-only">"Arrow keys move a piece, and Delete removes a peg."</small>
       <div class="problems" role="status">
         for i, problem in @problems key i { <p>{problem}</p> }
       </div>
@@ -106,7 +121,7 @@ view Details(work: making) {
     // A field with no whole number in it gives no thread, which is a fault like any other.
     <input type="number" value={edit @length} on.input={work.set_length(@length else 0)}/>
   </label>
-  <fieldset>
+  <fieldset on.keydown={keep_arrows(event)}>
     <legend>"Color"</legend>
     for dye in Dye.all {
       <input

@@ -1,5 +1,6 @@
 // The state of the board that's being laid out.
 import ./faults { find_faults }
+import ./geometry { Coordinate, point }
 import ./plan { Plan, Spot }
 import ./puzzle { Dye }
 
@@ -16,6 +17,12 @@ pub helper making(start: Plan) {
   pub fn choose(position: Int) { @choice = position }
 
   pub fn move_to(to: Spot) { @plan.move(@chosen, to) }
+
+  pub fn nudge(right: Int, down: Int) {
+    x = Coordinate.of(@spot.x + right) else return
+    y = Coordinate.of(@spot.y + down) else return
+    move_to(point(x, y))
+  }
 
   pub fn add_peg(at: Spot) {
     @choice = @plan.pegs.size
