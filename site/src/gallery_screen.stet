@@ -1,6 +1,4 @@
-import browser
 import icons { Icon }
-import router
 import widgets/dialog
 import widgets/toasts
 import ./brief { Comparison }
@@ -11,6 +9,7 @@ import ./layout { Layout }
 import ./puzzle { Puzzle }
 import ./result { Stars, outcome }
 import ./saved
+import ./sharing { copy_link }
 
 data Exhibit { design: Design, puzzle: Puzzle }
 
@@ -29,15 +28,6 @@ action remove(design: Design, puzzle: Puzzle) {
   saved.remove(design)
   if await toasts.show_with_button("The design was removed.", "Undo") {
     saved.put_back(design, place, puzzle)
-  }
-}
-
-fn copy_link(take id: Text) {
-  if await Clipboard.write("{window.location.origin}/play/{id}") {
-    toasts.show("Link copied. It sets this design as a puzzle.", kind: :success)
-  } else {
-    toasts.show("The link couldn't be copied. Send this page's address instead.", kind: :warning)
-    router.push("/play/{id}")
   }
 }
 
@@ -107,7 +97,7 @@ view CloseUp(shown: Exhibit, on.close) {
           <Icon name={icons.trash_2}/>"Remove"
         </button>
         if challenge.id_for(design) is some(id) {
-          <button class="primary" on.click={await copy_link(id)}>
+          <button class="primary" on.click={await copy_link(id, "It sets this design as a puzzle.")}>
             <Icon name={icons.link}/>"Challenge a friend"
           </button>
         } else {

@@ -67,14 +67,14 @@ const refused: List<Plan> = [point(6, 3), point(1, -14), point(10, -10), point(-
     Plan { ..new_plan, knot: point(3, 14), puck: point(3, -14), length: 28 },
   ]
 
-test "the address of a board that breaks a rule leads nowhere, and so do its challenges"
-    with test_tabs {
+test "every address of a board that breaks a rule leads nowhere" with test_tabs {
   set_time_limit(120s)
   tab = open_tab("/play/{write_id(new_plan)}")
   expect tab.texts(css("h1")) == ["My board"]
   for plan in refused {
-    for throws in ["", "_10-60"] {
-      tab.visit("/play/{write_id(plan)}{throws}")
+    id = write_id(plan)
+    for address in ["/play/{id}", "/play/{id}_10-60", "/make/{id}"] {
+      tab.visit(address)
       expect tab.texts(css("h1")) == ["This thread leads nowhere"]
     }
   }

@@ -7,8 +7,8 @@ import ./controls { keep_arrows }
 import ./faults { free_spot }
 import ./geometry { Coordinate, point }
 import ./keys
-import ./layout { Layout }
-import ./made { MadeId, write_id }
+import ./layout { Layout, NotFound }
+import ./made { MadeId, read_id, write_id }
 import ./making { making }
 import ./plan { Plan, new_plan }
 import ./plan_hoop { PlanHoop }
@@ -16,6 +16,10 @@ import ./puzzle { Dye }
 import ./saved
 
 view NewBoard() at "/make" in Layout { <Maker start={new_plan}/> }
+
+view CopyOfBoard(id: Text) at "/make/{id}" in Layout {
+  if read_id(id) is some(plan) { <Maker start={plan}/> } else { <NotFound/> }
+}
 
 fn save_and_play(plan: Plan) {
   id = MadeId.of(write_id(plan)) else panic("a plan with no faults has an id")

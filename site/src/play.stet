@@ -4,13 +4,16 @@ import ./controls { Controls, Tally }
 import ./aim { nudged }
 import ./brief { Brief, advice }
 import ./keys
+import ./made
 import ./puzzle { Puzzle }
 import ./result { Result }
 import ./session { session }
+import ./sharing { MadeBoardButtons }
 import ./slingshot { Slingshot }
 
 pub view Play(puzzle: Puzzle) {
   live play = session(puzzle)
+  live is_made = made.read_id(puzzle.id) is not none
   live caption = if @play.is_showing {
     "Here's one way. Your own thread will be back in a moment."
   } else if @play.game.is_moving() {
@@ -57,6 +60,7 @@ pub view Play(puzzle: Puzzle) {
       } else {
         <Controls puzzle={puzzle} play={@play}/>
       }
+      if @is_made { <MadeBoardButtons id={puzzle.id}/> }
     </section>
   </main>
 }
