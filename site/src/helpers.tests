@@ -91,6 +91,8 @@ pub fn wanted(tab: BrowserTab) -> List<Text> { tab.texts(css("[aria-label=Wanted
 
 pub fn listed(tab: BrowserTab) -> List<Text> { tab.texts(css("[aria-label='Your boards'] strong")) }
 
+pub fn warnings(tab: BrowserTab) -> List<Text> { tab.texts(css(".alert")) }
+
 pub fn caption(tab: BrowserTab) -> Text { tab.texts(css(".caption")).join("") }
 
 // The link on the clipboard, without its origin.
@@ -120,4 +122,19 @@ pub fn lay_out(tab: BrowserTab, plan: Plan) {
   tab.type("Thread length (cm)", "{plan.length}")
   tab.type("Name", plan.name)
   tab.click(plan.dye.name)
+}
+
+const chromium_quota = 5 * 1024 * 1024
+
+// Stet takes about 100 bytes of the room, for a key that tests aren't shown.
+// Unlike `set_storage_full`, this lets a value shrink, as a real browser does.
+pub fn fill_storage(tab: BrowserTab, room: Int = 2000) {
+  used = tab.stored_keys(:local).sum(key => key.size + (tab.stored(:local, key)?.size else 0))
+  tab.store(:local, "filler", "x".repeat(chromium_quota - used - room))
+}
+
+// Saves the board that's in the maker under this name.
+pub fn save_as(tab: BrowserTab, name: Str) {
+  tab.type("Name", name)
+  tab.click("Save and play")
 }

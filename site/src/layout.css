@@ -16,7 +16,7 @@ nav { display: flex; margin-inline-start: auto }
 nav a { font-weight: 500; padding: 0.6rem 0.75rem }
 nav a:hover, nav a[aria-current] { text-decoration: underline dashed #d9633f 2px; text-underline-offset: 0.45em }
 
-.alert { margin: 0 auto 0.75rem; max-width: calc(100% - 1.5rem); width: fit-content }
+.alert { margin: 0 auto 0.75rem; max-width: calc(100% - 1.5rem); overflow-wrap: anywhere; width: fit-content }
 
 @media (max-width: 720px) {
   header { height: 3.25rem; padding-inline: 0.75rem }

@@ -4,6 +4,7 @@ import router
 import widgets/dialog
 import widgets/toasts
 import widgets/tooltips
+import ./made
 import ./saved
 import ./sound
 import ./help { Help }
@@ -60,6 +61,11 @@ pub view Layout(children: view()) {
   if saved.are_drafts_unreadable {
     <p class="alert warning" role="alert">
       "Your unfinished threads couldn't be read. The next throw will start saving them afresh."
+    </p>
+  }
+  for i, id in saved.unstored_ids key i {
+    <p class="alert warning" role="alert">
+      "The board “{made.puzzle_of(id).name}” couldn't be stored. Copy its link to keep it."
     </p>
   }
   children()

@@ -17,6 +17,8 @@ pub fn find(id: Str) -> Puzzle? {
   Puzzle { id, name: plan.name, tip: free_tip, dye: plan.dye, board: plan.board() }
 }
 
+pub fn puzzle_of(id: MadeId) -> Puzzle { find(id) else panic("a MadeId is a board's") }
+
 // The color comes last, so that a link that's cut short isn't some other board's.
 pub fn write_id(plan: Plan) -> Text {
   name = codec.hex(unicode.trim(plan.name))

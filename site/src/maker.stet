@@ -2,7 +2,6 @@
 import icons { Icon }
 import router
 import widgets/shortcuts
-import widgets/toasts
 import ./controls { keep_arrows }
 import ./faults { free_spot }
 import ./geometry { Coordinate, point }
@@ -23,14 +22,7 @@ view CopyOfBoard(id: Text) at "/make/{id}" in Layout {
 
 fn save_and_play(plan: Plan) {
   id = MadeId.of(write_id(plan)) else panic("a plan with no faults has an id")
-  if not saved.add_board(id) {
-    toasts.show(
-      "This board couldn't be stored. Copy its link to keep it.",
-      kind: :warning,
-      duration: 0s,
-    )
-  }
-
+  saved.add_board(id)
   router.push("/play/{id}")
 }
 

@@ -1,4 +1,5 @@
 // What the browser keeps between visits.
+import json
 import storage
 import ./board_list { BoardList }
 import ./catalog
@@ -9,11 +10,12 @@ import ./made { MadeId }
 import ./pictures { Pictures }
 import ./puzzle { Puzzle }
 
+const boards_key = "boards"
 const pictures_key = "pictures"
 
 live kept = storage.slot("gallery", Gallery())
 live unfinished = storage.slot("drafts", Drafts())
-live listed = storage.slot("boards", BoardList())
+live listed = storage.slot(boards_key, BoardList())
 
 // These only save time, so the player isn't told if they can't be stored.
 live replayed = storage.slot(pictures_key, Pictures(), shows_notice: false)
@@ -49,15 +51,30 @@ pub fn put_back(design: Design, place: Size, puzzle: Puzzle) {
   make_room()
 }
 
-// Returns whether the browser stored it, as `keep` does.
-pub fn add_board(id: MadeId, place: Size = 0) -> Bool {
+pub fn add_board(id: MadeId, place: Size = 0) {
+  // A tab that was open may still list the board, and the slot only saves a list that has changed.
+  @listed.read_again()
+  if @listed.is_unreadable { remove_board(id) }
+
   @listed.change(it => it.add(id, place))
   make_room()
-  not @listed.has_failed
 }
 
 pub fn remove_board(id: MadeId) {
   @listed.change(it => it.remove(id))
+}
+
+// The boards that this tab lists, but the browser wouldn't store.
+pub var unstored_ids = List<MadeId>()
+
+task find_unstored {
+  restart on @board_ids, @listed.has_failed
+
+  @unstored_ids = if @listed.has_failed { @board_ids } else { [] }
+  if @unstored_ids.is_empty() { return }
+  text = Storage.get(:local, boards_key) else return
+  stored = json.try_decode<BoardList>(text) else return
+  @unstored_ids.retain(id => not stored.ids.has(id))
 }
 
 // A challenge is found only once its picture is known, which `fill_pictures` sees to.

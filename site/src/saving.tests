@@ -4,18 +4,9 @@ import random
 import test_tabs { BrowserTab, css, open_tab, wait }
 import ./app
 import ./flight { Throw }
-import ./helpers { caption, old_gallery, puck, random_throws, tally, throw }
+import ./helpers { caption, fill_storage, old_gallery, puck, random_throws, tally, throw }
 
 with test_tabs
-
-const chromium_quota = 5 * 1024 * 1024
-
-// Stet takes about 100 bytes of the room, for a key that tests aren't shown.
-// Unlike `set_storage_full`, this lets a value shrink, as a real browser does.
-fn fill_storage(tab: BrowserTab, room: Int = 2000) {
-  used = tab.stored_keys(:local).sum(key => key.size + (tab.stored(:local, key)?.size else 0))
-  tab.store(:local, "filler", "x".repeat(chromium_quota - used - room))
-}
 
 test "a thread that the gallery has no room for stays on its board" {
   tab = open_tab("/play/free-wheel")

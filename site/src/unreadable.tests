@@ -1,7 +1,7 @@
 // What's saved and can't be read is never passed off as empty.
 import test_tabs { BrowserTab, css, open_blank_tab, open_tab }
 import ./app
-import ./helpers { old_gallery, tally, throw }
+import ./helpers { kite_id, listed, old_gallery, save_as, tally, throw, warnings }
 
 with test_tabs
 
@@ -33,7 +33,9 @@ test "a gallery that was cut short is reported, until a design is stored and it'
   expect tab.stored(:local, "gallery.unread") == cut_gallery
 }
 
-const screens: List<Text> = ["/", "/play/snail_159-50", "/patterns", "/gallery", "/make", "/nothing"]
+const screens: List<Text> = [
+  "/", "/play/snail_159-50", "/patterns", "/gallery", "/make", "/nothing",
+]
 
 test "every screen reports any gallery that can't be read, and leaves its text alone" {
   set_time_limit(120s)
@@ -71,8 +73,6 @@ test "the message and the old text stay through a throw, and a design that could
   expect not tab.is_visible(message) and tab.stored(:local, "gallery.unread") == cut_gallery
 }
 
-fn warnings(tab: BrowserTab) -> List<Text> { tab.texts(css(".alert")) }
-
 const drafts_message =
   "Your unfinished threads couldn't be read. The next throw will start saving them afresh."
 
@@ -98,4 +98,33 @@ test "unfinished threads that were cut short are reported, until a throw is stor
   expect warnings(tab).is_empty() and warnings(other).is_empty()
   tab.reload()
   expect tally(tab)[0] == "2" and tab.stored(:local, "drafts.unread") == cut_drafts
+}
+
+const boards_message =
+  "Your saved boards couldn't be read. The next board that you save will start a new list."
+
+test "boards that were cut short or break a rule are reported, until a board is stored" {
+  set_time_limit(120s)
+  whole = "\{\"ids\": [\"{kite_id}\"]}"
+  text: Text = each("{whole.first_bytes(30)}", whole.replace("9x-4", "6x3"))
+  tab = open_with(old_gallery, "/")
+  tab.store(:local, "boards", text)
+  for address in screens {
+    tab.visit(address)
+    expect warnings(tab) == [boards_message] and listed(tab).is_empty()
+  }
+
+  other = open_tab("/gallery")
+  expect other.count(css(".tile")) == 2
+  tab.visit("/make")
+  tab.set_storage_full(true)
+  save_as(tab, "Owl")
+  expect tab.is_visible(boards_message) and tab.stored(:local, "boards") == text
+
+  tab.set_storage_full(false)
+  tab.click("Edit a copy")
+  tab.click("Save and play")
+  expect warnings(tab).is_empty() and warnings(other).is_empty()
+  tab.visit("/patterns")
+  expect listed(tab) == ["Owl"] and tab.stored(:local, "boards.unread") == text
 }

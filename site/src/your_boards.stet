@@ -13,7 +13,7 @@ action remove(id: MadeId) {
   place = saved.board_ids.find(id) else return
   saved.remove_board(id)
   if await toasts.show_with_button("The board was removed.", "Undo") {
-    _ = saved.add_board(id, place: place)
+    saved.add_board(id, place: place)
   }
 }
 
@@ -27,7 +27,7 @@ pub view YourBoards() {
 }
 
 view Tile(id: MadeId) {
-  puzzle = made.find(id) else panic("a MadeId is a board's")
+  puzzle = made.puzzle_of(id)
   unthrown = Weave { wraps: [], end: puzzle.board.puck }
 
   <li>
