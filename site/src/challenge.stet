@@ -14,6 +14,9 @@ pub const max_throws = 200
 pub fn id_for(design: Design) -> Text? {
   claim (result is none) == (design.throws.size > 200)
 
+  // A challenge is on the very board that its design was woven on.
+  claim if result is some(id) { id.cut('_').0 == design.puzzle_id.cut('_').0 }
+
   if design.throws.size > max_throws { return none }
   (board_id, _) = design.puzzle_id.cut('_')
   "{board_id}_{design.throws.map(throw => "{throw.bearing}-{throw.power}").join("_")}"
@@ -33,6 +36,10 @@ pub fn replay(id: Str) -> Weave? {
 
 // Finds the puzzle without a replay, given what one would make.
 pub fn puzzle_with(id: Str, replayed: read Weave?) -> Puzzle? {
+  claim if result is some(puzzle) {
+    puzzle.id == id and find_board(id.cut('_').0)?.board == puzzle.board
+  }
+
   (board_id, rest) = id.cut('_')
   base = try find_board(board_id)
   written = rest else return base

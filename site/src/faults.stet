@@ -1,7 +1,10 @@
 // The rules that a made board has to keep, and the ways in which a plan can break them.
 import unicode
-import ./geometry { distance, misses, point, squared_distance }
-import ./plan { Piece, Plan, Spot }
+import ./board { Board, hoop_radius, puck_radius }
+import ./geometry { Point, distance, misses, point, squared_distance }
+import ./plan { Piece, Plan, Spot, is_scaled }
+import ./strand { peg_radius }
+import ./thread { Thread, puck_clearance }
 import ./wraps { letter }
 
 pub const max_pegs = 12
@@ -62,24 +65,91 @@ pub fn Fault.pieces(self) -> List<Piece> {
 
 // Links and saved boards depend on these numbers, so they aren't taken from the code.
 pub spec fn keeps_the_rules(plan: Plan) -> Bool {
-  Plan { name, pegs, knot, puck, length, .. } = plan
+  has_good_pegs(plan)
+    and has_a_good_thread(plan)
+    and 1 <= unicode.grapheme_count(unicode.trim(plan.name)) <= 24
+}
 
-  1 <= pegs.size <= 12
-    and (every peg in pegs { peg.x * peg.x + peg.y * peg.y <= 14 * 14 })
-    and (every later in 0..pegs.size {
-      every earlier in 0..later { squared_gap(pegs[earlier], pegs[later]) >= 7 * 7 }
-    })
-    and knot.x * knot.x + knot.y * knot.y <= 18 * 18
+spec fn has_good_pegs(plan: Plan) -> Bool {
+  1 <= plan.pegs.size <= 12 and every i in 0..plan.pegs.size { is_well_placed(plan, i) }
+}
+
+spec fn is_well_placed(plan: Plan, i: Int) -> Bool {
+  require 0 <= i < plan.pegs.size
+
+  peg = plan.pegs[i]
+  peg.x * peg.x + peg.y * peg.y <= 14 * 14
+    and misses(plan.knot, plan.puck, peg, 3)
+    and every earlier in 0..i { squared_gap(plan.pegs[earlier], peg) >= 7 * 7 }
+}
+
+spec fn has_a_good_thread(plan: Plan) -> Bool {
+  Plan { knot, puck, length, .. } = plan
+
+  knot.x * knot.x + knot.y * knot.y <= 18 * 18
     and puck.x * puck.x + puck.y * puck.y <= 18 * 18
     and squared_gap(knot, puck) >= 3 * 3
-    and (every peg in pegs { misses(knot, puck, peg, 3) })
     and 10 <= length <= 300
     and (length - 1) * (length - 1) >= squared_gap(knot, puck)
-    and 1 <= unicode.grapheme_count(unicode.trim(name)) <= 24
 }
 
 spec fn squared_gap(a: Spot, b: Spot) -> Int {
   (b.x - a.x) * (b.x - a.x) + (b.y - a.y) * (b.y - a.y)
+}
+
+// No board that the rules allow is one that can't be played: its thread can be laid, and its puck
+// starts on the cloth and clear of every peg.
+pub proof fn a_good_board_can_start(plan: Plan, made: Board) {
+  require keeps_the_rules(plan), plan.describes(made)
+
+  spec room = hoop_radius - puck_radius
+  claim Thread.straight(made.pegs, made.knot, made.puck, made.thread_length) is not none
+  claim squared_gap(point(0, 0), made.puck) <= room * room
+  claim every peg in made.pegs {
+    squared_gap(peg, made.puck) > puck_clearance * puck_clearance
+  }
+
+  scaling_scales_a_gap(point(0, 0), plan.puck, point(0, 0), made.puck)
+  scaling_scales_a_gap(plan.knot, plan.puck, made.knot, made.puck)
+  a_longer_line_reaches(made.knot, made.puck, (plan.length - 1) * 500)
+  prove every i in 0..made.pegs.size {
+    misses(made.knot, made.puck, made.pegs[i], peg_radius)
+      and squared_gap(made.pegs[i], made.puck) >= 1500 * 1500
+  } by {
+    prove is_well_placed(plan, i)
+    scaling_keeps_a_peg_clear(
+      plan.knot,
+      plan.puck,
+      plan.pegs[i],
+      made.knot,
+      made.puck,
+      made.pegs[i],
+    )
+  }
+}
+
+proof fn scaling_scales_a_gap(a: Spot, b: Spot, from: Point, to: Point) {
+  require is_scaled(a, from), is_scaled(b, to)
+  claim squared_gap(from, to) == 500 * 500 * squared_gap(a, b)
+}
+
+proof fn a_longer_line_reaches(from: Point, to: Point, length: Int) {
+  require length >= 0, length * length >= squared_gap(from, to)
+  claim distance(from, to) <= length
+}
+
+proof fn scaling_keeps_a_peg_clear(
+  a: Spot,
+  b: Spot,
+  c: Spot,
+  knot: Point,
+  puck: Point,
+  peg: Point,
+) {
+  require is_scaled(a, knot), is_scaled(b, puck), is_scaled(c, peg), misses(a, b, c, 3)
+  claim misses(knot, puck, peg, peg_radius) and squared_gap(peg, puck) >= 1500 * 1500
+
+  geometry.missing_covers_the_whole_line(a, b, c, 3, 1, 1)
 }
 
 pub fn find_faults(plan: Plan) -> List<Fault> {
@@ -93,14 +163,22 @@ pub fn is_within(spot: Spot, reach: u8) -> Bool {
 }
 
 fn peg_faults(plan: Plan) -> List<Fault> {
+  claim result.is_empty() == has_good_pegs(plan)
+
   if plan.pegs.is_empty() { return [:no_pegs] }
 
   var found = List<Fault>()
   for i, peg in plan.pegs {
+    invariant found.is_empty() == (i <= 12 and every done in 0..i { is_well_placed(plan, done) })
+
     if i >= max_pegs { found.push(:extra_peg(i)) }
     if not is_within(peg, peg_reach) { found.push(:too_far_out(:peg(i))) }
     if not misses(plan.knot, plan.puck, peg, thread_clearance) { found.push(:near_the_thread(i)) }
+    spec was_empty = found.is_empty()
     for earlier in 0..i {
+      invariant found.is_empty()
+        == (was_empty and every done in 0..earlier { squared_gap(plan.pegs[done], peg) >= 7 * 7 })
+
       if squared_distance(plan.pegs[earlier], peg) < peg_spacing * peg_spacing {
         found.push(:pegs_too_close(earlier, i))
       }
@@ -139,10 +217,15 @@ fn name_faults(name: Str) -> List<Fault> {
 pub fn free_spot(plan: Plan) -> Spot {
   side = 2 * peg_reach + 1
   square = List.filled_by(side * side, i => point(i % side - peg_reach, i / side - peg_reach))
-  best = square.max_by(spot => (
-    is_within(spot, peg_reach) and misses(plan.knot, plan.puck, spot, thread_clearance),
-    min(plan.pegs.map(peg => squared_distance(peg, spot)).min() else 0, peg_spacing * peg_spacing),
-    -squared_distance(point(0, 0), spot),
-  ))
+  best = square.max_by(
+    spot => (
+      is_within(spot, peg_reach) and misses(plan.knot, plan.puck, spot, thread_clearance),
+      min(
+        plan.pegs.map(peg => squared_distance(peg, spot)).min() else 0,
+        peg_spacing * peg_spacing,
+      ),
+      -squared_distance(point(0, 0), spot),
+    )
+  )
   best else panic("the square has spots")
 }

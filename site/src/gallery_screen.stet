@@ -97,7 +97,10 @@ view CloseUp(shown: Exhibit, on.close) {
           <Icon name={icons.trash_2}/>"Remove"
         </button>
         if challenge.id_for(design) is some(id) {
-          <button class="primary" on.click={await copy_link(id, "It sets this design as a puzzle.")}>
+          <button
+            class="primary"
+            on.click={await copy_link(id, "It sets this design as a puzzle.")}
+          >
             <Icon name={icons.link}/>"Challenge a friend"
           </button>
         } else {

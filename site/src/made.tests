@@ -1,6 +1,5 @@
 import json
 import test_tabs { css, open_tab }
-import ./app
 import ./challenge
 import ./flight { Throw }
 import ./helpers { copied_address, full_plan, kite, kite_id, listed, tally, throw, wanted, yours }

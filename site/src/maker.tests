@@ -1,5 +1,4 @@
 import test_tabs { BrowserTab, css, open_tab }
-import ./app
 import ./helpers { full_plan, kite, kite_id, lay_out, listed, random_plan, type_spot }
 
 with test_tabs

@@ -52,7 +52,21 @@ pub fn Plan.move(edit self, piece: Piece, to: Spot) {
 
 pub fn in_units(spot: Spot) -> Point { point(spot.x * units_per_cm, spot.y * units_per_cm) }
 
+pub spec fn is_scaled(spot: Spot, scaled: Point) -> Bool {
+  scaled.x == spot.x * 500 and scaled.y == spot.y * 500
+}
+
+pub spec fn Plan.describes(self, made: Board) -> Bool {
+  is_scaled(@knot, made.knot)
+    and is_scaled(@puck, made.puck)
+    and made.thread_length == @length * 500
+    and made.pegs.size == @pegs.size
+    and every i, peg in @pegs { is_scaled(peg, made.pegs[i]) }
+}
+
 pub fn Plan.board(self) -> Board {
+  claim @describes(result)
+
   Board {
     pegs: @pegs.map(in_units),
     knot: in_units(@knot),

@@ -1,5 +1,4 @@
 import test_tabs { BrowserTab, css, open_blank_tab, open_tab }
-import ./app
 import ./helpers { kite_id, type_spot }
 
 with test_tabs

@@ -60,9 +60,7 @@ pub fn add_board(id: MadeId, place: Size = 0) {
   make_room()
 }
 
-pub fn remove_board(id: MadeId) {
-  @listed.change(it => it.remove(id))
-}
+pub fn remove_board(id: MadeId) { @listed.change(it => it.remove(id)) }
 
 // The boards that this tab lists, but the browser wouldn't store.
 pub var unstored_ids = List<MadeId>()

@@ -1,5 +1,4 @@
 import test_tabs { css, open_tab }
-import ./app
 import ./helpers { copied_address, kite_id, listed, tally, throw, type_spot, wanted, yours }
 
 with test_tabs

@@ -1,8 +1,8 @@
 // Naming wraps, and comparing a thread's wraps with a picture's.
 import ./pegs { Wrap }
 
-// Pegs are lettered in the order that their board lists them. A board that's being made may have any
-// number, so AA comes after Z.
+// Pegs are lettered in the order that their board lists them. A board that's being made may have
+// any number, so AA comes after Z.
 pub fn letter(peg: Int) -> Text {
   last = Char(u8('A' + peg % 26))
   if peg < 26 { "{last}" } else { "{letter(peg / 26 - 1)}{last}" }

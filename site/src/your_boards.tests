@@ -1,6 +1,5 @@
 import json
 import test_tabs { BrowserTab, css, open_tab }
-import ./app
 import ./helpers { copied_address, kite, kite_id, listed, tally, throw, wanted, yours }
 import ./plan { Plan }
 
