@@ -109,14 +109,11 @@ pub proof fn a_good_board_can_start(plan: Plan, made: Board) {
     squared_gap(peg, made.puck) > puck_clearance * puck_clearance
   }
 
-  scaling_scales_a_gap(point(0, 0), plan.puck, point(0, 0), made.puck)
-  scaling_scales_a_gap(plan.knot, plan.puck, made.knot, made.puck)
   a_longer_line_reaches(made.knot, made.puck, (plan.length - 1) * 500)
   prove every i in 0..made.pegs.size {
     misses(made.knot, made.puck, made.pegs[i], peg_radius)
       and squared_gap(made.pegs[i], made.puck) >= 1500 * 1500
   } by {
-    prove is_well_placed(plan, i)
     scaling_keeps_a_peg_clear(
       plan.knot,
       plan.puck,
@@ -126,11 +123,6 @@ pub proof fn a_good_board_can_start(plan: Plan, made: Board) {
       made.pegs[i],
     )
   }
-}
-
-proof fn scaling_scales_a_gap(a: Spot, b: Spot, from: Point, to: Point) {
-  require is_scaled(a, from), is_scaled(b, to)
-  claim squared_gap(from, to) == 500 * 500 * squared_gap(a, b)
 }
 
 proof fn a_longer_line_reaches(from: Point, to: Point, length: Int) {
