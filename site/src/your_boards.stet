@@ -22,7 +22,7 @@ pub view YourBoards() {
   <p class="lead">"Lay out a board, weave on it, and send it to a friend."</p>
   <p><a class="button primary" href="/make"><Icon name={icons.plus}/>"Make a board"</a></p>
   <ul aria-label="Your boards" tabindex="-1">
-    for i, id in saved.board_ids key i { <Tile id={id}/> }
+    for id in saved.board_ids { <Tile id={id}/> }
   </ul>
 }
 

@@ -23,6 +23,17 @@ test "removing any board and putting it back leaves the list as it was" {
   expect listed(tab) == names
 }
 
+test "a second Enter on Remove doesn't remove the next board" {
+  tab = open_with(["Crab", "Kite"])
+  tab.press_in("Remove Crab", "enter")
+  tab.press("enter")
+  expect listed(tab) == ["Kite"]
+}
+
+test "a list that was edited to have a board twice still shows" {
+  expect listed(open_with(["Kite", "Owl", "Kite"])) == ["Kite", "Owl", "Kite"]
+}
+
 test "a removed board's designs, stars, links and unfinished thread all remain" {
   tab = open_with(["Kite"])
   tab.click("Kite")
