@@ -9,7 +9,7 @@ import ./catalog
 import ./challenge { find_puzzle }
 import ./flight { Throw }
 import ./game { Game }
-import ./helpers { puck, tally, throw, yours }
+import ./helpers { kite_id, puck, tally, throw, yours }
 import ./wraps { spell }
 
 const long_link = "free-ring_232-50_199-79_245-61_55-87_15-89_196-26_77-74_348-48_59-30_340-82"
@@ -31,7 +31,7 @@ test picture_of {
 // Plays 18 games of 20 throws, which between them use every bearing and every power. This is a
 // checksum of the board, and of the bends and the wraps after each throw.
 fn fingerprint(id: Str) -> u32? {
-  board = try catalog.find(id)?.board
+  board = try find_puzzle(id)?.board
   var sum = crc.crc32(0, "{board.thread_length}")
   for peg in board.pegs { sum = crc.crc32(sum, " {peg.x},{peg.y}") }
   for first in 0..360 by 20 {
@@ -63,6 +63,7 @@ const fingerprints: List<(Text, u32)> = [
   ("free-wheel", 0x0b964e3c),
   ("free-ring", 0x5d6b8fab),
   ("free-grid", 0xb112b4e9),
+  (kite_id, 0xb14fef4d),
 ]
 
 test "throws make the threads that they always have, on every board" {
