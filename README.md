@@ -55,7 +55,7 @@ The ticket left these open:
 - A character is what a reader sees as one, so a flag, or a letter and its accent, counts once. Spaces of every kind are dropped from a name's ends.
 - While a spot's field doesn't hold a whole number within 20,000 of zero, the board can't be saved. A piece that's typed beyond the frame is drawn at its edge.
 - A challenge on a made board looks like any other, so it has neither **Copy link** nor **Edit a copy**.
-- A board that couldn't be stored stays listed until the page is closed, and is stored with the next board if there's room.
+- A board that couldn't be stored is named on every screen, and stays listed until the page is closed. It's stored with the next board if there's room. If another tab has changed Your boards meanwhile, this one needs a reload before it can store any.
 - If a stored board breaks a rule, Your boards counts as unreadable.
 
 ### A made board's address
@@ -79,7 +79,7 @@ The thread lies on whole-number coordinates, and goes round a peg by the corners
 **The thread never passes through a peg.**
 
 - Proved: no part of a thread is ever inside a peg. At every tick of a throw, it keeps to its side of each peg, and goes round it just as often as the puck takes it round. Each of the three ways to move it is checked on every call, and refused exactly when it would sweep over a peg.
-- Only tested: that proof takes one peg at a time. That the thread goes round several in the same order as the puck did is tested, by real throws on every board. So is what's drawn, except that a coil's rings are proved to stay near their own peg.
+- Only tested: that proof takes one peg at a time. That the thread goes round several in the same order as the puck did is tested, by real throws on every built-in board, and on made boards drawn at random. So is what's drawn, except that a coil's rings are proved to stay near their own peg.
 
 **It never grows longer, and it lets the puck go wherever it can.**
 
@@ -109,7 +109,7 @@ The thread lies on whole-number coordinates, and goes round a peg by the corners
 - Proved, for every handler and task: what's saved as an unfinished thread is the player's throws. It's otherwise emptied only after keeping a design has reported success.
 - Proved: a save replaces an unfinished thread exactly when it's the one that the tab says it last saw, and leaves other boards' alone.
 - Proved: reading or saving an unfinished thread goes by the whole id that it's given, and never a part of it. A challenge's id is its whole link.
-- Only tested: that keeping a design reports full storage, that a gallery that can't be read is reported and set aside, that every change is saved under the id of the board or challenge that's being played, that a tab knows what it last saw and follows the others, and that nothing else clears the board.
+- Only tested: that keeping a design reports full storage, that a gallery, boards or unfinished threads that can't be read are reported and set aside, that every change is saved under the id of the board or challenge that's being played, that a tab knows what it last saw and follows the others, and that nothing else clears the board.
 
 **The gallery says of a challenge's design just what its board says, without replaying the link.**
 
@@ -117,9 +117,22 @@ The thread lies on whole-number coordinates, and goes round a peg by the corners
 - Checked by the compiler: away from a board's screen, throws are replayed only to make pictures. It's proved that a picture isn't made if there's one that can be used.
 - Only tested: that the page gives those rules the right puzzles and designs, that the pictures reach storage and give up their room, and that the gallery is quick.
 
+**Every made board that's played keeps the board's rules.**
+
+- Proved: a layout has no faults exactly when it keeps the five rules above. A board that keeps them can be started: its thread can be laid, and its puck is on the cloth and clear of the pegs. The board that's played is the layout, at 500 units to the centimeter.
+- Checked on every call: an id opens a made board only if that has no faults. The maker, links and Your boards all open a board by its id.
+- Only tested: which pieces the maker marks and what it says, what counts as a character or a space, and that taps, drags, keys and fields make the layout that they should.
+
+**A made board's link, designs and unfinished thread belong to exactly that board.**
+
+- Proved: every board that keeps the rules is read back unchanged from its id, which depends on nothing that's saved. So no two boards share an id. A challenge is on the board that its design was woven on.
+- Checked on every call: a board has no second id.
+- Proved: adding a board to Your boards changes nothing if it's listed, and otherwise puts just it at the place given. Removing one leaves the rest in order.
+- Only tested: that the list reaches storage and other tabs, that full storage is reported, that opening a link lists nothing, and that removing a board leaves all else. A browser has no lock on its storage, so of two tabs that save within a few milliseconds, one can still lose its change, as in the gallery.
+
 **A link or an unfinished thread always makes the same thread.**
 
-- Only tested: replay.tests records what five links and a saved draft make, and a checksum of 360 throws on each board. The checksums are of native code, and `stet test --js site/src/replay.tests` tries them as JavaScript.
+- Only tested: replay.tests records what five links and a saved draft make, and a checksum of 360 throws on each built-in board and on Kite. The checksums are of native code, and `stet test --js site/src/replay.tests` tries them as JavaScript.
 
 It's also proved that a design is refused a link exactly when it has over 200 throws, and that a moving puck slows at every tick. A proof says nothing about a call that panics or never ends, and it's only tested that pulling the thread taut does neither.
 
@@ -127,8 +140,10 @@ Everything else is only tested: the swings and bounces, that every pattern can b
 
 ## The code
 
-In site/src, the rules build up through `geometry`, `strand`, `pegs`, `thread`, `flight`, `game` and `bench`. `sides` defines a thread's side of a peg for the claims, `wraps` compares lists, `weave` draws a thread from its list, and `catalog` has the boards. `gallery`, `drafts` and `pictures` say how what's saved may change, `session` and `saved` hold the state, and `play` is the main screen.
+In site/src, the rules build up through `geometry`, `strand`, `pegs`, `thread`, `flight`, `game` and `bench`. `sides` defines a thread's side of a peg for the claims, `wraps` compares lists, `weave` draws a thread from its list, and `catalog` has the boards. `gallery`, `drafts`, `pictures` and `board_list` say how what's saved may change, `session` and `saved` hold the state, and `play` is the main screen.
+
+For made boards, `plan` is a layout, `faults` has its rules, and `made` writes and reads its id. `making` holds the maker's state, and `maker` and `plan_hoop` draw it.
 
 solver/solver.stet finds the solutions that set par. Solutions, unfinished threads and shared links are all lists of throws, so a change to `flight`, to the thread or to a board changes what they make. replay.tests then fails, and says what to do.
 
-The page uses Stet's look, icons, dialog, toasts, tooltips and shortcuts. It leaves out extra/undo, since the game already keeps its list of throws and has no redo, and tabs, since each screen has its own address.
+The page uses Stet's look, icons, dialog, toasts, tooltips and shortcuts. It leaves out extra/undo, since the game already keeps its list of throws and has no redo, and tabs, since each screen has its own address. The maker leaves out extra/sortable, which orders a list, and extra/zoomable and extra/gestures, which make one motion of all the fingers, where a second finger mustn't move the piece that's held.
