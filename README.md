@@ -15,6 +15,7 @@ It's a web page of HTML and SVG, written in Stet. Stet's pages are experimental,
 - Throw across the thread to swing. Spare thread is wound on the puck: a throw away from the thread lets it out, and a throw toward it winds it in.
 - The next throw begins where the puck stops. **Undo** is free, and **Show me** plays a solution.
 - If the puck stops with exactly the wanted wraps, the thread is tied off and kept. **Tie off** keeps any other thread that has a wrap.
+- **Weave on**, in a design's close-up, takes that design up again from the gallery.
 
 The brief left these open:
 
@@ -25,7 +26,6 @@ The brief left these open:
 - A match earns three stars within par, two within twice par, and otherwise one.
 - Designs, stars and unfinished threads are kept in the browser. Removing a design leaves its stars.
 - A link holds up to 200 throws. A longer design says so, with its own number, in place of **Challenge a friend**.
-- A design isn't reopened from the gallery. **Weave on** works only until the player leaves the board.
 - Stored stars aren't checked, so a player can edit their own.
 - A throw is saved as it's made. If it ends in a match while the player is away, it waits for **Tie off**.
 - A browser that's killed may lose its last minute of saves.
@@ -35,6 +35,20 @@ The brief left these open:
 - While the saved gallery can't be read, every screen says so, and play goes on. Its text is left alone until a design is stored, and is then set aside whole under the key `gallery.unread`. The same goes for Your boards and for unfinished threads, each until the next save of its own kind, under `boards.unread` and `drafts.unread`.
 - A challenge's picture is saved with a design that's made on it, under the key `pictures`. The gallery makes any that are missing, so it can be slow once, and for as long as nothing can be saved. Pictures give up their room to a design, a throw or a board that needs it.
 - Each extra lap of a peg is drawn as a ring, up to four rings.
+
+## Weaving on from the gallery
+
+Every design's close-up has **Weave on**. It opens the pattern, free board, made board or challenge that the design was woven on, with the thread as it was tied off. From there it plays as if the player had just made those throws: they can be undone, outlast a reload, and count toward par. A design that already matches waits for **Tie off** or another throw.
+
+The design stays in the gallery, in its place. Tying off a changed thread hangs a new design, and an unchanged one adds no second copy. Reopening earns no stars, and adds no board to Your boards.
+
+The ticket left these open:
+
+- A board has one unfinished thread, and the design takes its place. If that would lose even one throw, the page asks first. Declining changes nothing, and the close-up then links to the unfinished thread.
+- It doesn't ask if the design begins with all of that thread's throws, or if that thread is itself a design that the browser has stored.
+- If another tab changes the unfinished thread while the page is asking, the answer doesn't cover the new one.
+- If the browser can't store the reopened thread, the page says so, and opens it anyway.
+- A design is reopened by replaying its throws, so a long one takes a moment. Nothing checks that one that was edited in storage still makes its picture.
 
 ## Making a board
 
