@@ -1,9 +1,11 @@
 import icons { Icon }
+import router
 import widgets/dialog
 import widgets/toasts
 import ./brief { Comparison }
 import ./challenge
 import ./drawing { Picture }
+import ./flight { Throw }
 import ./gallery { Design }
 import ./layout { Layout }
 import ./puzzle { Puzzle }
@@ -29,6 +31,28 @@ action remove(design: Design, puzzle: Puzzle) {
   if await toasts.show_with_button("The design was removed.", "Undo") {
     saved.put_back(design, place, puzzle)
   }
+}
+
+// Opens a design on its board, unless the player would rather keep the thread that's there.
+fn weave_on(take design: Design) {
+  var given_up = List<Throw>()
+
+  // Another tab may change that thread while the player is being asked.
+  while not saved.reopen(design, given_up) {
+    given_up = saved.draft(design.puzzle_id)
+    if not await confirm_unpicking(given_up.size) { return }
+  }
+
+  router.push("/play/{design.puzzle_id}")
+}
+
+fn confirm_unpicking(throws: Size) -> Bool {
+  await dialog.confirm(
+    "Replace your unfinished thread?",
+    detail: "You left {throws.with_noun("throw")} on this board, which will be unpicked.",
+    accept: "Replace it",
+    is_destructive: true,
+  )
 }
 
 view GalleryScreen() at "/gallery" in Layout {
@@ -96,6 +120,7 @@ view CloseUp(shown: Exhibit, on.close) {
         >
           <Icon name={icons.trash_2}/>"Remove"
         </button>
+        <button on.click={await weave_on(design)}>"Weave on"</button>
         if challenge.id_for(design) is some(id) {
           <button
             class="primary"

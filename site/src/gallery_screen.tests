@@ -148,7 +148,7 @@ test "every design has a link or the reason that it can't, with its own number" 
   tab = open_design_of(count)
   reason = "A link holds up to 200 throws, and this design has {count}."
   expect tab.texts(css(".close-up footer > *"))
-    == ["Remove", if count <= 200 { "Challenge a friend" } else { reason }]
+    == ["Remove", "Weave on", if count <= 200 { "Challenge a friend" } else { reason }]
 }
 
 test "best results that the first version saved still earn their stars" {

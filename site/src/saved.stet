@@ -134,6 +134,17 @@ pub fn set_draft(id: Str, seen: [Throw], throws: [Throw]) {
   }
 }
 
+// Makes a design the unfinished thread of its puzzle. Returns false, and leaves the thread that's
+// there, if that would be lost and isn't the one that the player has `given_up`.
+pub fn reopen(design: Design, given_up: [Throw]) -> Bool {
+  // A design that only this tab has is no reason to let its throws go.
+  @kept.read_again()
+  stored: List<Design> = if @kept.has_failed or @kept.is_unreadable { [] } else { @designs }
+  is_reopened = @unfinished.change(it => drafts.reopen(edit it, design, stored, given_up))
+  make_room()
+  is_reopened
+}
+
 // The next pattern that hasn't been matched, going round to the start if need be.
 pub fn next_pattern(after: Str = "") -> Puzzle? {
   start = catalog.patterns.find_where(puzzle => puzzle.id == after).map(at => at + 1) else 0

@@ -1,0 +1,169 @@
+// Weaving on from the gallery.
+import json
+import test_tabs { BrowserTab, css, open_tab, role, wait }
+import ./app
+import ./flight { Throw }
+import ./helpers { caption, kite, kite_id, lay_out, listed, puck, tally, throw, wanted, yours }
+
+with test_tabs
+
+fn outcomes(tab: BrowserTab) -> List<Text> { tab.texts(css(".tile small")) }
+
+// The newest design is at place 0.
+fn reopen(tab: BrowserTab, place: Int = 0) {
+  tab.click("Gallery")
+  tab.click(css("li:nth-child({place + 1}) .tile"))
+  tab.click("Weave on")
+}
+
+fn stars_on_patterns(tab: BrowserTab) -> Int {
+  tab.click("Patterns")
+  tab.count(css(".earned"))
+}
+
+// Ties off one throw on this board.
+fn hang(id: Str, bearing: Int, power: Int) -> BrowserTab {
+  tab = open_tab("/play/{id}")
+  throw(tab, bearing, power)
+  tab.click("Tie off")
+  tab
+}
+
+test "a design on a made board is woven on and undone, even once the board is removed" {
+  set_time_limit(120s)
+  tab = open_tab("/make")
+  lay_out(tab, kite)
+  tab.click("Save and play")
+  throw(tab, 10, 60)
+  end = puck(tab)
+  tab.click("Tie off")
+  tab.reload()
+  reopen(tab)
+  for _ in 0..2 {
+    expect tab.address() == "/play/{kite_id}" and tab.texts(css("h1")) == ["Kite"]
+    expect tally(tab) == ["1", "50 of 80 cm"] and yours(tab) == ["A clockwise", "B clockwise"]
+    expect puck(tab) == end
+    tab.reload()
+  }
+
+  throw(tab, 180, 60)
+  expect tally(tab) == ["2", "27 of 80 cm"]
+  expect yours(tab) == ["A clockwise", "B clockwise", "A clockwise"]
+  tab.click("Tie off")
+  tab.click("Gallery")
+  expect outcomes(tab) == ["3 wraps in 2 throws", "2 wraps in 1 throw"]
+  gallery = tab.stored(:local, "gallery")
+
+  tab.click("Patterns")
+  expect listed(tab) == ["Kite"]
+  tab.click("Remove Kite")
+
+  // The toast has an Undo of its own.
+  tab.reload()
+  reopen(tab)
+  expect tally(tab) == ["2", "27 of 80 cm"]
+  tab.click("Undo")
+  expect tally(tab) == ["1", "50 of 80 cm"]
+  tab.click("Undo")
+  expect tally(tab) == ["0", "66 of 80 cm"] and yours(tab) == ["No wraps yet"]
+  tab.click("Gallery")
+  expect outcomes(tab) == ["3 wraps in 2 throws", "2 wraps in 1 throw"]
+  expect tab.stored(:local, "gallery") == gallery
+  tab.click("Patterns")
+  expect listed(tab).is_empty()
+}
+
+test "reopening earns no stars, and the design's throws count toward par" {
+  tab = hang("snail", 159, 50)
+  expect tab.is_visible("No match: it stops before C clockwise.")
+  reopen(tab)
+  expect tally(tab)[0] == "1 par 1" and yours(tab) == ["A clockwise", "B clockwise"]
+  expect stars_on_patterns(tab) == 0
+  tab.back()
+  throw(tab, 270, 40)
+  expect tab.is_visible("Matched in 2 throws.") and tab.is_visible(role(:img, "2 of 3 stars"))
+  tab.click("Gallery")
+  expect outcomes(tab) == ["Matched in 2 throws", "No match: it stops before C clockwise"]
+}
+
+test "a design that already matches waits for Tie off or another throw" {
+  tab = open_tab("/play/first-catch")
+  throw(tab, 0, 60)
+  expect tab.is_visible(role(:img, "3 of 3 stars"))
+  reopen(tab)
+  wait(10s)
+  expect tab.address() == "/play/first-catch" and tally(tab)[0] == "1 par 1"
+  expect caption(tab) == "That's the picture! Tie it off, or weave on."
+  tab.click("Tie off")
+  tab.click("Gallery")
+  expect outcomes(tab) == ["Matched in 1 throw"]
+
+  reopen(tab)
+  throw(tab, 180, 5)
+  expect tab.is_visible("Matched in 2 throws.")
+  tab.click("Gallery")
+  expect outcomes(tab) == ["Matched in 2 throws", "Matched in 1 throw"]
+  expect tab.count(css("li:first-child .earned")) == 2 and stars_on_patterns(tab) == 3
+}
+
+test "a design that was woven on a challenge is reopened on that challenge" {
+  tab = hang("snail_159-50", 159, 20)
+  reopen(tab)
+  expect tab.address() == "/play/snail_159-50" and wanted(tab) == ["A clockwise", "B clockwise"]
+  expect tally(tab)[0] == "1 par 1" and yours(tab) == ["A clockwise"]
+  throw(tab, 250, 20)
+  expect tab.is_visible("Matched in 2 throws.") and tab.is_visible(role(:img, "2 of 3 stars"))
+  expect stars_on_patterns(tab) == 0
+}
+
+test "a design that's too long for a link can be reopened" {
+  set_time_limit(120s)
+  throws = List.filled_by(201, i => Throw { bearing: 97 * i % 360, power: 80 })
+  tab = open_tab("/patterns")
+  tab.click("Turn sound off")
+  tab.store(:local, "drafts", json.fill(`{"free-grid": ?}`, throws))
+  tab.visit("/play/free-grid")
+  tied_off = (tally(tab), yours(tab), puck(tab))
+  tab.click("Tie off")
+  tab.click("Gallery")
+  tab.click(css(".tile"))
+  expect tab.is_visible("A link holds up to 200 throws, and this design has 201.")
+  tab.click("Weave on")
+  expect (tally(tab), yours(tab), puck(tab)) == tied_off
+  expect tally(tab)[0] == "201" and yours(tab).size == 20
+  expect yours(tab)[16..].all(wrap => wrap == "F counterclockwise")
+  tab.click("Undo")
+  expect tally(tab)[0] == "200" and yours(tab).size == 19
+}
+
+test "an older design that's tied off unchanged stays in its place" {
+  _ = hang("free-wheel", 55, 20)
+  tab = hang("snail", 159, 50)
+  gallery = tab.stored(:local, "gallery")
+  reopen(tab, place: 1)
+  expect tab.address() == "/play/free-wheel"
+  tab.click("Tie off")
+  expect caption(tab) == "Tied off, and kept in your gallery."
+  expect tab.stored(:local, "gallery") == gallery
+}
+
+const question = "Replace your unfinished thread?"
+
+fn asks_about(tab: BrowserTab, throws: Str) -> Bool {
+  tab.is_visible("You left {throws} on this board, which will be unpicked.")
+}
+
+test "an unfinished thread is replaced only if the player agrees" {
+  tab = hang("snail", 159, 50)
+  tab.click("Start over")
+  throw(tab, 159, 3)
+  drafts = tab.stored(:local, "drafts")
+  reopen(tab)
+  expect tab.is_visible(question) and asks_about(tab, "1 throw")
+  if each(true, false) { tab.click("Cancel") } else { tab.press("escape") }
+  expect tab.address() == "/gallery" and tab.stored(:local, "drafts") == drafts
+
+  tab.click("Weave on")
+  tab.click("Replace it")
+  expect tab.address() == "/play/snail" and yours(tab) == ["A clockwise", "B clockwise"]
+}
