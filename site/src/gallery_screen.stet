@@ -33,17 +33,18 @@ action remove(design: Design, puzzle: Puzzle) {
   }
 }
 
-// Opens a design on its board, unless the player would rather keep the thread that's there.
-fn weave_on(take design: Design) {
+// Opens a design on its board. Returns false if the player would rather keep the thread that's there.
+fn weave_on(take design: Design) -> Bool {
   var given_up = List<Throw>()
 
   // Another tab may change that thread while the player is being asked.
   while not saved.reopen(design, given_up) {
     given_up = saved.draft(design.puzzle_id)
-    if not await confirm_unpicking(given_up.size) { return }
+    if not await confirm_unpicking(given_up.size) { return false }
   }
 
   router.push("/play/{design.puzzle_id}")
+  true
 }
 
 fn confirm_unpicking(throws: Size) -> Bool {
@@ -99,6 +100,8 @@ view Tile(shown: Exhibit, on.open) {
 }
 
 view CloseUp(shown: Exhibit, on.close) {
+  var has_declined = false
+
   Exhibit { design, puzzle } = shown
 
   <dialog.Dialog aria-label={puzzle.name} on.close={on.close()}>
@@ -120,7 +123,7 @@ view CloseUp(shown: Exhibit, on.close) {
         >
           <Icon name={icons.trash_2}/>"Remove"
         </button>
-        <button on.click={await weave_on(design)}>"Weave on"</button>
+        <button on.click={@has_declined = not await weave_on(design)}>"Weave on"</button>
         if challenge.id_for(design) is some(id) {
           <button
             class="primary"
@@ -135,6 +138,8 @@ view CloseUp(shown: Exhibit, on.close) {
           </p>
         }
       </footer>
+      // Nothing else may lead to a challenge, or to a board that isn't in Your boards.
+      if @has_declined { <a href="/play/{puzzle.id}">"Go to your unfinished thread"</a> }
     </div>
   </dialog.Dialog>
 }

@@ -167,3 +167,14 @@ test "an unfinished thread is replaced only if the player agrees" {
   tab.click("Replace it")
   expect tab.address() == "/play/snail" and yours(tab) == ["A clockwise", "B clockwise"]
 }
+
+test "a player who declines can go to the unfinished thread, even on a challenge" {
+  tab = hang("snail_159-50", 159, 20)
+  reopen(tab)
+  throw(tab, 135, 1)
+  reopen(tab)
+  expect asks_about(tab, "2 throws") and not tab.is_visible("Go to your unfinished thread")
+  tab.click("Cancel")
+  tab.click("Go to your unfinished thread")
+  expect tab.address() == "/play/snail_159-50" and tally(tab)[0] == "2 par 1"
+}
