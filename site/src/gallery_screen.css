@@ -6,4 +6,5 @@
 .close-up figure { margin: 0 auto; width: min(100%, 50dvh) }
 header, footer { align-items: start; display: flex; gap: 0.5rem; justify-content: space-between }
 footer { flex-wrap: wrap }
-footer p { align-self: center; flex: 1; margin: 0; text-align: end }
+footer button { flex: auto }
+footer p { flex: 100%; margin: 0 }

@@ -178,3 +178,35 @@ test "a player who declines can go to the unfinished thread, even on a challenge
   tab.click("Go to your unfinished thread")
   expect tab.address() == "/play/snail_159-50" and tally(tab)[0] == "2 par 1"
 }
+
+test "Weave on works by keyboard, and the board's keys work at once" {
+  tab = hang("snail", 159, 50)
+  tab.click("Gallery")
+  tab.press_in(css(".tile"), "enter")
+  tab.focus("Remove")
+  tab.press("tab")
+  expect tab.is_focused("Weave on")
+  tab.press(each("enter", "space"))
+  expect tab.address() == "/play/snail" and tally(tab)[0] == "1 par 1"
+  tab.press("z")
+  expect tally(tab)[0] == "0 par 1"
+}
+
+test "the close-up's buttons all fit a phone, with a link or without" {
+  set_time_limit(120s)
+  count: Size = each(1, 201)
+  throws = List.filled_by(count, i => Throw { bearing: 159, power: if i == 0 { 20 } else { 1 } })
+  tab = open_tab("/gallery")
+  tab.resize(360, 640)
+  tab.store(:local, "drafts", json.fill(`{"snail": ?}`, throws))
+  tab.visit("/play/snail")
+  tab.click("Tie off")
+  tab.click("Gallery")
+  tab.click(css(".tile"))
+  expect not tab.overflows_horizontally(css("dialog[open]"))
+  labels: List<Text> = ["Close", "Remove", "Weave on", "Challenge a friend"]
+  for label in labels[..if count == 1 { 4 } else { 3 }] {
+    box = tab.bounding_box(label)
+    expect box.x >= 0.0 and box.x + box.width <= 360.0 and box.y + box.height <= 640.0
+  }
+}
