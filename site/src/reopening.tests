@@ -3,7 +3,10 @@ import json
 import test_tabs { BrowserTab, css, open_tab, role, wait }
 import ./app
 import ./flight { Throw }
-import ./helpers { caption, kite, kite_id, lay_out, listed, puck, tally, throw, wanted, yours }
+import ./helpers {
+  caption, fill_storage, kite, kite_id, lay_out, listed, puck, random_throws, tally, throw, wanted,
+  yours,
+}
 
 with test_tabs
 
@@ -209,4 +212,124 @@ test "the close-up's buttons all fit a phone, with a link or without" {
     box = tab.bounding_box(label)
     expect box.x >= 0.0 and box.x + box.width <= 360.0 and box.y + box.height <= 640.0
   }
+}
+
+test "the player isn't asked about a thread that a design still holds" {
+  tab = hang("snail", 159, 20)
+  tab.click("Start over")
+  throw(tab, 159, 3)
+  throw(tab, 159, 20)
+  tab.click("Tie off")
+  for place in [0, 1, 1, 0] {
+    reopen(tab, place: place)
+    expect tally(tab)[0] == "{2 - place} par 1"
+  }
+
+  tab.click("Undo")
+  reopen(tab)
+  expect tally(tab)[0] == "2 par 1"
+}
+
+test "the player is asked about a thread whose design couldn't be stored" {
+  tab = hang("snail", 159, 50)
+  tab.click("Start over")
+  throw(tab, 159, 20)
+  tab.set_storage_full(true)
+  tab.click("Tie off")
+  tab.set_storage_full(false)
+  reopen(tab, place: 1)
+  expect asks_about(tab, "1 throw")
+}
+
+test "a tab that slept asks about a thread that's new, or whose design has gone" {
+  tab = hang("snail", 159, 50)
+  one_design = tab.stored(:local, "gallery")
+  tab.click("Start over")
+  throw(tab, 159, 20)
+  tab.click("Tie off")
+  reopen(tab)
+  match each("woven", "removed", "damaged") {
+    "woven" =>
+      tab.store(:local, "drafts", `{"snail": [{"bearing": 1, "power": 3}]}`, is_heard: false)
+    "removed" => tab.store(:local, "gallery", one_design, is_heard: false)
+    else => tab.store(:local, "gallery", "[", is_heard: false)
+  }
+
+  reopen(tab, place: 1)
+  expect asks_about(tab, "1 throw")
+  tab.click("Replace it")
+  expect yours(tab) == ["A clockwise", "B clockwise"]
+}
+
+test "an answer doesn't cover a throw that another tab makes meanwhile" {
+  tab = hang("snail", 159, 50)
+  other = open_tab("/play/snail")
+  throw(other, 159, 3)
+  reopen(tab)
+  expect asks_about(tab, "1 throw")
+  throw(other, 159, 3)
+  tab.click("Replace it")
+  expect asks_about(tab, "2 throws") and tally(other)[0] == "2 par 1"
+  tab.click("Replace it")
+  expect tally(tab)[0] == "1 par 1" and tally(other) == tally(tab) and puck(other) == puck(tab)
+}
+
+test "reopening leaves the unfinished threads of a board and its challenges apart" {
+  (own, other): (Str, Str) = each(("snail", "snail_159-50"), ("snail_159-50", "snail"))
+  tab = hang(own, 159, 20)
+  tab.visit("/play/{other}")
+  for _ in 0..2 { throw(tab, 159, 3) }
+  reopen(tab)
+  expect tab.address() == "/play/{own}" and tally(tab)[0] == "1 par 1"
+  tab.visit("/play/{other}")
+  expect tally(tab)[0] == "2 par 1"
+}
+
+test "a design is reopened while nothing can be saved, and is saved with the next throw" {
+  tab = hang("snail", 159, 50)
+  tab.set_storage_full(true)
+  expect not tab.has_text(css("body"), "couldn't")
+  reopen(tab)
+  expect tally(tab)[0] == "1 par 1" and tab.has_text(css("body"), "couldn't")
+  tab.set_storage_full(false)
+  throw(tab, 135, 1)
+  tab.reload()
+  expect tally(tab)[0] == "2 par 1"
+}
+
+test "a picture doesn't take the room that a reopened thread needs" {
+  set_time_limit(120s)
+  tab = open_tab("/play/snail_159-50")
+  for power in [20, 1, 1] { throw(tab, 159, power) }
+  tab.click("Tie off")
+  fill_storage(tab, room: 150)
+  reopen(tab)
+  tab.reload()
+  expect tally(tab)[0] == "3 par 1"
+}
+
+test "a reopened design is the thread that was tied off, whatever was undone in flight" {
+  set_time_limit(120s)
+  seed = u32(each(0..4))
+  tab = open_tab("/play/{["star", "free-ring", kite_id, "snail_159-50"][seed]}")
+  tab.click("Turn sound off")
+  for i, aim in random_throws(seed, 40) {
+    // Only a thread with a wrap can be tied off.
+    if i >= 8 and tab.is_enabled("Tie off") { break }
+    tab.click("Throw")
+    wait(300ms)
+    tab.click("Undo")
+    throw(tab, aim.bearing, aim.power)
+
+    // A throw that happens to match is tied off by itself.
+    if tab.is_visible("Weave on") { tab.click("Weave on") }
+  }
+
+  tied_off = (tab.address(), tally(tab), yours(tab), puck(tab))
+  tab.click("Tie off")
+  gallery = tab.stored(:local, "gallery")
+  reopen(tab)
+  expect (tab.address(), tally(tab), yours(tab), puck(tab)) == tied_off
+  tab.click("Tie off")
+  expect tab.stored(:local, "gallery") == gallery
 }
