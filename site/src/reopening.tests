@@ -333,3 +333,15 @@ test "a reopened design is the thread that was tied off, whatever was undone in 
   tab.click("Tie off")
   expect tab.stored(:local, "gallery") == gallery
 }
+
+test "an unchanged thread stays on its board if the gallery was damaged after it was reopened" {
+  tab = hang("snail", 159, 50)
+  gallery = tab.stored(:local, "gallery")
+  reopen(tab)
+  tab.store(:local, "gallery", "[", is_heard: each(true, false))
+  tab.click("Tie off")
+  expect caption(tab) == "Tied off, but this browser couldn't save it."
+  tab.reload()
+  tab.click("Tie off")
+  expect tab.stored(:local, "gallery") == gallery and tab.stored(:local, "gallery.unread") == "["
+}

@@ -36,7 +36,9 @@ pub fn keep(puzzle: Puzzle, design: Design) -> Bool {
   change_pictures(it => pictures.add(edit it, puzzle))
   @kept.change(it => it.keep(puzzle, design))
   make_room()
-  not @kept.has_failed
+
+  // If this tab already had the design, nothing was written over a gallery that can't be read.
+  not @kept.has_failed and not @kept.is_unreadable
 }
 
 pub fn remove(design: Design) {
