@@ -1,6 +1,8 @@
+import widgets/dialog
 import ./bench { Bench }
 import ./catalog
 import ./challenge
+import ./drafts
 import ./flight { Flight }
 import ./gallery { Gallery }
 import ./gallery_screen
@@ -22,10 +24,24 @@ claim never uses Gallery.keep except [saved.keep]
 claim before saved.put_back(design, _) { saved.remove(design) called }
 claim never uses Gallery.add except [saved.keep, saved.put_back]
 
+// Only a close-up's Remove takes a design out, so weaving on from one can't.
+claim never uses Gallery.remove except [gallery_screen.remove]
+
 // A draft is the player's own throws, until the browser has stored them as a design.
 claim before saved.set_draft(_, _, throws) {
   (throws.is_empty() and saved.keep returned true)
     or any Bench.draft(_) returned own { own == throws }
+}
+
+// The only other way to change a draft is a close-up's Weave on. That gives a thread up only if
+// it's one that was read from the design's own puzzle, and the player has said yes.
+claim never uses drafts.update except [saved.set_draft, saved.reopen]
+claim never uses saved.reopen except [gallery_screen.weave_on]
+
+claim before saved.reopen(design, given_up) {
+  given_up.is_empty()
+    or (dialog.confirm returned true
+      and any saved.draft(id) returned seen { id == design.puzzle_id and seen == given_up })
 }
 
 // A solution can't become the player's own by being put on a new bench.

@@ -17,10 +17,35 @@ pub fn update(edit drafts: Drafts, id: Str, seen: [Throw], throws: [Throw]) {
   if throws.is_empty() { _ = drafts.swap_remove(id) } else { drafts[id] = throws }
 }
 
+spec fn begins(throws: [Throw], start: [Throw]) -> Bool {
+  start.size <= throws.size and every i, throw in start { throws[i] == throw }
+}
+
+spec fn hangs(designs: [Design], id: Str, throws: [Throw]) -> Bool {
+  any design in designs { design.puzzle_id == id and design.throws == throws }
+}
+
 // Makes a design's throws the draft of its own puzzle, and returns whether it did. It won't if that
 // would lose a thread, unless it's the one that the player has `given_up`. `stored` is the designs
 // that the browser has stored.
 pub fn reopen(edit drafts: Drafts, design: Design, stored: [Design], given_up: [Throw]) -> Bool {
+  spec before = find(old drafts, design.puzzle_id)
+  claim result
+    == (before == given_up
+      or begins(design.throws, before)
+      or hangs(stored, design.puzzle_id, before))
+  claim find(drafts, design.puzzle_id) == if result { design.throws } else { before }
+  claim every other: Text {
+    other == design.puzzle_id or drafts.get(other) == (old drafts).get(other)
+  }
+
+  // The player can still get back to every thread that they had, but for one that they gave up.
+  claim every puzzle_id, thread in old drafts {
+    begins(find(drafts, puzzle_id), thread)
+      or hangs(stored, puzzle_id, thread)
+      or (puzzle_id == design.puzzle_id and thread == given_up)
+  }
+
   id = design.puzzle_id
   draft = find(drafts, id)
   is_begun = draft.size <= design.throws.size and design.throws[..draft.size] == draft

@@ -48,6 +48,9 @@ pub fn Gallery.keep(edit self, puzzle: Puzzle, design: Design) {
   proved require design.puzzle_id == puzzle.id
   claim @designs.has(design) and every other in old @designs { @designs.has(other) }
   claim every other in @designs { other == design or (old @designs).has(other) }
+
+  // A design that's tied off again stays in its place, and a new one goes first.
+  claim @designs == if (old @designs).has(design) { old @designs } else { [design] + old @designs }
   claim if design.matches(puzzle) {
     @fewest_throws.get(puzzle.id) is some(best) and best <= design.throws.size
   } else {

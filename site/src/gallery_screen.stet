@@ -5,8 +5,7 @@ import widgets/toasts
 import ./brief { Comparison }
 import ./challenge
 import ./drawing { Picture }
-import ./flight { Throw }
-import ./gallery { Design }
+import ./gallery { Design, Gallery }
 import ./layout { Layout }
 import ./puzzle { Puzzle }
 import ./result { Stars, outcome }
@@ -33,14 +32,19 @@ action remove(design: Design, puzzle: Puzzle) {
   }
 }
 
-// Opens a design on its board. Returns false if the player would rather keep the thread that's there.
+// Opens a design on its board. Returns false if the player chooses to keep the thread that's there.
 fn weave_on(take design: Design) -> Bool {
-  var given_up = List<Throw>()
+  // Reopening changes no design, and earns no stars.
+  claim never uses Gallery.add
+  claim never uses Gallery.keep
+  claim never uses Gallery.remove
 
-  // Another tab may change that thread while the player is being asked.
-  while not saved.reopen(design, given_up) {
-    given_up = saved.draft(design.puzzle_id)
-    if not await confirm_unpicking(given_up.size) { return false }
+  while not saved.reopen(design, []) {
+    seen = saved.draft(design.puzzle_id)
+    if not await confirm_unpicking(seen.size) { return false }
+
+    // Another tab may have changed that thread while the player was being asked.
+    if saved.reopen(design, seen) { break }
   }
 
   router.push("/play/{design.puzzle_id}")
@@ -139,7 +143,9 @@ view CloseUp(shown: Exhibit, on.close) {
         }
       </footer>
       // Nothing else may lead to a challenge, or to a board that isn't in Your boards.
-      if @has_declined { <a href="/play/{puzzle.id}">"Go to your unfinished thread"</a> }
+      if @has_declined {
+        <a href="/play/{puzzle.id}">"Go to your unfinished thread"</a>
+      }
     </div>
   </dialog.Dialog>
 }

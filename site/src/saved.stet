@@ -142,7 +142,12 @@ pub fn reopen(design: Design, given_up: [Throw]) -> Bool {
   // A design that only this tab has is no reason to let its throws go.
   @kept.read_again()
   stored: List<Design> = if @kept.has_failed or @kept.is_unreadable { [] } else { @designs }
-  is_reopened = @unfinished.change(it => drafts.reopen(edit it, design, stored, given_up))
+  is_reopened = @unfinished.change(it => {
+    claim before drafts.reopen(_, chosen, _, lost) { chosen == design and lost == given_up }
+
+    drafts.reopen(edit it, design, stored, given_up)
+  })
+
   make_room()
   is_reopened
 }
