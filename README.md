@@ -32,7 +32,7 @@ The brief left these open:
 - A board has one unfinished thread, which all of a browser's tabs share. A throw from a tab that's out of date is dropped.
 - A challenge has an unfinished thread of its own, apart from its board's and from any other challenge's.
 - If the browser can't store a design, the page says so, and the thread stays on its board.
-- While the saved gallery can't be read, every screen says so, and play goes on. Its text is left alone until a design is stored, and is then set aside whole under the key `gallery.unread`. The same goes for Your boards and for unfinished threads, each until the next save of its own kind, under `boards.unread` and `drafts.unread`.
+- While the saved gallery can't be read, every screen says so, and play goes on. Its text is left alone until a design is stored, and is then set aside whole under the key `gallery.unread`. The same goes for Your boards and for unfinished threads, each until the next save of its own kind, under `boards.unread` and `drafts.unread`. A tab that was open when the gallery was damaged needs a reload before it can store a design that it already shows.
 - A challenge's picture is saved with a design that's made on it, under the key `pictures`. The gallery makes any that are missing, so it can be slow once, and for as long as nothing can be saved. Pictures give up their room to a design, a throw or a board that needs it.
 - Each extra lap of a peg is drawn as a ring, up to four rings.
 
@@ -47,7 +47,7 @@ The ticket left these open:
 - A board has one unfinished thread, and the design takes its place. If that would lose even one throw, the page asks first. Declining changes nothing, and the close-up then links to the unfinished thread.
 - It doesn't ask if the design begins with all of that thread's throws, or if that thread is itself a design that the browser has stored.
 - If another tab changes the unfinished thread while the page is asking, the answer doesn't cover the new one.
-- If the browser can't store the reopened thread, the page says so, and opens it anyway.
+- If the browser can't store the reopened thread, the page says so, and opens it anyway. A reload then finds whichever thread was last stored.
 - A design is reopened by replaying its throws, so a long one takes a moment. Nothing checks that one that was edited in storage still makes its picture.
 
 ## Making a board
@@ -114,16 +114,29 @@ The thread lies on whole-number coordinates, and goes round a peg by the corners
 **The page keeps only the player's own thread, at rest.**
 
 - Proved, for every handler and task: a design that's kept has the throws, wraps and end of the player's own game, taken while the puck was still and Show me was off. The only other way into the gallery is to put back a design that was just removed.
-- Proved: no throw, tick or undo during Show me touches the player's game, and Stop gives it back as it was. The solution's throws are never saved as the player's unfinished thread.
+- Proved: no throw, tick or undo during Show me touches the player's game, and Stop gives it back as it was. A board's screen never saves the solution's throws as the player's unfinished thread.
 - Only tested: that each button and key does what it says, that the gallery reaches the browser's storage, and that replaying a design's throws makes its thread. The claims about handlers rely on Stet's experimental model of a page.
 
 **Nothing that a player weaves is lost.**
 
 - Proved: a throw adds just itself to the player's throws, a tick leaves them as they are, and an undo takes back just the last.
-- Proved, for every handler and task: what's saved as an unfinished thread is the player's throws. It's otherwise emptied only after keeping a design has reported success.
-- Proved: a save replaces an unfinished thread exactly when it's the one that the tab says it last saw, and leaves other boards' alone.
+- Proved, for every handler and task: what's saved as an unfinished thread is the player's throws. It's otherwise emptied only after keeping a design has reported success, and replaced only by a close-up's **Weave on**.
+- Proved: a save from a board replaces an unfinished thread exactly when it's the one that the tab says it last saw, and leaves other boards' alone.
 - Proved: reading or saving an unfinished thread goes by the whole id that it's given, and never a part of it. A challenge's id is its whole link.
+- Proved: reopening a design replaces an unfinished thread exactly when the design begins with it, it's a stored design of the same puzzle, or it's the very one that the player gave up. A thread counts as given up only if it was read from that puzzle, and the player has answered yes.
+- Only tested: which designs count as stored, and that the page asks again if the thread changes after it has asked.
 - Only tested: that keeping a design reports full storage, that a gallery, boards or unfinished threads that can't be read are reported and set aside, that every change is saved under the id of the board or challenge that's being played, that a tab knows what it last saw and follows the others, and that nothing else clears the board.
+
+**A reopened design is the very thread that was tied off, on the board or challenge that it was woven on.**
+
+- Proved: reopening makes just the design's throws the unfinished thread, under the design's whole id, and leaves every other alone. A board that's started from some throws has just those, and its puck is at rest.
+- Only tested: that the close-up reopens its own design and goes to that address, and that replaying the throws makes the same thread.
+
+**Weaving on never changes or removes the design that it began from.**
+
+- Checked by the compiler: reopening doesn't add, keep or remove a design, which are the only ways to change the gallery or its stars. Only a close-up's **Remove** takes a design out.
+- Proved: tying off a design that's in the gallery leaves the designs and their order as they were. Any other goes first, ahead of all the rest.
+- Only tested: that an unchanged thread makes the same design again, and that reopening adds nothing to Your boards.
 
 **The gallery says of a challenge's design just what its board says, without replaying the link.**
 
