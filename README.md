@@ -48,7 +48,7 @@ The ticket left these open:
 - It doesn't ask if the design begins with all of that thread's throws, or if that thread is itself a design that the browser has stored.
 - If another tab changes the unfinished thread while the page is asking, the answer doesn't cover the new one.
 - If the browser can't store the reopened thread, the page says so, and opens it anyway. A reload then finds whichever thread was last stored.
-- A design is reopened by replaying its throws, so a long one takes a moment. Nothing checks that one that was edited in storage still makes its picture.
+- A design is reopened by replaying its throws, as a reload does, so one of hundreds can take seconds. Nothing checks that one that was edited in storage still makes its picture.
 
 ## Making a board
 
