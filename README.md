@@ -90,6 +90,8 @@ A board has just this one spelling, and any other counts as garbled. A challenge
 
 The thread lies on whole-number coordinates, and goes round a peg by the corners of a 16-sided polygon. The puck's motion uses floats, but it only suggests a move, which the thread checks and may refuse.
 
+One gap is shared by every rule about what's saved. The proofs cover each way of changing the gallery, the unfinished threads and Your boards, such as keeping a design. It's only tested that the page stores just those changes, and never overwrites what's saved in some other way. Proofs about what the page itself does also rely on Stet's experimental model of a page.
+
 **The thread never passes through a peg.**
 
 - Proved: no part of a thread is ever inside a peg. At every tick of a throw, it keeps to its side of each peg, and goes round it just as often as the puck takes it round. Each of the three ways to move it is checked on every call, and refused exactly when it would sweep over a peg.
@@ -113,34 +115,36 @@ The thread lies on whole-number coordinates, and goes round a peg by the corners
 
 **The page keeps only the player's own thread, at rest.**
 
-- Proved, for every handler and task: a design that's kept has the throws, wraps and end of the player's own game, taken while the puck was still and Show me was off. The only other way into the gallery is to put back a design that was just removed.
-- Proved: no throw, tick or undo during Show me touches the player's game, and Stop gives it back as it was. A board's screen never saves the solution's throws as the player's unfinished thread.
-- Only tested: that each button and key does what it says, that the gallery reaches the browser's storage, and that replaying a design's throws makes its thread. The claims about handlers rely on Stet's experimental model of a page.
+- Proved: the page asks to keep a design only with the throws, wraps and end of the player's own game, taken while the puck was still and Show me was off. It asks to put back only a design that was just removed.
+- Proved: no throw, tick or undo during Show me touches the player's game, and Stop gives it back as it was. A board's screen never asks to save the solution's throws as the player's own.
+- Only tested: that each button and key does what it says, and that replaying a design's throws makes its thread.
 
 **Nothing that a player weaves is lost.**
 
 - Proved: a throw adds just itself to the player's throws, a tick leaves them as they are, and an undo takes back just the last.
-- Proved, for every handler and task: what's saved as an unfinished thread is the player's throws. It's otherwise emptied only after keeping a design has reported success, and replaced only by a close-up's **Weave on**.
-- Proved: a save from a board replaces an unfinished thread exactly when it's the one that the tab says it last saw, and leaves other boards' alone.
+- Proved: a board asks to save only the player's throws as its unfinished thread. Or it asks to empty that thread, once keeping a design has reported success.
+- Proved: a save from a board replaces the unfinished thread exactly when that's the one that the tab says it last saw. It leaves other boards' alone.
 - Proved: reading or saving an unfinished thread goes by the whole id that it's given, and never a part of it. A challenge's id is its whole link.
-- Proved: reopening a design replaces an unfinished thread exactly when the design begins with it, it's a stored design of the same puzzle, or it's the very one that the player gave up. A thread counts as given up only if it was read from that puzzle, and the player has answered yes.
-- Only tested: which designs count as stored, and that the page asks again if the thread changes after it has asked.
-- Only tested: that keeping a design reports full storage, that a gallery, boards or unfinished threads that can't be read are reported and set aside, that every change is saved under the id of the board or challenge that's being played, that a tab knows what it last saw and follows the others, and that nothing else clears the board.
+- Proved: **Weave on** in a close-up replaces an unfinished thread in just three cases. The design begins with that thread, or that thread is a stored design of the same puzzle, or the player has agreed to give it up.
+- Only tested: which designs count as stored, and that **Weave on** asks again if the thread changes after it has asked.
+- Only tested: that every throw is saved, under the board or challenge that's being played, and is there when that's next opened. That a tab knows what it last saw and follows the others, and that nothing else clears the board.
+- Only tested: that keeping a design reports full storage, and that saves that can't be read are reported and set aside.
+- Known to fail: a tab that once couldn't save may go on not saving throws, and **Start over** can unpick throws that another tab made while it was asking. REVIEWS.md has both.
 
 **A reopened design is the very thread that was tied off, on the board or challenge that it was woven on.**
 
-- Proved: reopening makes just the design's throws the unfinished thread, under the design's whole id, and leaves every other alone. A board that's started from some throws has just those, and its puck is at rest.
-- Only tested: that the close-up reopens its own design and goes to that address, and that replaying the throws makes the same thread.
+- Proved: reopening makes the design's throws the unfinished thread of its own board or challenge, and leaves every other alone. A board that's started from some throws has just those, and its puck is at rest.
+- Only tested: that the close-up reopens its own design and goes to that address, that the board there starts from those throws, and that replaying them makes the same thread.
 
 **Weaving on never changes or removes the design that it began from.**
 
-- Checked by the compiler: reopening doesn't add, keep or remove a design, which are the only ways to change the gallery or its stars. Only a close-up's **Remove** takes a design out.
+- Checked by the compiler: reopening never asks to add, keep or remove a design. Only a close-up's **Remove** asks to remove one.
 - Proved: tying off a design that's in the gallery leaves the designs and their order as they were. Any other goes first, ahead of all the rest.
-- Only tested: that an unchanged thread makes the same design again, and that reopening adds nothing to Your boards.
+- Only tested: that the gallery, its stars and Your boards are the same after reopening, and that an unchanged thread makes the same design again.
 
 **The gallery says of a challenge's design just what its board says, without replaying the link.**
 
-- Proved: if the saved pictures are the ones that their links make, then once the missing ones are made, the gallery finds the very puzzle that each design's link opens. They stay right when some are dropped, or one is taken from its link's puzzle. Nothing checks a picture that was edited in storage, except that it fits its board.
+- Proved: the gallery finds the very puzzle that each design's link opens, so long as the saved pictures are right and the missing ones have been made. Making, saving or dropping a picture keeps them right. Nothing checks a picture that was edited in storage, except that it fits its board.
 - Checked by the compiler: away from a board's screen, throws are replayed only to make pictures. It's proved that a picture isn't made if there's one that can be used.
 - Only tested: that the page gives those rules the right puzzles and designs, that the pictures reach storage and give up their room, and that the gallery is quick.
 
@@ -155,7 +159,8 @@ The thread lies on whole-number coordinates, and goes round a peg by the corners
 - Proved: every board that keeps the rules is read back unchanged from its id, which depends on nothing that's saved. So no two boards share an id. A challenge is on the board that its design was woven on.
 - Checked on every call: a board has no second id.
 - Proved: adding a board to Your boards changes nothing if it's listed, and otherwise puts just it at the place given. Removing one leaves the rest in order.
-- Only tested: that the list reaches storage and other tabs, that full storage is reported, that opening a link lists nothing, and that removing a board leaves all else. A browser has no lock on its storage, so of two tabs that save within a few milliseconds, one can still lose its change, as in the gallery.
+- Only tested: that the list reaches other tabs, that full storage is reported, that opening a link lists nothing, and that removing a board leaves all else. A browser has no lock on its storage, so of two tabs that save within a few milliseconds, one can still lose its change, as in the gallery.
+- Known to fail: undoing two removals, the earlier one first, can swap two boards, or two designs. See REVIEWS.md.
 
 **A link or an unfinished thread always makes the same thread.**
 
