@@ -138,3 +138,12 @@ pub fn save_as(tab: BrowserTab, name: Str) {
   tab.type("Name", name)
   tab.click("Save and play")
 }
+
+// Goes to a board by way of Patterns. `visit` would load the page afresh.
+pub fn go_to(tab: BrowserTab, id: Str) {
+  tab.click("Patterns")
+  tab.click(css(".tile[href='/play/{id}']"))
+}
+
+// The names of the designs in the gallery.
+pub fn hung(tab: BrowserTab) -> List<Text> { tab.texts(css(".gallery .tile strong")) }
