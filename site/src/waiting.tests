@@ -1,6 +1,13 @@
 // What the browser has no room for waits in its tab, under a warning, until it can be stored.
+import json
+import random
 import test_tabs { BrowserTab, css, open_tab }
 import ./app
+import ./board_list { BoardList }
+import ./drafts { Drafts }
+import ./flight { Throw }
+import ./gallery { Gallery }
+import ./made
 import ./helpers { caption, go_to, hung, listed, puck, save_as, tally, throw, warnings }
 
 with test_tabs
@@ -88,5 +95,115 @@ test "every screen warns of a throw that's waiting, even once there's room" {
     expect warnings(tab) == [threads_warning]
     expect tab.count(css(".alert button")) == 0 and not tab.is_visible("Dismiss")
     tab.click(next)
+  }
+}
+
+// Some of a player's work: what should be stored, or what should be waiting in a tab.
+data Work {
+  threads: Map<Text, List<Throw>> = Map(),
+  designs: List<(Text, List<Throw>)> = [],
+  boards: List<Text> = [],
+}
+
+data Model {
+  stored: Work = Work {},
+  waiting: List<Work> = [Work {}, Work {}],
+  is_full: Bool = false,
+}
+
+fn Model.thread(self, who: Int, id: Str) -> List<Throw> {
+  @waiting[who].threads.get(id) else @stored.threads.get(id) else []
+}
+
+fn Model.weave(edit self, who: Int, id: Str, throws: [Throw]) {
+  if throws == @thread(who, id) { return }
+  @waiting[who].threads[id] = throws
+  if not @is_full {
+    for board, thread in copy @waiting[who].threads {
+      if thread == @stored.threads.get(board) { continue }
+      @stored.threads[board] = thread
+      if not thread.is_empty() { _ = @waiting[1 - who].threads.swap_remove(board) }
+    }
+  }
+
+  stored = copy @stored.threads
+  for edit work in @waiting {
+    work.threads.retain((board, thread) => thread != (stored.get(board) else []))
+  }
+}
+
+fn Model.tie_off(edit self, who: Int, id: Str) {
+  design: (Text, List<Throw>) = (id, @thread(who, id))
+  if not @stored.designs.has(design) and not @waiting[who].designs.has(design) {
+    @waiting[who].designs.push(design)
+  }
+
+  if not @is_full { @stored.designs += @waiting[who].designs }
+  stored = copy @stored.designs
+  for edit work in @waiting { work.designs.retain(other => not stored.has(other)) }
+  if stored.has(design) { @weave(who, id, []) }
+}
+
+fn Model.save_board(edit self, who: Int, name: Str) {
+  @waiting[who].boards.push(name)
+  if not @is_full { @stored.boards += replace(edit @waiting[who].boards, []) }
+}
+
+fn expect_stored(tab: BrowserTab, work: Work) {
+  drafts = json.decode<Drafts>(tab.stored(:local, "drafts") else `{}`)
+  expect drafts == work.threads.filter((_, thread) => not thread.is_empty())
+  designs = json.decode<Gallery>(tab.stored(:local, "gallery") else `{}`).designs
+  expect designs.size == work.designs.size
+  expect designs.all(design => work.designs.has((design.puzzle_id, design.throws)))
+  ids = json.decode<BoardList>(tab.stored(:local, "boards") else `{}`).ids
+  expect ids.map(id => made.puzzle_of(id).name).sorted() == work.boards.sorted()
+}
+
+fn expect_warned(tab: BrowserTab, work: Work) {
+  var wanted =
+    work.boards.map(name => "The board “{name}” couldn't be stored. Copy its link to keep it.")
+  if not work.threads.is_empty() { wanted.push(threads_warning) }
+  if not work.designs.is_empty() { wanted.push(gallery_warning) }
+  expect warnings(tab).sorted() == wanted.sorted()
+}
+
+test "whatever two tabs weave or make is stored or warned of, as room comes and goes" {
+  set_time_limit(240s)
+  var rng = random.new(u32(each(0..6))), model = Model {}
+  tabs = [open_tab("/patterns"), open_tab("/patterns")]
+  tabs[0].click("Turn sound off")
+  for step in 0..30 {
+    if rng.below(3) == 0 { model.is_full = not model.is_full }
+    for tab in tabs { tab.set_storage_full(model.is_full) }
+    who = rng.below(2)
+    tab = tabs[who]
+    (id, bearing): (Str, Int) = if rng.below(2) == 0 { ("free-wheel", 55) } else { ("snail", 159) }
+    go_to(tab, id)
+    thread = model.thread(who, id)
+    match rng.below(6) {
+      0 => {
+        tab.click("Patterns")
+        tab.click("Make a board")
+        save_as(tab, "Board {step}")
+        model.save_board(who, "Board {step}")
+      }
+      1 if not thread.is_empty() => {
+        tab.click("Tie off")
+        model.tie_off(who, id)
+      }
+      2 if not thread.is_empty() => {
+        tab.click("Undo")
+        model.weave(who, id, thread[..thread.size - 1])
+      }
+      else => {
+        // The first throw makes a wrap, and the rest are too gentle to unwind it.
+        aim = Throw { bearing: bearing + who, power: if thread.is_empty() { 20 } else { 1 } }
+        throw(tab, aim.bearing, aim.power)
+        model.weave(who, id, thread + [aim])
+      }
+    }
+
+    expect_stored(tab, model.stored)
+    for i, open in tabs { expect_warned(open, model.waiting[i]) }
   }
 }
