@@ -1,5 +1,6 @@
 // Your boards. This is only a list of their ids, so nothing else depends on a board's being in it.
 import json { Json }
+import ./lists
 import ./made { MadeId }
 
 // The newest is first.
@@ -22,4 +23,11 @@ pub fn BoardList.remove(edit self, id: MadeId) {
   claim @ids == (old @ids).filter(other => other != id)
 
   @ids.retain(other => other != id)
+}
+
+// `mine` and `theirs` were both made from `base`. This is theirs, with the changes in mine.
+pub fn merge(base: BoardList, mine: BoardList, theirs: BoardList) -> BoardList {
+  claim result.ids == lists.merge(base.ids, mine.ids, theirs.ids)
+
+  BoardList { ids: lists.merge(base.ids, mine.ids, theirs.ids) }
 }

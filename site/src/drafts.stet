@@ -17,6 +17,31 @@ pub fn update(edit drafts: Drafts, id: Str, seen: [Throw], throws: [Throw]) {
   if throws.is_empty() { _ = drafts.swap_remove(id) } else { drafts[id] = throws }
 }
 
+// `mine` and `theirs` were both made from `base`. This is theirs, with each draft that was changed
+// in mine, unless they've saved a thread of their own there. Emptying a board saves no thread.
+pub fn merge(base: Drafts, mine: Drafts, theirs: Drafts) -> Drafts {
+  claim every id: Text {
+    find(result, id)
+      == if find(mine, id) == find(base, id) {
+        find(theirs, id)
+      } else if find(theirs, id) == find(base, id) or find(theirs, id).is_empty() {
+        find(mine, id)
+      } else {
+        find(theirs, id)
+      }
+  }
+
+  var merged = theirs
+  for id in base.keys() + mine.keys() {
+    (before, own, other) = (find(base, id), find(mine, id), find(theirs, id))
+    if own != before and (other == before or other.is_empty()) {
+      update(edit merged, id, other, own)
+    }
+  }
+
+  merged
+}
+
 spec fn begins(throws: [Throw], start: [Throw]) -> Bool {
   start.size <= throws.size and every i, throw in start { throws[i] == throw }
 }

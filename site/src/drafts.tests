@@ -32,3 +32,27 @@ test "a design replaces any other draft only if just that one was given up" {
   expect not replaces(draft, "") and not replaces(draft, "{draft}a")
   expect not replaces("{draft}a", draft)
 }
+
+// Snail's draft once two tabs have each changed it from `base`.
+fn merged(base: Str, mine: Str, theirs: Str) -> Text {
+  versions = [base, mine, theirs].map(letters => {
+    var drafts = Drafts()
+    update(edit drafts, "snail", [], throws(letters))
+    drafts
+  })
+
+  find(merge(versions[0], versions[1], versions[2]), "snail")
+    .map(throw => u8(throw.bearing))
+    .utf8_lossy()
+}
+
+test merged {
+  "a", "ab", "a"   => "ab"
+  "a", "", "a"     => ""
+  "a", "a", ""     => ""
+  "a", "ab", "ac"  => "ac"
+  "a", "", "ac"    => "ac"
+  "", "b", "c"     => "c"
+  "ab", "abc", "a" => "a"
+  "a", "ab", ""    => "ab"
+}

@@ -1,6 +1,7 @@
 // The finished threads that a player has kept, and their best results.
 import json { Json }
 import ./flight { Throw }
+import ./lists
 import ./puzzle { Puzzle }
 import ./weave { Weave }
 
@@ -73,6 +74,33 @@ pub fn Gallery.keep(edit self, puzzle: Puzzle, design: Design) {
     throws = design.throws.size
     @fewest_throws[puzzle.id] = min(throws, @fewest_throws.get(puzzle.id) else throws)
   }
+}
+
+// `mine` and `theirs` were both made from `base`. This is theirs, with the changes in mine.
+pub fn merge(base: Gallery, mine: Gallery, theirs: Gallery) -> Gallery {
+  claim result.designs == lists.merge(base.designs, mine.designs, theirs.designs)
+
+  // Neither tab's new result is spoiled, and none is made up.
+  claim every id, best in theirs.fewest_throws { result.has_matched_within(id, best) }
+  claim every id, best in mine.fewest_throws {
+    base.fewest_throws.get(id) == best or result.has_matched_within(id, best)
+  }
+
+  claim every id, best in result.fewest_throws {
+    mine.fewest_throws.get(id) == best or theirs.fewest_throws.get(id) == best
+  }
+
+  var fewest_throws = theirs.fewest_throws
+  for id, best in mine.fewest_throws {
+    if base.fewest_throws.get(id) == best { continue }
+    fewest_throws[id] = min(best, fewest_throws.get(id) else best)
+  }
+
+  Gallery { designs: lists.merge(base.designs, mine.designs, theirs.designs), fewest_throws }
+}
+
+spec fn Gallery.has_matched_within(self, id: Str, throws: Int) -> Bool {
+  @fewest_throws.get(id) is some(best) and best <= throws
 }
 
 // A puzzle that hasn't been matched has none.

@@ -30,3 +30,13 @@ test "a match records just its own throws, on just its own pattern" {
   gallery.add(design("A+ B- C+", 2))
   expect gallery.fewest_throws.map((id, best) => "{id} {best}") == ["snail 9", "slalom 7"]
 }
+
+test "merging keeps both tabs' designs, and the better result" {
+  (slow, quick) = (design("A+ B- C+", 9), design("A+ B- C+", 4))
+  (own, other) = each((slow, quick), (quick, slow))
+  var mine = Gallery {}, theirs = Gallery {}
+  mine.keep(slalom, own)
+  theirs.keep(slalom, other)
+  merged = merge(Gallery {}, mine, theirs)
+  expect merged.designs == [other, own] and merged.stars(slalom) == 3
+}
