@@ -36,6 +36,18 @@ The brief left these open:
 - A challenge's picture is saved with a design that's made on it, under the key `pictures`. The gallery makes any that are missing, so it can be slow once, and for as long as nothing can be saved. Pictures give up their room to a design, a throw or a board that needs it.
 - Each extra lap of a peg is drawn as a ring, up to four rings.
 
+## When the browser can't store something
+
+A throw, a design or a board that can't be stored waits in its tab, and so does an undo or a removal. Every screen of that tab then has a warning, which can't be dismissed, and the gallery marks each design that isn't stored. Once there's room, the tab's next save of any kind stores all that's waiting, and erases nothing that other tabs have saved. Closing or reloading the tab before then loses what's waiting.
+
+If another tab has meanwhile saved a thread on the same board, that one stands, and this tab takes it up.
+
+The ticket left these open:
+
+- If another tab has only emptied that board, as by **Start over** or **Tie off**, the thread that's waiting stays. That tab never saw its last throws.
+- A design or a board that waited goes behind those that other tabs saved meanwhile.
+- What's waiting of one kind is stored together, or not at all.
+
 ## Weaving on from the gallery
 
 Every design's close-up has **Weave on**. It opens the pattern, free board, made board or challenge that the design was woven on, with the thread as it was tied off. From there it plays as if the player had just made those throws: they can be undone, outlast a reload, and count toward par. A design that already matches waits for **Tie off** or another throw.
@@ -69,7 +81,7 @@ The ticket left these open:
 - A character is what a reader sees as one, so a flag, or a letter and its accent, counts once. Spaces of every kind are dropped from a name's ends.
 - While a spot's field doesn't hold a whole number within 20,000 of zero, the board can't be saved. A piece that's typed beyond the frame is drawn at its edge.
 - A challenge on a made board looks like any other, so it has neither **Copy link** nor **Edit a copy**.
-- A board that couldn't be stored is named on every screen, and stays listed until the page is closed. It's stored with the next board if there's room. If another tab has changed Your boards meanwhile, this one needs a reload before it can store any.
+- A board that couldn't be stored is named on every screen, and stays listed while it waits.
 - If a stored board breaks a rule, Your boards counts as unreadable.
 
 ### A made board's address
@@ -129,7 +141,7 @@ One gap is shared by every rule about what's saved. The proofs cover each way of
 - Only tested: which designs count as stored, and that **Weave on** asks again if the thread changes after it has asked.
 - Only tested: that every throw is saved, under the board or challenge that's being played, and is there when that's next opened. That a tab knows what it last saw and follows the others, and that nothing else clears the board.
 - Only tested: that keeping a design reports full storage, and that saves that can't be read are reported and set aside.
-- Known to fail: a tab that once couldn't save may go on not saving throws, and **Start over** can unpick throws that another tab made while it was asking. REVIEWS.md has both.
+- Known to fail: **Start over** can unpick throws that another tab made while it was asking. See REVIEWS.md.
 
 **A reopened design is the very thread that was tied off, on the board or challenge that it was woven on.**
 

@@ -13,7 +13,10 @@ pub fn update(edit drafts: Drafts, id: Str, seen: [Throw], throws: [Throw]) {
   claim find(drafts, id) == if before == seen { throws } else { before }
   claim every other: Text { other == id or drafts.get(other) == (old drafts).get(other) }
 
-  if find(drafts, id) != seen { return }
+  if find(drafts, id) == seen { put(edit drafts, id, throws) }
+}
+
+fn put(edit drafts: Drafts, id: Str, throws: [Throw]) {
   if throws.is_empty() { _ = drafts.swap_remove(id) } else { drafts[id] = throws }
 }
 
@@ -35,7 +38,7 @@ pub fn merge(base: Drafts, mine: Drafts, theirs: Drafts) -> Drafts {
   for id in base.keys() + mine.keys() {
     (before, own, other) = (find(base, id), find(mine, id), find(theirs, id))
     if own != before and (other == before or other.is_empty()) {
-      update(edit merged, id, other, own)
+      put(edit merged, id, own)
     }
   }
 

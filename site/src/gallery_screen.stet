@@ -63,6 +63,7 @@ fn confirm_unpicking(throws: Size) -> Bool {
 view GalleryScreen() at "/gallery" in Layout {
   var opened: Exhibit? = none
   live exhibits = saved.designs.filter_map(exhibit)
+  live unstored = @exhibits.count(shown => saved.unstored_designs.has(shown.design))
 
   // A view's tasks start before it's drawn, so no design is ever missing for want of a picture.
   task fill_pictures {
@@ -81,7 +82,10 @@ view GalleryScreen() at "/gallery" in Layout {
       </p>
       <a class="button primary" href="/">"Start weaving"</a>
     } else {
-      <p>"{@exhibits.size.with_noun("design")}, kept in this browser."</p>
+      <p>
+        "{@exhibits.size.with_noun("design")}, "
+        if @unstored == 0 { "kept in this browser." } else { "{@unstored} not stored." }
+      </p>
       <ul>
         for i, shown in @exhibits key i { <Tile shown={shown} on.open={@opened = shown}/> }
       </ul>
@@ -99,6 +103,7 @@ view Tile(shown: Exhibit, on.open) {
       <strong>{puzzle.name}</strong>
       <small class="muted">{outcome(puzzle, design)}</small>
       if design.matches(puzzle) { <Stars count={puzzle.stars(design.throws.size)}/> }
+      if saved.unstored_designs.has(design) { <span class="badge warning">"Not stored"</span> }
     </button>
   </li>
 }

@@ -91,6 +91,9 @@ pub fn wanted(tab: BrowserTab) -> List<Text> { tab.texts(css("[aria-label=Wanted
 
 pub fn listed(tab: BrowserTab) -> List<Text> { tab.texts(css("[aria-label='Your boards'] strong")) }
 
+pub const threads_warning = "The latest changes to your unfinished threads couldn't be stored. "
+  + "Leave this tab open, and your next throw will try again."
+
 pub fn warnings(tab: BrowserTab) -> List<Text> { tab.texts(css(".alert")) }
 
 pub fn caption(tab: BrowserTab) -> Text { tab.texts(css(".caption")).join("") }

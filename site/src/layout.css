@@ -18,6 +18,9 @@ nav a:hover, nav a[aria-current] { text-decoration: underline dashed #d9633f 2px
 
 .alert { margin: 0 auto 0.75rem; max-width: calc(100% - 1.5rem); overflow-wrap: anywhere; width: fit-content }
 
+/* On a phone the buttons are far below the top of the page, and the warning has to be seen there. */
+.unstored { max-height: 40dvh; overflow-y: auto; position: sticky; top: 0; z-index: 1 }
+
 @media (max-width: 720px) {
   header { height: 3.25rem; padding-inline: 0.75rem }
   .name { font-size: 0.9rem; gap: 0.4rem; max-width: 9.5rem }

@@ -63,16 +63,35 @@ pub view Layout(children: view()) {
       "Your unfinished threads couldn't be read. The next throw will start saving them afresh."
     </p>
   }
-  for i, id in saved.unstored_ids key i {
-    <p class="alert warning" role="alert">
-      "The board “{made.puzzle_of(id).name}” couldn't be stored. Copy its link to keep it."
-    </p>
-  }
+  <Unstored/>
   children()
   if @shows_help { <Help on.close={close_help()}/> }
   <dialog.ConfirmDialog/>
   <tooltips.Tooltips/>
   <toasts.ToastList/>
+}
+
+// These can't be dismissed, and stay until the changes are stored.
+view Unstored() {
+  <div class="unstored">
+    if saved.are_drafts_waiting { <Waiting changed="your unfinished threads" next="throw"/> }
+    if saved.is_gallery_waiting { <Waiting changed="your gallery" next="design"/> }
+    if saved.are_boards_waiting and saved.unstored_ids.is_empty() {
+      <Waiting changed="Your boards" next="board"/>
+    }
+    for i, id in saved.unstored_ids key i {
+      <p class="alert warning" role="alert">
+        "The board “{made.puzzle_of(id).name}” couldn't be stored. Copy its link to keep it."
+      </p>
+    }
+  </div>
+}
+
+view Waiting(changed: Str, next: Str) {
+  <p class="alert warning" role="alert">
+    "The latest changes to {changed} couldn't be stored. "
+    "Leave this tab open, and your next {next} will try again."
+  </p>
 }
 
 pub view NotFound() {

@@ -1,5 +1,4 @@
 // What the browser keeps between visits.
-import json
 import storage
 import ./board_list { BoardList }
 import ./catalog
@@ -9,73 +8,164 @@ import ./gallery { Design, Gallery }
 import ./made { MadeId }
 import ./pictures { Pictures }
 import ./puzzle { Puzzle }
+import ./waiting { Waiting, left_over }
 
+const gallery_key = "gallery"
+const drafts_key = "drafts"
 const boards_key = "boards"
 const pictures_key = "pictures"
 
-live kept = storage.slot("gallery", Gallery())
-live unfinished = storage.slot("drafts", Drafts())
-live listed = storage.slot(boards_key, BoardList())
+// A slot whose save has failed stops hearing other tabs, and can't save once they have. So each of
+// these is read by a slot that never saves, and written by another that's never read.
+live stored_gallery = storage.slot(gallery_key, Gallery())
+live gallery_writer = storage.slot(gallery_key, Gallery(), shows_notice: false)
+var waiting_gallery: Waiting<Gallery>? = none
+
+live stored_drafts = storage.slot(drafts_key, Drafts())
+live drafts_writer = storage.slot(drafts_key, Drafts(), shows_notice: false)
+var waiting_drafts: Waiting<Drafts>? = none
+
+live stored_boards = storage.slot(boards_key, BoardList())
+live boards_writer = storage.slot(boards_key, BoardList(), shows_notice: false)
+var waiting_boards: Waiting<BoardList>? = none
 
 // These only save time, so the player isn't told if they can't be stored.
 live replayed = storage.slot(pictures_key, Pictures(), shows_notice: false)
 
-pub live designs = @kept.value.designs
-pub live board_ids = @listed.value.ids
-pub live is_gallery_unreadable = @kept.is_unreadable
-pub live are_drafts_unreadable = @unfinished.is_unreadable
-pub live are_boards_unreadable = @listed.is_unreadable
+// What this tab shows.
+live kept = @waiting_gallery?.changed else @stored_gallery.value
+live unfinished = @waiting_drafts?.changed else @stored_drafts.value
+live listed = @waiting_boards?.changed else @stored_boards.value
+
+pub live designs = @kept.designs
+pub live board_ids = @listed.ids
+pub live is_gallery_unreadable = @stored_gallery.is_unreadable
+pub live are_drafts_unreadable = @stored_drafts.is_unreadable
+pub live are_boards_unreadable = @stored_boards.is_unreadable
 pub live known_pictures = @replayed.value
 
-pub fn stars(puzzle: Puzzle) -> Int { @kept.value.stars(puzzle) }
+// Whether this tab has changes that the browser hasn't stored.
+pub live is_gallery_waiting = @waiting_gallery is not none
+pub live are_drafts_waiting = @waiting_drafts is not none
+pub live are_boards_waiting = @waiting_boards is not none
+live is_waiting = @is_gallery_waiting or @are_drafts_waiting or @are_boards_waiting
 
-// Returns whether the browser stored it. If not, it may only last until the page is closed.
+// The designs and boards that this tab shows, but the browser doesn't hold.
+pub live unstored_designs: List<Design> = if @is_gallery_unreadable {
+  @designs
+} else if @is_gallery_waiting {
+  @designs.filter(design => not @stored_gallery.value.designs.has(design))
+} else {
+  []
+}
+
+pub live unstored_ids: List<MadeId> = if @are_boards_waiting {
+  @board_ids.filter(id => @are_boards_unreadable or not @stored_boards.value.ids.has(id))
+} else {
+  []
+}
+
+fn change_gallery(change: fn(edit Gallery)) {
+  catch_up()
+  var changed = copy @kept
+  change(edit changed)
+  @waiting_gallery = Waiting { base: @stored_gallery.value, changed }
+  save()
+}
+
+fn change_drafts(change: fn(edit Drafts)) {
+  catch_up()
+  var changed = copy @unfinished
+  change(edit changed)
+  @waiting_drafts = Waiting { base: @stored_drafts.value, changed }
+  save()
+}
+
+fn change_boards(change: fn(edit BoardList)) {
+  catch_up()
+  var changed = copy @listed
+  change(edit changed)
+  @waiting_boards = Waiting { base: @stored_boards.value, changed }
+  save()
+}
+
+// Pictures can be made again, so a save that fails gets another try with their room.
+fn save() {
+  store_waiting()
+  if not @is_waiting { return }
+  if Storage.get(:local, pictures_key) is none { return }
+  known = @known_pictures
+  _ = Storage.set(:local, pictures_key, none)
+  store_waiting()
+  @replayed.set(known)
+}
+
+fn store_waiting() {
+  catch_up()
+  if @waiting_gallery is some(held) { @gallery_writer.set(held.changed) }
+  if @waiting_drafts is some(held) { @drafts_writer.set(held.changed) }
+  if @waiting_boards is some(held) { @boards_writer.set(held.changed) }
+  catch_up()
+}
+
+// Reads what's stored, even if this tab slept through its saving. A change waits until it's found
+// there, which it can't be in text that's unreadable.
+pub fn catch_up() {
+  @stored_gallery.read_again()
+  if not @is_gallery_unreadable {
+    @waiting_gallery = left_over(@waiting_gallery, @stored_gallery.value, gallery.merge)
+  }
+
+  @stored_drafts.read_again()
+  if not @are_drafts_unreadable {
+    @waiting_drafts = left_over(@waiting_drafts, @stored_drafts.value, drafts.merge)
+  }
+
+  @stored_boards.read_again()
+  if not @are_boards_unreadable {
+    @waiting_boards = left_over(@waiting_boards, @stored_boards.value, board_list.merge)
+  }
+}
+
+task hear_other_tabs {
+  run while @is_waiting
+  restart on @stored_gallery.value, @stored_drafts.value, @stored_boards.value,
+    @is_gallery_unreadable, @are_drafts_unreadable, @are_boards_unreadable
+
+  catch_up()
+}
+
+pub fn stars(puzzle: Puzzle) -> Int { @kept.stars(puzzle) }
+
+// Returns whether the browser stored it. If not, it waits in this tab.
 pub fn keep(puzzle: Puzzle, design: Design) -> Bool {
   proved require design.puzzle_id == puzzle.id
 
   change_pictures(it => pictures.add(edit it, puzzle))
-  @kept.change(it => it.keep(puzzle, design))
-  make_room()
-
-  // If this tab already had the design, nothing was written over a gallery that can't be read.
-  not @kept.has_failed and not @kept.is_unreadable
+  change_gallery(it => it.keep(puzzle, design))
+  not @unstored_designs.has(design)
 }
 
 pub fn remove(design: Design) {
-  @kept.change(it => it.remove(design))
+  change_gallery(it => it.remove(design))
   left = @designs
   change_pictures(it => pictures.prune(edit it, left))
 }
 
 pub fn put_back(design: Design, place: Size, puzzle: Puzzle) {
   change_pictures(it => pictures.add(edit it, puzzle))
-  @kept.change(it => it.add(design, place: place))
-  make_room()
+  change_gallery(it => it.add(design, place: place))
 }
 
 pub fn add_board(id: MadeId, place: Size = 0) {
   // A tab that was open may still list the board, and the slot only saves a list that has changed.
-  @listed.read_again()
-  if @listed.is_unreadable { remove_board(id) }
+  catch_up()
+  if @are_boards_unreadable { remove_board(id) }
 
-  @listed.change(it => it.add(id, place))
-  make_room()
+  change_boards(it => it.add(id, place))
 }
 
-pub fn remove_board(id: MadeId) { @listed.change(it => it.remove(id)) }
-
-// The boards that this tab lists, but the browser wouldn't store.
-pub var unstored_ids = List<MadeId>()
-
-task find_unstored {
-  restart on @board_ids, @listed.has_failed
-
-  @unstored_ids = if @listed.has_failed { @board_ids } else { [] }
-  if @unstored_ids.is_empty() { return }
-  text = Storage.get(:local, boards_key) else return
-  stored = json.try_decode<BoardList>(text) else return
-  @unstored_ids.retain(id => not stored.ids.has(id))
-}
+pub fn remove_board(id: MadeId) { change_boards(it => it.remove(id)) }
 
 // A challenge is found only once its picture is known, which `fill_pictures` sees to.
 pub fn find_puzzle(id: Str) -> Puzzle? { pictures.find_puzzle(@known_pictures, id) }
@@ -93,46 +183,21 @@ fn change_pictures(change: fn(edit Pictures)) {
   if changed != @known_pictures or @replayed.has_failed { @replayed.set(changed) }
 }
 
-// Pictures can be made again, so a save that failed gets another try with their room.
-fn make_room() {
-  if not @kept.has_failed and not @unfinished.has_failed and not @listed.has_failed { return }
-  if Storage.get(:local, pictures_key) is none { return }
-  known = @known_pictures
-  _ = Storage.set(:local, pictures_key, none)
-
-  // A slot's next save includes the change that failed.
-  if @kept.has_failed {
-    @kept.change(_ => {})
-  }
-
-  if @unfinished.has_failed {
-    @unfinished.change(_ => {})
-  }
-
-  if @listed.has_failed {
-    @listed.change(_ => {})
-  }
-
-  @replayed.set(known)
-}
-
 // Drafts go by a puzzle's whole id, so a challenge's is apart from its board's and from any
 // other's.
 pub fn draft(id: Str) -> List<Throw> {
   claim any drafts.find(_, asked) returned found { asked == id and found == result }
 
-  drafts.find(@unfinished.value, id)
+  drafts.find(@unfinished, id)
 }
 
 pub fn set_draft(id: Str, seen: [Throw], throws: [Throw]) {
   if throws != seen {
-    @unfinished.change(it => {
+    change_drafts(it => {
       claim before drafts.update(_, changed, _, _) { changed == id }
 
       drafts.update(edit it, id, seen, throws)
     })
-
-    make_room()
   }
 }
 
@@ -140,15 +205,15 @@ pub fn set_draft(id: Str, seen: [Throw], throws: [Throw]) {
 // there, if that would be lost and isn't the one that the player has `given_up`.
 pub fn reopen(design: Design, given_up: [Throw]) -> Bool {
   // A design that only this tab has is no reason to let its throws go.
-  @kept.read_again()
-  stored: List<Design> = if @kept.has_failed or @kept.is_unreadable { [] } else { @designs }
-  is_reopened = @unfinished.change(it => {
+  catch_up()
+  stored = @designs.filter(other => not @unstored_designs.has(other))
+  var is_reopened = false
+  change_drafts(it => {
     claim before drafts.reopen(_, chosen, _, lost) { chosen == design and lost == given_up }
 
-    drafts.reopen(edit it, design, stored, given_up)
+    is_reopened = drafts.reopen(edit it, design, stored, given_up)
   })
 
-  make_room()
   is_reopened
 }
 

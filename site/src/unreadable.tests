@@ -1,7 +1,7 @@
 // What's saved and can't be read is never passed off as empty.
 import test_tabs { BrowserTab, css, open_blank_tab, open_tab }
 import ./app
-import ./helpers { kite_id, listed, old_gallery, save_as, tally, throw, warnings }
+import ./helpers { kite_id, listed, old_gallery, save_as, tally, threads_warning, throw, warnings }
 
 with test_tabs
 
@@ -91,7 +91,8 @@ test "unfinished threads that were cut short are reported, until a throw is stor
   tab.visit("/play/free-wheel")
   tab.set_storage_full(true)
   throw(tab, 55, 20)
-  expect warnings(tab) == [drafts_message] and tab.stored(:local, "drafts") == cut_drafts
+  expect warnings(tab) == [drafts_message, threads_warning]
+  expect tab.stored(:local, "drafts") == cut_drafts
 
   tab.set_storage_full(false)
   throw(tab, 135, 1)

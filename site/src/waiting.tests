@@ -8,12 +8,12 @@ import ./drafts { Drafts }
 import ./flight { Throw }
 import ./gallery { Gallery }
 import ./made
-import ./helpers { caption, go_to, hung, listed, puck, save_as, tally, throw, warnings }
+import ./helpers {
+  caption, fill_storage, go_to, hung, listed, puck, save_as, tally, threads_warning, throw,
+  warnings,
+}
 
 with test_tabs
-
-const threads_warning = "The latest changes to your unfinished threads couldn't be stored. "
-  + "Leave this tab open, and your next throw will try again."
 
 const gallery_warning = "The latest changes to your gallery couldn't be stored. "
   + "Leave this tab open, and your next design will try again."
@@ -98,6 +98,62 @@ test "every screen warns of a throw that's waiting, even once there's room" {
   }
 }
 
+test "throws that are waiting outlast another tab's emptying the board, or the storage" {
+  first = fail_to_store_a_throw()
+  match each("Start over", "Tie off", "clear") {
+    "clear" => first.store(:local, "drafts", none)
+    button => open_tab("/play/free-wheel").click(button)
+  }
+
+  expect tally(first)[0] == "2" and warnings(first) == [threads_warning]
+  throw(first, 135, 1)
+  first.reload()
+  expect tally(first)[0] == "3"
+}
+
+test "a tab that slept while its changes waited erases nothing that was saved meanwhile" {
+  tab = fail_to_store_a_throw()
+  saved_meanwhile =
+    `{"free-wheel": [{"bearing": 55, "power": 20}], "snail": [{"bearing": 159, "power": 3}]}`
+  tab.store(:local, "drafts", saved_meanwhile, is_heard: false)
+  throw(tab, 135, 1)
+  tab.reload()
+  expect tally(tab)[0] == "3" and tally(open_tab("/play/snail"))[0] == "1 par 1"
+}
+
+test "the gallery marks just the designs that aren't stored, and a removal can wait too" {
+  tab = open_tab("/play/first-catch")
+  throw(tab, 0, 60)
+  go_to(tab, "free-wheel")
+  throw(tab, 55, 20)
+  tab.set_storage_full(true)
+  tab.click("Tie off")
+  tab.click("Gallery")
+  expect tab.is_visible("2 designs, 1 not stored.")
+  expect tab.texts(css(".badge")) == ["Not stored"] and tab.count(css("li:first-child .badge")) == 1
+
+  for left in [[gallery_warning][..0], [gallery_warning][..]] {
+    tab.click(css("li:first-child .tile"))
+    tab.click("Remove")
+    expect warnings(tab) == left
+  }
+}
+
+test "with storage really full, a phone shows the warning beside the buttons until there's room" {
+  tab = open_tab("/play/free-wheel")
+  tab.resize(360, 640)
+  throw(tab, 55, 20)
+  fill_storage(tab, room: 150)
+  for _ in 0..3 { throw(tab, 135, 1) }
+  expect warnings(tab) == [threads_warning] and tab.bounding_box(css(".alert")).y >= 0.0
+  tab.store(:local, "filler", none)
+  throw(open_tab("/play/snail"), 159, 3)
+  throw(tab, 135, 1)
+  expect warnings(tab).is_empty()
+  tab.reload()
+  expect tally(tab) == ["5", "206 of 220 cm"]
+}
+
 // Some of a player's work: what should be stored, or what should be waiting in a tab.
 data Work {
   threads: Map<Text, List<Throw>> = Map(),
@@ -115,21 +171,29 @@ fn Model.thread(self, who: Int, id: Str) -> List<Throw> {
   @waiting[who].threads.get(id) else @stored.threads.get(id) else []
 }
 
-fn Model.weave(edit self, who: Int, id: Str, throws: [Throw]) {
-  if throws == @thread(who, id) { return }
-  @waiting[who].threads[id] = throws
+// With room, a tab's save stores all that it has waiting.
+fn Model.save(edit self, who: Int) {
   if not @is_full {
-    for board, thread in copy @waiting[who].threads {
-      if thread == @stored.threads.get(board) { continue }
-      @stored.threads[board] = thread
-      if not thread.is_empty() { _ = @waiting[1 - who].threads.swap_remove(board) }
+    Work { threads, designs, boards } = replace(edit @waiting[who], Work {})
+    @stored.designs += designs
+    @stored.boards += boards
+    for id, thread in threads {
+      if thread == @stored.threads.get(id) { continue }
+      @stored.threads[id] = thread
+      if not thread.is_empty() { _ = @waiting[1 - who].threads.swap_remove(id) }
     }
   }
 
-  stored = copy @stored.threads
+  stored = copy @stored
   for edit work in @waiting {
-    work.threads.retain((board, thread) => thread != (stored.get(board) else []))
+    work.threads.retain((id, thread) => thread != (stored.threads.get(id) else []))
+    work.designs.retain(design => not stored.designs.has(design))
   }
+}
+
+fn Model.weave(edit self, who: Int, id: Str, throws: [Throw]) {
+  @waiting[who].threads[id] = throws
+  @save(who)
 }
 
 fn Model.tie_off(edit self, who: Int, id: Str) {
@@ -138,15 +202,13 @@ fn Model.tie_off(edit self, who: Int, id: Str) {
     @waiting[who].designs.push(design)
   }
 
-  if not @is_full { @stored.designs += @waiting[who].designs }
-  stored = copy @stored.designs
-  for edit work in @waiting { work.designs.retain(other => not stored.has(other)) }
-  if stored.has(design) { @weave(who, id, []) }
+  @save(who)
+  if @stored.designs.has(design) { @weave(who, id, []) }
 }
 
 fn Model.save_board(edit self, who: Int, name: Str) {
   @waiting[who].boards.push(name)
-  if not @is_full { @stored.boards += replace(edit @waiting[who].boards, []) }
+  @save(who)
 }
 
 fn expect_stored(tab: BrowserTab, work: Work) {

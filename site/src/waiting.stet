@@ -1,0 +1,18 @@
+// A change that the browser can't store waits in its tab, on top of whatever other tabs save.
+
+// `changed` is what this tab has made of `base`, which is what it last knew to be stored.
+pub data Waiting<T> { base: T, changed: T }
+
+// What's still waiting, now that this is what's stored. `merge` is given the base, this tab's value
+// and the stored one.
+pub fn left_over<T: Copy + Equal>(
+  waiting: Waiting<T>?,
+  stored: T,
+  merge: fn(T, T, T) -> T,
+) -> Waiting<T>? {
+  held = try waiting
+  if held.changed == stored { return none }
+  if held.base == stored { return held }
+  changed = merge(held.base, held.changed, stored)
+  if changed == stored { none } else { Waiting { base: stored, changed } }
+}
