@@ -1,6 +1,9 @@
 // Agreeing to unpick a thread covers only the very thread that the player was asked about.
-import test_tabs { BrowserTab, open_tab }
+import json
+import test_tabs { BrowserTab, css, open_tab }
 import ./app
+import ./drafts { Drafts }
+import ./flight { Throw }
 import ./helpers { tally, throw }
 
 with test_tabs
@@ -34,4 +37,65 @@ test "Start over asks again about another thread of as many throws" {
   throw(second, 159, 4)
   first.click("Unpick them")
   expect asks_about(first, "3 throws") and tally(second)[0] == "3 par 1"
+}
+
+// Every place where the page asks before it unpicks a thread.
+type Question = start_over | start_over_when_finished | weave_on
+
+fn on_snail(powers: [Int]) -> List<Throw> { powers.map(power => Throw { bearing: 159, power }) }
+
+fn store(tab: BrowserTab, thread: [Throw], is_heard: Bool = true) {
+  tab.store(:local, "drafts", json.fill(`{"snail": ?}`, thread), is_heard: is_heard)
+}
+
+fn stored(tab: BrowserTab) -> List<Throw> {
+  json.decode<Drafts>(tab.stored(:local, "drafts") else `{}`).get("snail") else []
+}
+
+fn ask(question: Question, thread: [Throw]) -> BrowserTab {
+  tab = open_tab("/play/snail")
+  throw(tab, 159, 50)
+  tab.click("Tie off")
+  store(tab, thread)
+  match question {
+    :start_over => tab.click("Start over")
+    :start_over_when_finished => {
+      tab.set_storage_full(true)
+      tab.click("Tie off")
+      tab.set_storage_full(false)
+      tab.click("Start over")
+    }
+    :weave_on => {
+      tab.click("Gallery")
+      tab.click(css(".tile"))
+      tab.click("Weave on")
+    }
+  }
+
+  tab
+}
+
+const changes: List<List<Int>> = [[20, 1, 1, 1], [20, 1, 2], [21, 1, 1], [20, 1], [3], []]
+
+test "an answer unpicks only the thread that was asked about, however that has changed" {
+  set_time_limit(120s)
+  question = each(Question.all)
+  (agree, afterward) = if question == :weave_on {
+    ("Replace it", on_snail([50]))
+  } else {
+    ("Unpick them", on_snail([]))
+  }
+
+  tab = ask(question, on_snail([20, 1, 1]))
+  changed = on_snail(each(changes))
+  store(tab, changed, is_heard: each(true, false))
+  tab.click(agree)
+  if not changed.is_empty() {
+    expect stored(tab) == changed
+    expect tab.has_text(css("dialog.confirm"), " {changed.size.with_noun("throw")} ")
+    tab.click(agree)
+  }
+
+  expect stored(tab) == afterward and tally(tab)[0] == "{afterward.size} par 1"
+  expect not tab.is_visible(agree)
 }
