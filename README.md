@@ -30,6 +30,7 @@ The brief left these open:
 - A throw is saved as it's made. If it ends in a match while the player is away, it waits for **Tie off**.
 - A browser that's killed may lose its last minute of saves.
 - A board has one unfinished thread, which all of a browser's tabs share. A throw from a tab that's out of date is dropped.
+- **Start over** doesn't at first ask about one or two throws, or about a thread that has just been kept. If the thread is different by the time that the player agrees, nothing is unpicked, and it asks again if there's even one throw.
 - A challenge has an unfinished thread of its own, apart from its board's and from any other challenge's.
 - If the browser can't store a design, the page says so, and the thread stays on its board.
 - While the saved gallery can't be read, every screen says so, and play goes on. Its text is left alone until a design is stored, and is then set aside whole under the key `gallery.unread`. The same goes for Your boards and for unfinished threads, each until the next save of its own kind, under `boards.unread` and `drafts.unread`. A tab that was open when the gallery was damaged needs a reload before it can store a design that it already shows.
@@ -141,7 +142,6 @@ One gap is shared by every rule about what's saved. The proofs cover each way of
 - Only tested: which designs count as stored, and that **Weave on** asks again if the thread changes after it has asked.
 - Only tested: that every throw is saved, under the board or challenge that's being played, and is there when that's next opened. That a tab knows what it last saw and follows the others, and that nothing else clears the board.
 - Only tested: that keeping a design reports full storage, and that saves that can't be read are reported and set aside.
-- Known to fail: **Start over** can unpick throws that another tab made while it was asking. See REVIEWS.md.
 
 **A reopened design is the very thread that was tied off, on the board or challenge that it was woven on.**
 

@@ -64,6 +64,16 @@ pub fn Bench.undo(edit self) -> Throw? {
   @game.undo()
 }
 
+// Unpicks the player's thread if it's the one that they `agreed` to lose, and returns whether it was.
+pub fn Bench.start_over(edit self, board: Board, agreed: [Throw]) -> Bool {
+  claim result == ((old self).own().throws() == agreed)
+  claim if result { @own().throws().is_empty() } else { identical(self, old self) }
+
+  if @draft() != agreed { return false }
+  self = Bench(board)
+  true
+}
+
 pub fn Bench.start_showing(edit self, board: Board) {
   claim @is_showing() and identical(@own(), (old self).own())
 

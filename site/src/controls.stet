@@ -45,13 +45,19 @@ pub fn keep_space(event: KeyEvent) {
 }
 
 pub fn start_over(play: session) {
-  throws = play.game.throws().size
-  if throws >= throws_worth_asking_about and not play.is_kept {
-    detail = "Your {throws} throws will be unpicked."
-    if not await dialog.confirm("Start over?", detail: detail, accept: "Unpick them") { return }
+  var throws = play.game.throws()
+  if throws.size < throws_worth_asking_about or play.is_kept {
+    _ = play.start_over(throws)
+    return
   }
 
-  play.start_over()
+  // Another tab may change the thread while the player is being asked.
+  while not throws.is_empty() {
+    detail = "Your {throws.size.with_noun("throw")} will be unpicked."
+    if not await dialog.confirm("Start over?", detail: detail, accept: "Unpick them") { return }
+    if play.start_over(throws) { return }
+    throws = play.game.throws()
+  }
 }
 
 pub view Controls(puzzle: Puzzle, play: session) {

@@ -33,6 +33,7 @@ pub helper session(puzzle: Puzzle) {
   pub live can_throw = not @game.is_moving() and not @is_showing and @finished is none
   pub live can_tie_off = @can_throw and not @wraps.is_empty()
   pub live can_undo = not @is_showing and not @game.throws().is_empty()
+  live is_out_of_date = saved.draft(puzzle.id) != @seen_draft
 
   pub fn set_aim(throw: Throw) {
     if not @is_showing { @aim = throw }
@@ -85,11 +86,15 @@ pub helper session(puzzle: Puzzle) {
     save_draft()
   }
 
-  pub fn start_over() {
+  // Returns false, and unpicks nothing, if the thread is no longer the one that was `agreed` to.
+  pub fn start_over(agreed: [Throw]) -> Bool {
+    saved.catch_up()
+    if @is_out_of_date { take_up_draft() }
+    if not @bench.start_over(puzzle.board, agreed) { return false }
     settle()
-    @bench = Bench(puzzle.board)
     @aim = across(@game.thread)
     save_draft()
+    true
   }
 
   pub fn tie_off() {
@@ -137,8 +142,12 @@ pub helper session(puzzle: Puzzle) {
   }
 
   task follow_other_tabs {
-    run while saved.draft(puzzle.id) != @seen_draft
+    run while @is_out_of_date
 
+    take_up_draft()
+  }
+
+  fn take_up_draft() {
     settle()
     throws = saved.draft(puzzle.id)
     @bench = Bench(puzzle.board, throws: throws)
