@@ -5,10 +5,12 @@
 // change back, or give the new behavior to boards with new ids.
 import crc
 import test_tabs { css, open_blank_tab, open_tab }
+import ./board { Board }
 import ./catalog
 import ./challenge { find_puzzle }
 import ./flight { Throw }
 import ./game { Game }
+import ./geometry { point }
 import ./helpers { kite_id, puck, tally, throw, yours }
 import ./wraps { spell }
 
@@ -75,6 +77,23 @@ test "throws make the threads that they always have, on every board" {
 test "every board has a fingerprint" {
   puzzle = each(catalog.patterns + catalog.free_boards)
   expect fingerprints.any(((id, _)) => id == puzzle.id)
+}
+
+// A puck that starts this close may come exactly onto the knot in mid-flight.
+test "throws from just beside the knot make the threads that they always have" {
+  set_time_limit(120s)
+  var sum = u32(0)
+  for gap in 1..=130 {
+    board = Board { pegs: [], knot: point(0, 0), puck: point(gap, 0), thread_length: 9000 }
+    for bearing in [0, 90, 225, 270] {
+      for power in 1..=100 by 3 {
+        end = Game(board, throws: [Throw { bearing, power }]).thread.puck()
+        sum = crc.crc32(sum, " {end.x},{end.y}")
+      }
+    }
+  }
+
+  expect sum == 0x678cbb3f
 }
 
 // The tests above run as native code, and these run the page's JavaScript.
