@@ -22,7 +22,7 @@ The brief left these open:
 - A wrap needs a bend, and any bend will do. So the middle peg of a straight row isn't listed, and a bend too slight to see is.
 - The thread goes round a peg by 16 corners, and another wrap begins each time that it bends again at the corner where it met the peg. That's its 17th bend in a row there, its 33rd, and so on. This comes before the thread has turned by a full 360°, by as much as its first bend there falls short of a whole corner. So it's less than 22.7° early, and never late.
 - Where the puck ends up doesn't affect a match, and a match that it only passes through doesn't count.
-- The thread and the puck pass freely over the thread and its knot.
+- The thread and the puck pass freely over the thread and its knot. From a stop exactly on the knot, the puck flies the way that it's aimed, and lets thread out.
 - A match earns three stars within par, two within twice par, and otherwise one.
 - Designs, stars and unfinished threads are kept in the browser. Removing a design leaves its stars.
 - A link holds up to 200 throws. A longer design says so, with its own number, in place of **Challenge a friend**.
@@ -114,7 +114,7 @@ One gap is shared by every rule about what's saved. The proofs cover each way of
 
 - Proved: no throw or undo changes the thread's length, its knot or the pegs. No more is laid than that length, which is checked on every move.
 - Proved: a simple move is refused only if the puck would hit a peg, or the thread wouldn't reach. A move is simple if the thread comes off any number of corners, then catches on at most one, and is then taut, having crossed only bare cloth.
-- Only tested: that no other move is wrongly refused, such as one that catches two corners at once, and that the puck swings when the thread runs out.
+- Only tested: that no other move is wrongly refused, such as one that catches two corners at once, that the puck swings when the thread runs out, and that it can be thrown from wherever it stops.
 
 **A match depends on the exact list of wraps, and an unwound wrap disappears.**
 
@@ -174,9 +174,10 @@ One gap is shared by every rule about what's saved. The proofs cover each way of
 - Only tested: that the list reaches other tabs, that full storage is reported, that opening a link lists nothing, and that removing a board leaves all else. A browser has no lock on its storage, so of two tabs that save within a few milliseconds, one can still lose its change, as in the gallery.
 - Known to fail: undoing two removals, the earlier one first, can swap two boards, or two designs. See REVIEWS.md.
 
-**A link or an unfinished thread always makes the same thread.**
+**A link, a design or an unfinished thread always makes the same thread.**
 
-- Only tested: replay.tests records what five links and a saved draft make, and a checksum of 360 throws on each built-in board and on Kite. The checksums are of native code, and `stet test --js site/src/replay.tests` tries them as JavaScript.
+- There's one exception. A puck that stopped exactly on the knot once couldn't leave it, and an unfinished thread that was stuck there comes back with its later throws flown. A stuck thread had no wraps, so it was never a design or a link that opened.
+- Only tested: replay.tests records what five links and a saved draft make, a checksum of 360 throws on each built-in board and on Kite, and one of throws from just beside the knot. The checksums are of native code, and `stet test --js site/src/replay.tests` tries them as JavaScript.
 
 It's also proved that a design is refused a link exactly when it has over 200 throws, and that a moving puck slows at every tick. A proof says nothing about a call that panics or never ends, and it's only tested that pulling the thread taut does neither.
 

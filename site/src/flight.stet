@@ -30,6 +30,7 @@ pub type Flight {
   pub readonly pace: Size,
   // How much thread has been pulled past the brake.
   let_out: F64,
+  began_on_knot: Bool,
   pub readonly bounces: Int = 0,
 }
 
@@ -44,7 +45,12 @@ pub fn Flight.new(thread: Thread, throw: Throw) -> Flight {
   // Browsers may differ in a sine's last digit. Rounding it makes a throw the same in all of them.
   heading = Vector.at((Vector.toward(F64(throw.bearing)) * 10_000.0).rounded()).unit()
   let_out = min(F64(thread.laid), usable_length(thread))
-  Flight { heading, pace: pace.to_int_clamped(0, top_pace), let_out }
+  Flight {
+    heading,
+    pace: pace.to_int_clamped(0, top_pace),
+    let_out,
+    began_on_knot: thread.laid == 0,
+  }
 }
 
 fn usable_length(thread: Thread) -> F64 { F64(thread.length - reserve) }
@@ -73,6 +79,17 @@ pub fn Flight.tick(edit self, edit thread: Thread) {
 
 fn Flight.plan(self, thread: Thread) -> Step {
   pivot = Vector.at(thread.pivot())
+
+  // From the knot there's no arm to swing on, so the puck flies straight out until it bounces.
+  if @began_on_knot and @bounces == 0 {
+    slip = @slip(thread, speed(@pace))
+    return Step {
+      to: (pivot + @heading * (@let_out + slip)).rounded(),
+      velocity: @heading * slip,
+      slip,
+    }
+  }
+
   arm = Vector.at(thread.puck()) - pivot
   velocity = @heading * speed(@pace)
   reach = arm.length() + @let_out - F64(thread.laid)
@@ -80,7 +97,7 @@ fn Flight.plan(self, thread: Thread) -> Step {
     return Step { to: (pivot + arm + velocity).rounded(), velocity }
   }
 
-  slip = max(0.0, min(velocity.dot(arm.unit()) - speed(brake), usable_length(thread) - @let_out))
+  slip = @slip(thread, velocity.dot(arm.unit()))
   swing = velocity.dot(arm.unit().turned_right())
   outward = (arm + velocity).unit()
   Step {
@@ -88,6 +105,11 @@ fn Flight.plan(self, thread: Thread) -> Step {
     velocity: outward * slip + outward.turned_right() * swing,
     slip,
   }
+}
+
+// How much thread slips past the brake in a tick, when the puck pulls outward at this speed.
+fn Flight.slip(self, thread: Thread, pull: F64) -> F64 {
+  max(0.0, min(pull - speed(brake), usable_length(thread) - @let_out))
 }
 
 fn is_on_cloth(puck: Point) -> Bool { Vector.at(puck).length() <= F64(hoop_radius - puck_radius) }

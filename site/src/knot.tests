@@ -37,15 +37,16 @@ test "a puck that has stopped on the knot can be thrown again" with test_tabs {
 }
 
 fn can_be_thrown(thread: Thread) -> Bool {
-  [0, 90, 180, 270].any(bearing => {
+  [0, 45, 90, 135, 180, 225, 270, 315].any(bearing => {
     var thrown = copy thread
     play(edit thrown, Throw { bearing, power: 10 })
     distance(thread.puck(), thrown.puck()) >= units_per_cm
   })
 }
 
-test "no spot traps the puck, however little thread is laid" (seed: u32) {
+test "no spot traps the puck, however little thread is laid" {
   set_time_limit(120s)
+  seed = u32(each(0..50))
   board = each(boards(seed))
   for x in -1..=1 {
     for y in -1..=1 {
@@ -70,10 +71,16 @@ test "from the knot, every throw flies the way that it's aimed, and as far as th
   for bearing in 0..360 {
     var thread = copy start, flight = Flight(start, Throw { bearing, power })
     while not flight.is_over() and flight.bounces == 0 { flight.tick(edit thread) }
-    expect Vector.at(thread.puck()).unit().dot(Vector.toward(F64(bearing)))
-      > F64(3).to_radians().cos()
+    expect Vector.at(thread.puck()).unit().dot(Vector.toward(F64(bearing))) > 0.5.to_radians().cos()
 
     // Against the cloth and the brake, each step of power is worth 240 units. The hoop is at 9,500.
     expect (thread.laid - min(240 * power, 9500)).abs() < 130
   }
+}
+
+test "from the knot, the puck stops when the thread runs out" {
+  knot = point(0, 0)
+  var thread = Board { pegs: [], knot, puck: knot, thread_length: 5000 }.new_thread()
+  play(edit thread, Throw { bearing: 90, power: 100 })
+  expect thread.puck() == point(4970, 0)
 }
