@@ -1,6 +1,9 @@
 // Undo puts a removed design or board where it would be if it had never been removed.
+import json
+import random
 import test_tabs { BrowserTab, css, open_tab }
 import ./app
+import ./flight { Throw }
 import ./helpers { go_to, hung, listed, save_as, throw }
 
 with test_tabs
@@ -58,4 +61,66 @@ test "a design that's put back keeps its place, though another was tied off mean
   expect hung(tab) == ["Wheel", "Snail", "First Catch"]
   tab.reload()
   expect hung(tab) == ["Wheel", "Snail", "First Catch"]
+}
+
+// A design is known by its number of throws, and a board by the number that's its name.
+type Kind = designs | boards
+
+fn shown(tab: BrowserTab, kind: Kind) -> List<Int> {
+  names: List<Text> = match kind {
+    :designs => tab.texts(css(".tile small")).map(outcome => outcome.split(' ').list()[3])
+    :boards => listed(tab)
+  }
+
+  names.map(name => name.to_int() else panic("each has a number"))
+}
+
+fn add(tab: BrowserTab, kind: Kind, number: Int) {
+  if kind == :boards { return make_board(tab, "{number}") }
+  throws = List.filled_by(number, i => Throw { bearing: 55, power: if i == 0 { 20 } else { 1 } })
+  tab.store(:local, "drafts", json.fill(`{"free-wheel": ?}`, throws))
+  go_to(tab, "free-wheel")
+  tab.click("Tie off")
+  tab.click("Gallery")
+}
+
+fn remove(tab: BrowserTab, kind: Kind, number: Int) {
+  if kind == :boards { return tab.click("Remove {number}") }
+  tab.click(css(".tile", showing: " {number.with_noun("throw")}"))
+  tab.click("Remove")
+}
+
+// The model remembers the step at which each was added, and sorts by that.
+data Item { number: Int, added_at: Int }
+
+test "whatever is added, removed and put back, in any order, the newest is first" {
+  set_time_limit(240s)
+  kind = each(Kind.all)
+  var rng = random.new(u32(each(0..4))), present = List<Item>(), undoable = List<Item>()
+  address = if kind == :designs { "/gallery" } else { "/patterns" }
+  (own, other) = (open_tab(address), open_tab(address))
+  own.click("Turn sound off")
+  for step in 0..30 {
+    choice = if step < 4 { 0 } else { rng.below(8) }
+    if choice >= 5 and not undoable.is_empty() {
+      place = rng.below(undoable.size)
+      undo(own, place: place)
+      item = undoable.remove(place)
+      if not present.any(it => it.number == item.number) { present.push(item) }
+    } else if choice >= 2 and not present.is_empty() {
+      item = present.remove(rng.below(present.size))
+      remove(own, kind, item.number)
+      undoable.push(item)
+    } else {
+      // This may be one that's there, or one whose removal can still be undone.
+      number = if step < 4 { step + 1 } else { rng.between(1, 7) }
+      add(if choice == 1 { other } else { own }, kind, number)
+      if not present.any(it => it.number == number) {
+        present.push(Item { number, added_at: step })
+      }
+    }
+
+    wanted = present.sorted_by(item => -item.added_at).map(item => item.number)
+    expect shown(own, kind) == wanted and shown(other, kind) == wanted
+  }
 }
