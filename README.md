@@ -25,6 +25,7 @@ The brief left these open:
 - The thread and the puck pass freely over the thread and its knot. From a stop exactly on the knot, the puck flies the way that it's aimed, and lets thread out.
 - A match earns three stars within par, two within twice par, and otherwise one.
 - Designs, stars and unfinished threads are kept in the browser. Removing a design leaves its stars.
+- **Undo** puts a removed design or board where it would be if it had never been removed, and leaves one that's already back where it is. No dates are saved, so if another tab has meanwhile removed a neighbor and brought it back, the two may be swapped.
 - A link holds up to 200 throws. A longer design says so, with its own number, in place of **Challenge a friend**.
 - Stored stars aren't checked, so a player can edit their own.
 - A throw is saved as it's made. If it ends in a match while the player is away, it waits for **Tie off**.
@@ -172,7 +173,6 @@ One gap is shared by every rule about what's saved. The proofs cover each way of
 - Checked on every call: a board has no second id.
 - Proved: adding a board to Your boards changes nothing if it's listed, and otherwise puts just it at the place given. Removing one leaves the rest in order.
 - Only tested: that the list reaches other tabs, that full storage is reported, that opening a link lists nothing, and that removing a board leaves all else. A browser has no lock on its storage, so of two tabs that save within a few milliseconds, one can still lose its change, as in the gallery.
-- Known to fail: undoing two removals, the earlier one first, can swap two boards, or two designs. See REVIEWS.md.
 
 **A link, a design or an unfinished thread always makes the same thread.**
 

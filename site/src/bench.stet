@@ -64,7 +64,8 @@ pub fn Bench.undo(edit self) -> Throw? {
   @game.undo()
 }
 
-// Unpicks the player's thread if it's the one that they `agreed` to lose, and returns whether it was.
+// Unpicks the player's thread if it's the one that they `agreed` to lose, and returns whether it
+// was.
 pub fn Bench.start_over(edit self, board: Board, agreed: [Throw]) -> Bool {
   claim result == ((old self).own().throws() == agreed)
   claim if result { @own().throws().is_empty() } else { identical(self, old self) }

@@ -37,9 +37,7 @@ pub fn merge(base: Drafts, mine: Drafts, theirs: Drafts) -> Drafts {
   var merged = theirs
   for id in base.keys() + mine.keys() {
     (before, own, other) = (find(base, id), find(mine, id), find(theirs, id))
-    if own != before and (other == before or other.is_empty()) {
-      put(edit merged, id, own)
-    }
+    if own != before and (other == before or other.is_empty()) { put(edit merged, id, own) }
   }
 
   merged

@@ -24,12 +24,12 @@ fn exhibit(design: Design) -> Exhibit? {
 action remove(design: Design, puzzle: Puzzle) {
   overlap if running
 
-  // Another tab may have removed it already.
-  place = saved.designs.find(design) else return
-  saved.remove(design)
+  gap = saved.remove(design) else return
   if await toasts.show_with_button("The design was removed.", "Undo") {
-    saved.put_back(design, place, puzzle)
+    saved.put_back(design, gap, puzzle)
   }
+
+  saved.forget_design(gap)
 }
 
 // Opens a design on its board. Returns false if the player chooses to keep the thread that's there.

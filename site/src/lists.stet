@@ -8,6 +8,8 @@ pub fn merge<T: Equal + Copy>(base: [T], mine: [T], theirs: [T]) -> List<T> {
       == if mine.has(item) == base.has(item) { theirs.has(item) } else { mine.has(item) }
   }
 
+  if mine == base { return theirs }
+  if theirs == base { return mine }
   var merged = theirs.filter(item => mine.has(item) or not base.has(item))
   for at, item in mine {
     if base.has(item) or merged.has(item) { continue }

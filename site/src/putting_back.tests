@@ -63,6 +63,19 @@ test "a design that's put back keeps its place, though another was tied off mean
   expect hung(tab) == ["Wheel", "Snail", "First Catch"]
 }
 
+test "Undo finds its place while the list is waiting to be stored" {
+  tab = open_with_three_boards()
+  tab.set_storage_full(true)
+  make_board(tab, "Bat")
+  for name in ["Crab", "Kite"] { tab.click("Remove {name}") }
+  undo(tab)
+  tab.set_storage_full(false)
+  make_board(open_tab("/patterns"), "Fox")
+  undo(tab)
+  tab.reload()
+  expect listed(tab) == ["Fox", "Bat", "Crab", "Kite", "Owl"]
+}
+
 // A design is known by its number of throws, and a board by the number that's its name.
 type Kind = designs | boards
 

@@ -5,6 +5,7 @@ import ./catalog
 import ./drafts { Drafts }
 import ./flight { Throw }
 import ./gallery { Design, Gallery }
+import ./gaps { Gap, Gaps }
 import ./made { MadeId }
 import ./pictures { Pictures }
 import ./puzzle { Puzzle }
@@ -28,6 +29,9 @@ var waiting_drafts: Waiting<Drafts>? = none
 live stored_boards = storage.slot(boards_key, BoardList())
 live boards_writer = storage.slot(boards_key, BoardList(), shows_notice: false)
 var waiting_boards: Waiting<BoardList>? = none
+
+var design_gaps = Gaps<Design>()
+var board_gaps = Gaps<MadeId>()
 
 // These only save time, so the player isn't told if they can't be stored.
 live replayed = storage.slot(pictures_key, Pictures(), shows_notice: false)
@@ -129,8 +133,12 @@ pub fn catch_up() {
 
 task hear_other_tabs {
   run while @is_waiting
-  restart on @stored_gallery.value, @stored_drafts.value, @stored_boards.value,
-    @is_gallery_unreadable, @are_drafts_unreadable, @are_boards_unreadable
+  restart on @stored_gallery.value,
+    @stored_drafts.value,
+    @stored_boards.value,
+    @is_gallery_unreadable,
+    @are_drafts_unreadable,
+    @are_boards_unreadable
 
   catch_up()
 }
@@ -142,30 +150,53 @@ pub fn keep(puzzle: Puzzle, design: Design) -> Bool {
   proved require design.puzzle_id == puzzle.id
 
   change_pictures(it => pictures.add(edit it, puzzle))
-  change_gallery(it => it.keep(puzzle, design))
+  change_gallery(it => {
+    @design_gaps.follow(it.designs)
+    it.keep(puzzle, design)
+  })
+
   not @unstored_designs.has(design)
 }
 
-pub fn remove(design: Design) {
+// Gives the gap that it leaves, or none if another tab has removed it already.
+pub fn remove(design: Design) -> Gap? {
+  catch_up()
+  gap = try @design_gaps.open(@designs, design)
   change_gallery(it => it.remove(design))
   left = @designs
   change_pictures(it => pictures.prune(edit it, left))
+  gap
 }
 
-pub fn put_back(design: Design, place: Size, puzzle: Puzzle) {
+pub fn put_back(design: Design, gap: Gap, puzzle: Puzzle) {
   change_pictures(it => pictures.add(edit it, puzzle))
-  change_gallery(it => it.add(design, place: place))
+  change_gallery(it => it.add(design, place: @design_gaps.fill(it.designs, gap, design)))
 }
 
-pub fn add_board(id: MadeId, place: Size = 0) {
+pub fn forget_design(gap: Gap) { @design_gaps.forget(gap) }
+
+pub fn add_board(id: MadeId) {
   // A tab that was open may still list the board, and the slot only saves a list that has changed.
   catch_up()
-  if @are_boards_unreadable { remove_board(id) }
+  if @are_boards_unreadable { change_boards(it => it.remove(id)) }
 
-  change_boards(it => it.add(id, place))
+  @board_gaps.follow(@board_ids)
+  change_boards(it => it.add(id, 0))
 }
 
-pub fn remove_board(id: MadeId) { change_boards(it => it.remove(id)) }
+// Gives the gap that it leaves, or none if another tab has removed it already.
+pub fn remove_board(id: MadeId) -> Gap? {
+  catch_up()
+  gap = try @board_gaps.open(@board_ids, id)
+  change_boards(it => it.remove(id))
+  gap
+}
+
+pub fn put_board_back(id: MadeId, gap: Gap) {
+  change_boards(it => it.add(id, @board_gaps.fill(it.ids, gap, id)))
+}
+
+pub fn forget_board(gap: Gap) { @board_gaps.forget(gap) }
 
 // A challenge is found only once its picture is known, which `fill_pictures` sees to.
 pub fn find_puzzle(id: Str) -> Puzzle? { pictures.find_puzzle(@known_pictures, id) }

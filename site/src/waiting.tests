@@ -2,7 +2,6 @@
 import json
 import random
 import test_tabs { BrowserTab, css, open_tab }
-import ./app
 import ./board_list { BoardList }
 import ./drafts { Drafts }
 import ./flight { Throw }

@@ -9,12 +9,12 @@ import ./weave { Weave }
 action remove(id: MadeId) {
   overlap if running
 
-  // Another tab may have removed it already.
-  place = saved.board_ids.find(id) else return
-  saved.remove_board(id)
+  gap = saved.remove_board(id) else return
   if await toasts.show_with_button("The board was removed.", "Undo") {
-    saved.add_board(id, place: place)
+    saved.put_board_back(id, gap)
   }
+
+  saved.forget_board(gap)
 }
 
 pub view YourBoards() {
