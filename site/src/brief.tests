@@ -2,8 +2,13 @@
 import json
 import test_tabs { BrowserTab, css, open_tab, wait }
 import ./app
+import ./catalog
 import ./flight { Throw }
+import ./gallery { Design }
+import ./geometry { point }
 import ./helpers { tally, throw, yours }
+import ./pegs { Wrap }
+import ./weave { Weave }
 
 with test_tabs
 
@@ -55,4 +60,86 @@ test "Yours shows the newest of 20 wraps, says that there are more, and can go b
   for _ in 0..2 { tab.click("Earlier wraps of Yours") }
   wait(1s)
   expect in_view(tab, "Yours").first() == 1 and tab.is_visible("1–8 of 20")
+}
+
+// Each wrap in the list shows whole, or else the page says which do, and its buttons reach them
+// all.
+fn expect_none_hidden(tab: BrowserTab, label: Str) {
+  count = tab.count(css("[aria-label={label}] li"))
+  var seen = Set.of(in_view(tab, label))
+  if seen.size == count {
+    expect not tab.is_visible("Later wraps of {label}")
+    return
+  }
+
+  for button in ["Later wraps of {label}", "Earlier wraps of {label}"] {
+    while tab.is_enabled(button) {
+      tab.click(button)
+      wait(1s)
+      places = in_view(tab, label)
+      expect tab.texts(css("[aria-label='More of {label}']"))
+        == ["{places[0]}–{places[places.size - 1]} of {count}"]
+      for place in places { seen.add(place) }
+    }
+  }
+
+  expect seen.size == count
+}
+
+fn open_close_up(tab: BrowserTab, puzzle_id: Str, weave: Weave) {
+  tab.store(:local, "gallery", json.fill(`{"designs": [?]}`, Design {
+    puzzle_id,
+    throws: [],
+    weave,
+  }))
+
+  tab.visit("/gallery")
+  tab.click(css(".tile"))
+}
+
+test "every pattern's wraps show whole, on its board and in a close-up" {
+  set_time_limit(120s)
+  tab = open_phone()
+  for puzzle in catalog.patterns {
+    picture = puzzle.picture else panic("a pattern has a picture")
+    tab.visit("/play/{puzzle.id}")
+    expect in_view(tab, "Wanted").size == picture.wraps.size
+    expect not tab.overflows_horizontally(css("[aria-label=Wanted] li:last-child"))
+    open_close_up(tab, puzzle.id, picture)
+    for label in ["Wanted", "Yours"] { expect in_view(tab, label).size == picture.wraps.size }
+  }
+}
+
+test "no wrap of a close-up is hidden, however many it has" {
+  set_time_limit(120s)
+  count: Size = each(1, 8, 9, 16, 17, 45)
+  wraps = List.filled_by(count, i => Wrap { peg: i % 4 * 2, direction: :clockwise })
+  tab = open_phone()
+  open_close_up(tab, "free-grid", Weave { wraps, end: point(0, 8000) })
+  expect_none_hidden(tab, "Yours")
+}
+
+test "no wrap of a long challenge is hidden, and Yours returns to its newest at every turn" {
+  set_time_limit(240s)
+  id = "free-grid_" + on_grid(200).map(aim => "{aim.bearing}-{aim.power}").join("_")
+  tab = open_phone()
+  tab.store(:local, "drafts", json.encode(Map.of([id], key => (key, on_grid(190)))))
+  tab.visit("/play/{id}")
+  expect_none_hidden(tab, "Wanted")
+  for step in ["gentle throw", "undo", "hard throw", "undo", "undo", "reload", "turn the phone"] {
+    expect_none_hidden(tab, "Yours")
+    expect in_view(tab, "Yours").first() == 1
+    match step {
+      "gentle throw" => throw(tab, 0, 1)
+      "hard throw" => throw(tab, 97 * 190 % 360, 80)
+      "undo" => tab.click("Undo")
+      "reload" => tab.reload()
+      else => for width in [800, 360] {
+        tab.resize(width, 700)
+        wait(1s)
+      }
+    }
+
+    expect in_view(tab, "Yours").last() == yours(tab).size
+  }
 }
