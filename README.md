@@ -36,6 +36,7 @@ The brief left these open:
 - If the browser can't store a design, the page says so, and the thread stays on its board.
 - While the saved gallery can't be read, every screen says so, and play goes on. Its text is left alone until a design is stored, and is then set aside whole under the key `gallery.unread`. The same goes for Your boards and for unfinished threads, each until the next save of its own kind, under `boards.unread` and `drafts.unread`. A tab that was open when the gallery was damaged needs a reload before it can store a design that it already shows.
 - A challenge's picture is saved with a design that's made on it, under the key `pictures`. The gallery makes any that are missing, so it can be slow once, and for as long as nothing can be saved. Pictures give up their room to a design, a throw or a board that needs it.
+- On a phone, each list of wraps is one row, so that the hoop doesn't move, and at least 8 wraps fit. A longer list says which are in view, as in "13–20 of 20", and can be swiped, or moved by the arrows beside that. On a board, Yours goes back to its newest wrap at every throw, undo and reload.
 - Each extra lap of a peg is drawn as a ring, up to four rings.
 
 ## When the browser can't store something

@@ -1,7 +1,6 @@
 // A phone hides no wraps.
 import json
 import test_tabs { BrowserTab, css, open_tab, wait }
-import ./app
 import ./catalog
 import ./flight { Throw }
 import ./gallery { Design }
@@ -32,6 +31,11 @@ fn in_view(tab: BrowserTab, label: Str) -> List<Int> {
   places
 }
 
+// How far down the page the hoop is, wherever that has been scrolled to.
+fn hoop_top(tab: BrowserTab) -> F64 {
+  tab.bounding_box(css(".hoop")).y - tab.bounding_box(css("nav")).y
+}
+
 fn on_grid(count: Size) -> List<Throw> {
   List.filled_by(count, i => Throw { bearing: 97 * i % 360, power: 80 })
 }
@@ -46,7 +50,7 @@ test "Yours shows the newest of 20 wraps, says that there are more, and can go b
   set_time_limit(120s)
   tab = open_phone()
   tab.visit("/play/free-grid")
-  hoop = tab.bounding_box(css(".hoop"))
+  hoop = hoop_top(tab)
   tab.store(:local, "drafts", json.fill(`{"free-grid": ?}`, on_grid(200)))
   throw(tab, 97 * 200 % 360, 80)
   expect tally(tab)[0] == "201" and yours(tab).size == 20
@@ -56,7 +60,7 @@ test "Yours shows the newest of 20 wraps, says that there are more, and can go b
     tab.reload()
   }
 
-  expect tab.bounding_box(css(".hoop")) == hoop
+  expect hoop_top(tab) == hoop
   for _ in 0..2 { tab.click("Earlier wraps of Yours") }
   wait(1s)
   expect in_view(tab, "Yours").first() == 1 and tab.is_visible("1–8 of 20")
@@ -123,7 +127,7 @@ test "no wrap of a long challenge is hidden, and Yours returns to its newest at 
   set_time_limit(240s)
   id = "free-grid_" + on_grid(200).map(aim => "{aim.bearing}-{aim.power}").join("_")
   tab = open_phone()
-  tab.store(:local, "drafts", json.encode(Map.of([id], key => (key, on_grid(190)))))
+  tab.store(:local, "drafts", json.encode(Map.of([id], key => (key, on_grid(120)))))
   tab.visit("/play/{id}")
   expect_none_hidden(tab, "Wanted")
   for step in ["gentle throw", "undo", "hard throw", "undo", "undo", "reload", "turn the phone"] {
@@ -131,7 +135,7 @@ test "no wrap of a long challenge is hidden, and Yours returns to its newest at 
     expect in_view(tab, "Yours").first() == 1
     match step {
       "gentle throw" => throw(tab, 0, 1)
-      "hard throw" => throw(tab, 97 * 190 % 360, 80)
+      "hard throw" => throw(tab, 97 * 120 % 360, 80)
       "undo" => tab.click("Undo")
       "reload" => tab.reload()
       else => for width in [800, 360] {

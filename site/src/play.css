@@ -30,6 +30,6 @@
   .play { gap: 0.5rem; grid-template: "brief" "stage" "controls" / minmax(0, 1fr); padding-inline: 0 }
   .stage { justify-self: center; position: static; width: min(100%, 90dvh) }
   .panel { margin-inline: 0.75rem; padding: 1rem }
-  .brief { gap: 0.4rem }
+  .brief { gap: 0 }
   .caption { align-content: center; font-size: 1rem; margin-top: 0; min-height: 2lh }
 }
