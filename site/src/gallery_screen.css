@@ -1,6 +1,6 @@
 .gallery { --tile: 14rem; outline: none }
 .tile, .tile:hover { background: none; justify-content: stretch }
-.badge { justify-self: center }
+.tile .badge { justify-self: center }
 
 .close-up { display: grid; gap: 1rem; grid-template-columns: minmax(0, 1fr) }
 .close-up h2 { font: 600 1.5rem var(--font-heading); overflow-wrap: anywhere; white-space: pre-wrap }

@@ -103,9 +103,13 @@ view Tile(shown: Exhibit, on.open) {
       <strong>{puzzle.name}</strong>
       <small class="muted">{outcome(puzzle, design)}</small>
       if design.matches(puzzle) { <Stars count={puzzle.stars(design.throws.size)}/> }
-      if saved.unstored_designs.has(design) { <span class="badge warning">"Not stored"</span> }
+      <UnstoredMark design={design}/>
     </button>
   </li>
+}
+
+view UnstoredMark(design: Design) {
+  if saved.unstored_designs.has(design) { <span class="badge warning">"Not stored"</span> }
 }
 
 view CloseUp(shown: Exhibit, on.close) {
@@ -116,7 +120,11 @@ view CloseUp(shown: Exhibit, on.close) {
   <dialog.Dialog aria-label={puzzle.name} on.close={on.close()}>
     <div class="close-up dye-{puzzle.dye.name}">
       <header>
-        <hgroup><h2>{puzzle.name}</h2><p>{outcome(puzzle, design)}</p></hgroup>
+        <hgroup>
+          <h2>{puzzle.name}</h2>
+          <p>{outcome(puzzle, design)}</p>
+          <UnstoredMark design={design}/>
+        </hgroup>
         <button class="ghost icon" aria-label="Close" on.click={on.close()}>
           <Icon name={icons.x}/>
         </button>

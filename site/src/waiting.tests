@@ -131,10 +131,11 @@ test "the gallery marks just the designs that aren't stored, and a removal can w
   expect tab.is_visible("2 designs, 1 not stored.")
   expect tab.texts(css(".badge")) == ["Not stored"] and tab.count(css("li:first-child .badge")) == 1
 
-  for left in [[gallery_warning][..0], [gallery_warning][..]] {
+  for is_stored in [false, true] {
     tab.click(css("li:first-child .tile"))
+    expect tab.has_text(css(".close-up"), "Not stored") != is_stored
     tab.click("Remove")
-    expect warnings(tab) == left
+    expect warnings(tab).join("") == if is_stored { gallery_warning } else { "" }
   }
 }
 
