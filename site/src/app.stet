@@ -44,6 +44,10 @@ claim before saved.reopen(design, given_up) {
       and any saved.draft(id) returned seen { id == design.puzzle_id and seen == given_up })
 }
 
+// Besides those, what's saved changes only by merging what's waiting with other tabs' saves.
+claim never uses gallery.merge except [saved.catch_up]
+claim never uses drafts.merge except [saved.catch_up]
+
 // A solution can't become the player's own by being put on a new bench.
 claim before Bench.new(_, throws) {
   throws.is_empty() or any saved.draft(_) returned own { own == throws }

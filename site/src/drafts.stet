@@ -23,24 +23,31 @@ fn put(edit drafts: Drafts, id: Str, throws: [Throw]) {
 // `mine` and `theirs` were both made from `base`. This is theirs, with each draft that was changed
 // in mine, unless they've saved a thread of their own there. Emptying a board saves no thread.
 pub fn merge(base: Drafts, mine: Drafts, theirs: Drafts) -> Drafts {
-  claim every id: Text {
-    find(result, id)
-      == if find(mine, id) == find(base, id) {
-        find(theirs, id)
-      } else if find(theirs, id) == find(base, id) or find(theirs, id).is_empty() {
-        find(mine, id)
-      } else {
-        find(theirs, id)
-      }
-  }
+  claim every id: Text { find(result, id) == merged_draft(base, mine, theirs, id) }
 
   var merged = theirs
-  for id in base.keys() + mine.keys() {
+  ids = base.keys() + mine.keys()
+  for at, id in ids {
+    invariant every done: Text {
+      find(merged, done)
+        == if ids[..at].has(done) {
+          merged_draft(base, mine, theirs, done)
+        } else {
+          find(theirs, done)
+        }
+    }
+
     (before, own, other) = (find(base, id), find(mine, id), find(theirs, id))
     if own != before and (other == before or other.is_empty()) { put(edit merged, id, own) }
   }
 
   merged
+}
+
+spec fn merged_draft(base: Drafts, mine: Drafts, theirs: Drafts, id: Str) -> [Throw] {
+  if find(mine, id) == find(base, id) { return find(theirs, id) }
+  has_saved_a_thread = find(theirs, id) != find(base, id) and not find(theirs, id).is_empty()
+  if has_saved_a_thread { find(theirs, id) } else { find(mine, id) }
 }
 
 spec fn begins(throws: [Throw], start: [Throw]) -> Bool {

@@ -12,6 +12,12 @@ pub fn merge<T: Equal + Copy>(base: [T], mine: [T], theirs: [T]) -> List<T> {
   if theirs == base { return mine }
   var merged = theirs.filter(item => mine.has(item) or not base.has(item))
   for at, item in mine {
+    invariant every other: T {
+      merged.has(other)
+        == ((theirs.has(other) and (mine.has(other) or not base.has(other)))
+          or (mine[..at].has(other) and not base.has(other)))
+    }
+
     if base.has(item) or merged.has(item) { continue }
     merged.insert(place_between(merged, mine[..at], mine[at + 1..]), item)
   }

@@ -155,7 +155,7 @@ pub fn keep(puzzle: Puzzle, design: Design) -> Bool {
     it.keep(puzzle, design)
   })
 
-  not @unstored_designs.has(design)
+  not @is_gallery_unreadable and @stored_gallery.value.designs.has(design)
 }
 
 // Gives the gap that it leaves, or none if another tab has removed it already.

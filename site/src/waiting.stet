@@ -8,8 +8,15 @@ pub data Waiting<T> { base: T, changed: T }
 pub fn left_over<T: Copy + Equal>(
   waiting: Waiting<T>?,
   stored: T,
-  merge: fn(T, T, T) -> T,
+  merge: pure fn(T, T, T) -> T,
 ) -> Waiting<T>? {
+  // A change stops waiting only once what's stored has all of it that may stand.
+  claim if waiting is some(held) and result is none {
+    held.changed == stored or merge(held.base, held.changed, stored) == stored
+  }
+
+  claim if result is some(left) { left.base == stored and left.changed != stored }
+
   held = try waiting
   if held.changed == stored { return none }
   if held.base == stored { return held }

@@ -1,4 +1,5 @@
-// A list of wraps. On a phone it's one row, which scrolls sideways and says which wraps it's showing.
+// A list of wraps. On a phone it's one row, which scrolls sideways and says which wraps it's
+// showing.
 import icons { Icon }
 import page
 import viewport
@@ -17,7 +18,13 @@ pub data Turn { throws: Size, is_moving: Bool }
 
 // The first `right` wraps are marked as right. Given a `turn`, it goes back to its newest wrap
 // whenever that or the list changes.
-pub view WrapList(label: Str, wraps: [Wrap], right: Int, rest_are_stray: Bool = false, turn: Turn? = none) {
+pub view WrapList(
+  label: Str,
+  wraps: [Wrap],
+  right: Int,
+  rest_are_stray: Bool = false,
+  turn: Turn? = none,
+) {
   // These are in pixels. The pitch is from one wrap to the next.
   var row_width = 0.0
   var pitch = 0.0
@@ -28,7 +35,8 @@ pub view WrapList(label: Str, wraps: [Wrap], right: Int, rest_are_stray: Bool = 
 
   // The wraps that show whole, give or take a pixel, are those in `start..end`.
   live start = ((@scrolled - 1.0) / @pitch).ceil().to_int_clamped(0, wraps.size)
-  live end = ((@scrolled + @row_width + spacing + 1.0) / @pitch).floor().to_int_clamped(0, wraps.size)
+  live end =
+    ((@scrolled + @row_width + spacing + 1.0) / @pitch).floor().to_int_clamped(0, wraps.size)
 
   task measure {
     run while @is_long
@@ -46,7 +54,9 @@ pub view WrapList(label: Str, wraps: [Wrap], right: Int, rest_are_stray: Bool = 
     scroll_to(wraps.size)
   }
 
-  fn scroll_to(first: Int) { Window.scroll(@id, (F64(first) * @pitch).round().to_int() else 0, 0) }
+  fn scroll_to(first: Int) {
+    Window.scroll(@id, (F64(first) * @pitch).round().to_int() else 0, 0)
+  }
 
   <h2>{label}</h2>
   if @is_long and @pitch > 0.0 and @end - @start < wraps.size {
