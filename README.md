@@ -27,9 +27,11 @@ The brief left these open:
 - Designs, stars and unfinished threads are kept in the browser. Removing a design leaves its stars.
 - **Undo** puts a removed design or board where it would be if it had never been removed, and leaves one that's already back where it is. No dates are saved, so if another tab has meanwhile removed a neighbor and brought it back, the two may be swapped.
 - A link holds up to 200 throws. A longer design says so, with its own number, in place of **Challenge a friend**.
-- Stored stars aren't checked, so a player can edit their own.
+- Stored stars aren't checked, so a player can edit their own. Nor is a design that was edited in storage.
+- Unfinished threads aren't listed anywhere. One is found by opening its board or challenge.
+- The page's bare address opens the next unmatched pattern, on a reload too.
 - A throw is saved as it's made. If it ends in a match while the player is away, it waits for **Tie off**.
-- A browser that's killed may lose its last minute of saves.
+- A browser that's killed may lose its last minute of saves. It also has no lock on its storage, so of two tabs that save within a few milliseconds, one can lose a throw, a design or a board.
 - A board has one unfinished thread, which all of a browser's tabs share. A throw from a tab that's out of date is dropped.
 - **Start over** doesn't at first ask about one or two throws, or about a thread that has just been kept. If the thread is different by the time that the player agrees, nothing is unpicked, and it asks again if there's even one throw.
 - A challenge has an unfinished thread of its own, apart from its board's and from any other challenge's.
@@ -145,6 +147,22 @@ One gap is shared by every rule about what's saved. The proofs cover each way of
 - Only tested: that every throw is saved, under the board or challenge that's being played, and is there when that's next opened. That a tab knows what it last saw and follows the others, and that nothing else clears the board.
 - Only tested: that keeping a design reports full storage, and that saves that can't be read are reported and set aside.
 
+**Whatever is woven or made is stored, or the page is saying that it isn't.**
+
+- Proved: merging what's waiting with another tab's save keeps each design and board that either added, and leaves out just those that either removed. Neither's new best result is lost, and none is made up. A waiting thread gives way exactly when the other tab has saved a different thread on that board, and every other thread is as that tab left it.
+- Proved: a change stops waiting only when what's stored is that change, or merging it in would alter nothing.
+- Only tested: that every change goes through that waiting, that each save tries it again, that the warnings and the gallery's marks follow it, and the order of a merged list.
+
+**Agreeing to unpick a thread covers only the very thread that was asked about.**
+
+- Proved: **Start over** empties a board's game exactly when its throws are the ones that it's given, and otherwise changes nothing. **Weave on** is covered above.
+- Only tested: that those are the throws that the question was about, that the tab first takes up what others have saved, and that it asks again.
+
+**Undo puts a removed design or board where it would have been.**
+
+- Proved: it goes in at the place given, with the rest in order, unless it's already there.
+- Only tested: finding that place, against a model, while two tabs add and one removes and puts back at random.
+
 **A reopened design is the very thread that was tied off, on the board or challenge that it was woven on.**
 
 - Proved: reopening makes the design's throws the unfinished thread of its own board or challenge, and leaves every other alone. A board that's started from some throws has just those, and its puck is at rest.
@@ -173,7 +191,7 @@ One gap is shared by every rule about what's saved. The proofs cover each way of
 - Proved: every board that keeps the rules is read back unchanged from its id, which depends on nothing that's saved. So no two boards share an id. A challenge is on the board that its design was woven on.
 - Checked on every call: a board has no second id.
 - Proved: adding a board to Your boards changes nothing if it's listed, and otherwise puts just it at the place given. Removing one leaves the rest in order.
-- Only tested: that the list reaches other tabs, that full storage is reported, that opening a link lists nothing, and that removing a board leaves all else. A browser has no lock on its storage, so of two tabs that save within a few milliseconds, one can still lose its change, as in the gallery.
+- Only tested: that the list reaches other tabs, that full storage is reported, that opening a link lists nothing, and that removing a board leaves all else.
 
 **A link, a design or an unfinished thread always makes the same thread.**
 
@@ -186,7 +204,7 @@ Everything else is only tested: the swings and bounces, that every pattern can b
 
 ## The code
 
-In site/src, the rules build up through `geometry`, `strand`, `pegs`, `thread`, `flight`, `game` and `bench`. `sides` defines a thread's side of a peg for the claims, `wraps` compares lists, `weave` draws a thread from its list, and `catalog` has the boards. `gallery`, `drafts`, `pictures` and `board_list` say how what's saved may change, `session` and `saved` hold the state, and `play` is the main screen.
+In site/src, the rules build up through `geometry`, `strand`, `pegs`, `thread`, `flight`, `game` and `bench`. `sides` defines a thread's side of a peg for the claims, `wraps` compares lists, `weave` draws a thread from its list, and `catalog` has the boards. `gallery`, `drafts`, `pictures` and `board_list` say how what's saved may change. `waiting` holds a change that isn't stored, `lists` merges two tabs' lists, and `gaps` remembers where removed things belong. `session` and `saved` hold the state, and `play` is the main screen.
 
 For made boards, `plan` is a layout, `faults` has its rules, and `made` writes and reads its id. `making` holds the maker's state, and `maker` and `plan_hoop` draw it.
 

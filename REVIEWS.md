@@ -1,5 +1,7 @@
 # Reviews
 
+The bugs in both of these have since been mended, and README.md has the answers to their questions.
+
 ## 2027-01-08, of 1e84d34
 
 I drove the released page in Chromium. A throw is written as direction-power, and each input starts in a browser with nothing saved.
