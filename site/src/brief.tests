@@ -147,3 +147,12 @@ test "no wrap of a long challenge is hidden, and Yours returns to its newest at 
     expect in_view(tab, "Yours").last() == yours(tab).size
   }
 }
+
+test "Yours is measured afresh when another tab's long thread takes an empty one's place" {
+  set_time_limit(120s)
+  tab = open_phone()
+  tab.visit("/play/free-grid")
+  tab.store(:local, "drafts", json.fill(`{"free-grid": ?}`, on_grid(201)))
+  wait(1s)
+  expect in_view(tab, "Yours").last() == 20 and tab.is_visible("13–20 of 20")
+}

@@ -41,6 +41,8 @@ pub view WrapList(
   task measure {
     run while @is_long
 
+    // Until then, the row may still hold "No wraps yet", which is wider than a wrap.
+    await next_draw()
     await page.watch_rect("#{@id}", row => {
       @row_width = (row else return).width
       @pitch = (page.rect("#{@id} li") else return).width + spacing
