@@ -2,11 +2,11 @@
 import json
 import test_tabs { BrowserTab, css, open_tab, wait }
 import ./catalog
-import ./flight { Throw }
 import ./gallery { Design }
 import ./geometry { point }
 import ./helpers { tally, throw, yours }
 import ./pegs { Wrap }
+import ./samples { challenge_id, hard_throw, hard_throws }
 import ./weave { Weave }
 
 with test_tabs
@@ -36,10 +36,6 @@ fn hoop_top(tab: BrowserTab) -> F64 {
   tab.bounding_box(css(".hoop")).y - tab.bounding_box(css("nav")).y
 }
 
-fn on_grid(count: Size) -> List<Throw> {
-  List.filled_by(count, i => Throw { bearing: 97 * i % 360, power: 80 })
-}
-
 test "the two longest patterns show all 8 wanted wraps whole" {
   tab = open_phone()
   tab.visit("/play/{each("compass-rose", "windmill")}")
@@ -51,8 +47,8 @@ test "Yours shows the newest of 20 wraps, says that there are more, and can go b
   tab = open_phone()
   tab.visit("/play/free-grid")
   hoop = hoop_top(tab)
-  tab.store(:local, "drafts", json.fill(`{"free-grid": ?}`, on_grid(200)))
-  throw(tab, 97 * 200 % 360, 80)
+  tab.store(:local, "drafts", json.fill(`{"free-grid": ?}`, hard_throws(200)))
+  throw(tab, hard_throw(200).bearing, hard_throw(200).power)
   expect tally(tab)[0] == "201" and yours(tab).size == 20
   expect yours(tab)[0] == "D clockwise" and yours(tab)[19] == "F counterclockwise"
   for _ in 0..2 {
@@ -125,9 +121,9 @@ test "no wrap of a close-up is hidden, however many it has" {
 
 test "no wrap of a long challenge is hidden, and Yours returns to its newest at every turn" {
   set_time_limit(240s)
-  id = "free-grid_" + on_grid(200).map(aim => "{aim.bearing}-{aim.power}").join("_")
+  id = challenge_id("free-grid", hard_throws(200))
   tab = open_phone()
-  tab.store(:local, "drafts", json.encode(Map.of([id], key => (key, on_grid(120)))))
+  tab.store(:local, "drafts", json.encode(Map.of([id], key => (key, hard_throws(120)))))
   tab.visit("/play/{id}")
   expect_none_hidden(tab, "Wanted")
   for step in ["gentle throw", "undo", "hard throw", "undo", "undo", "reload", "turn the phone"] {
@@ -135,7 +131,7 @@ test "no wrap of a long challenge is hidden, and Yours returns to its newest at 
     expect in_view(tab, "Yours").first() == 1
     match step {
       "gentle throw" => throw(tab, 0, 1)
-      "hard throw" => throw(tab, 97 * 120 % 360, 80)
+      "hard throw" => throw(tab, hard_throw(120).bearing, hard_throw(120).power)
       "undo" => tab.click("Undo")
       "reload" => tab.reload()
       else => for width in [800, 360] {
@@ -152,7 +148,7 @@ test "Yours is measured afresh when another tab's long thread takes an empty one
   set_time_limit(120s)
   tab = open_phone()
   tab.visit("/play/free-grid")
-  tab.store(:local, "drafts", json.fill(`{"free-grid": ?}`, on_grid(201)))
+  tab.store(:local, "drafts", json.fill(`{"free-grid": ?}`, hard_throws(201)))
   wait(1s)
   expect in_view(tab, "Yours").last() == 20 and tab.is_visible("13–20 of 20")
 }

@@ -1,7 +1,7 @@
 import ./board { hoop_radius, puck_radius }
 import ./flight { play }
 import ./geometry { distance }
-import ./helpers { boards }
+import ./samples { boards }
 import ./strand { is_clear }
 import ./thread { puck_clearance }
 

@@ -3,8 +3,8 @@
 import ./board { Board }
 import ./flight { Bearing, Power, Throw, play }
 import ./geometry { Point, distance, point }
-import ./helpers { boards, random_throws }
 import ./pegs { Wrap }
+import ./samples { boards, random_throws }
 import ./thread { Thread }
 import ./vector { Vector }
 import ./wraps { spell }

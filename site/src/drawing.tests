@@ -1,7 +1,7 @@
 import test_tabs { css, open_tab }
 import ./board { hoop_radius }
 import ./geometry { point }
-import ./helpers { boards }
+import ./samples { boards }
 import ./wraps { spelled }
 
 test "a thread is cut where it leaves a peg, and no stretch is lost" {

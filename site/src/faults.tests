@@ -1,6 +1,6 @@
 import ./geometry { Coordinate }
-import ./helpers { full_plan }
 import ./plan { new_plan }
+import ./samples { full_plan }
 
 fn with_peg_b(x: Coordinate, y: Coordinate) -> List<Fault> {
   find_faults(Plan { ..new_plan, pegs: new_plan.pegs + [point(x, y)] })

@@ -1,6 +1,6 @@
 import ./board { Board }
 import ./geometry { misses, point }
-import ./helpers { boards, random_throws }
+import ./samples { boards, random_throws }
 import ./wraps { spell }
 
 // All of the thread is out, and the puck is level with the knot.

@@ -2,8 +2,9 @@ import json
 import test_tabs { BrowserTab, css, open_blank_tab, open_tab }
 import ./catalog
 import ./flight { Throw }
-import ./helpers { old_gallery, random_throws, throw, wanted, yours }
+import ./helpers { throw, wanted, yours }
 import ./pictures { Pictures }
+import ./samples { challenge_id, hard_throws, old_gallery, random_throws }
 
 with test_tabs
 
@@ -250,7 +251,8 @@ test "a tab that slept through another's pictures adds to them" {
 }
 
 fn longest_link(n: Int) -> Text {
-  "free-grid_" + List.filled_by(200, i => "{(n + 97 * i) % 360}-80").join("_")
+  turned = hard_throws(200).map(aim => Throw { ..aim, bearing: (aim.bearing + n) % 360 })
+  challenge_id("free-grid", turned)
 }
 
 // The page's clock stands still while it works, so it's the time limit that judges this. Replaying

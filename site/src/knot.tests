@@ -5,7 +5,8 @@ import ./board { Board, units_per_cm }
 import ./catalog
 import ./flight { Flight, Throw, play }
 import ./geometry { distance, point }
-import ./helpers { boards, puck, random_throws, tally, throw }
+import ./helpers { puck, tally, throw }
+import ./samples { boards, random_throws }
 import ./thread { Thread }
 import ./vector { Vector }
 

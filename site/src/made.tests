@@ -1,9 +1,9 @@
 import json
 import test_tabs { css, open_tab }
 import ./challenge
-import ./flight { Throw }
-import ./helpers { copied_address, full_plan, kite, kite_id, listed, tally, throw, wanted, yours }
+import ./helpers { copied_address, listed, tally, throw, wanted, yours }
 import ./plan { new_plan }
+import ./samples { full_plan, hard_throws, kite, kite_id }
 
 test "an id has the form that README.md gives" {
   expect write_id(kite) == kite_id and read_id(kite_id) == kite
@@ -103,7 +103,7 @@ test "a made board's design hangs in the gallery, and challenges a friend" with 
 test "the longest challenge on the fullest board opens" with test_tabs {
   set_time_limit(120s)
   id = write_id(full_plan)
-  throws = List.filled_by(200, i => Throw { bearing: 97 * i % 360, power: 80 })
+  throws = hard_throws(200)
   tab = open_tab("/patterns")
   tab.click("Turn sound off")
   tab.store(:local, "drafts", json.encode(Map.of([id], key => (key, throws))))

@@ -1,5 +1,6 @@
 import test_tabs { BrowserTab, css, open_tab }
-import ./helpers { full_plan, kite, kite_id, lay_out, listed, random_plan, type_spot }
+import ./helpers { lay_out, listed, type_spot }
+import ./samples { full_plan, kite, kite_id, random_plan }
 
 with test_tabs
 

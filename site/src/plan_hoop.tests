@@ -1,5 +1,6 @@
 import test_tabs { BrowserTab, css, open_blank_tab, open_tab }
-import ./helpers { kite_id, type_spot }
+import ./helpers { type_spot }
+import ./samples { kite_id }
 
 with test_tabs
 

@@ -3,10 +3,8 @@ import json
 import test_tabs { BrowserTab, css, open_tab, role, wait }
 import ./app
 import ./flight { Throw }
-import ./helpers {
-  caption, fill_storage, kite, kite_id, lay_out, listed, puck, random_throws, tally, throw, wanted,
-  yours,
-}
+import ./helpers { caption, fill_storage, lay_out, listed, puck, tally, throw, wanted, yours }
+import ./samples { hard_throws, kite, kite_id, random_throws }
 
 with test_tabs
 
@@ -121,7 +119,7 @@ test "a design that was woven on a challenge is reopened on that challenge" {
 
 test "a design that's too long for a link can be reopened" {
   set_time_limit(120s)
-  throws = List.filled_by(201, i => Throw { bearing: 97 * i % 360, power: 80 })
+  throws = hard_throws(201)
   tab = open_tab("/patterns")
   tab.click("Turn sound off")
   tab.store(:local, "drafts", json.fill(`{"free-grid": ?}`, throws))

@@ -11,7 +11,8 @@ import ./challenge { find_puzzle }
 import ./flight { Throw }
 import ./game { Game }
 import ./geometry { point }
-import ./helpers { kite_id, puck, tally, throw, yours }
+import ./helpers { puck, tally, throw, yours }
+import ./samples { kite_id }
 import ./wraps { spell }
 
 const long_link = "free-ring_232-50_199-79_245-61_55-87_15-89_196-26_77-74_348-48_59-30_340-82"

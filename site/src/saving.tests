@@ -4,7 +4,8 @@ import random
 import test_tabs { BrowserTab, css, open_tab, wait }
 import ./app
 import ./flight { Throw }
-import ./helpers { caption, fill_storage, old_gallery, puck, random_throws, tally, throw }
+import ./helpers { caption, fill_storage, puck, tally, throw }
+import ./samples { old_gallery, random_throws }
 
 with test_tabs
 

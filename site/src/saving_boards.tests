@@ -1,7 +1,8 @@
 // No board that a player saves is lost without their being told.
 import test_tabs { BrowserTab, css, open_tab }
 import ./app
-import ./helpers { fill_storage, kite_id, listed, old_gallery, save_as, throw, warnings, yours }
+import ./helpers { fill_storage, listed, save_as, throw, warnings, yours }
+import ./samples { kite_id, old_gallery }
 
 with test_tabs
 

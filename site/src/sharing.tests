@@ -1,5 +1,6 @@
 import test_tabs { css, open_tab }
-import ./helpers { copied_address, kite_id, listed, tally, throw, type_spot, wanted, yours }
+import ./helpers { copied_address, listed, tally, throw, type_spot, wanted, yours }
+import ./samples { kite_id }
 
 with test_tabs
 

@@ -1,7 +1,8 @@
 // What's saved and can't be read is never passed off as empty.
 import test_tabs { BrowserTab, css, open_blank_tab, open_tab }
 import ./app
-import ./helpers { kite_id, listed, old_gallery, save_as, tally, threads_warning, throw, warnings }
+import ./helpers { listed, save_as, tally, threads_warning, throw, warnings }
+import ./samples { kite_id, old_gallery }
 
 with test_tabs
 

@@ -6,11 +6,11 @@ import ./board_list { BoardList }
 import ./drafts { Drafts }
 import ./flight { Throw }
 import ./gallery { Gallery }
-import ./made
 import ./helpers {
   caption, fill_storage, go_to, hung, listed, puck, save_as, tally, threads_warning, throw,
   warnings,
 }
+import ./made
 
 with test_tabs
 

@@ -3,7 +3,7 @@
 import random
 import ./flight { Flight }
 import ./geometry { point }
-import ./helpers { boards, random_throws }
+import ./samples { boards, random_throws }
 import ./wraps { spelled }
 
 // A grid lines up corners exactly, which is the hardest case for the thread.

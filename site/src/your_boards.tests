@@ -1,7 +1,8 @@
 import json
 import test_tabs { BrowserTab, css, open_tab }
-import ./helpers { copied_address, kite, kite_id, listed, tally, throw, wanted, yours }
+import ./helpers { copied_address, listed, tally, throw, wanted, yours }
 import ./plan { Plan }
+import ./samples { kite, kite_id }
 
 with test_tabs
 
