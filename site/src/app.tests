@@ -1,5 +1,5 @@
 import test_tabs { css, open_tab, role, wait }
-import ./helpers { caption, throw, yours }
+import ./helpers { caption, throw, wanted, yours }
 
 with test_tabs
 
@@ -16,7 +16,7 @@ test "the peg to wrap next is marked, and named" {
   tab = open_tab("/")
   expect caption(tab) == "Pull back anywhere on the cloth, and let go."
   throw(tab, 55, 5)
-  expect tab.texts(css("[aria-label=Wanted] li")) == ["A clockwise"]
+  expect wanted(tab) == ["A clockwise"]
   expect yours(tab) == ["No wraps yet"] and caption(tab) == "Next, wrap A clockwise."
   expect tab.attribute(css(".mark"), "transform") == "translate(0 -500) scale(1 1)"
 
@@ -43,8 +43,7 @@ test "another pattern starts with its own board, even if the puck was moving" {
   tab.click("Patterns")
   expect tab.count(css(".tile")) == 15
   tab.click(css("a[href='/play/slalom']"))
-  expect tab.texts(css("[aria-label=Wanted] li"))
-    == ["A clockwise", "B counterclockwise", "C clockwise"]
+  expect wanted(tab) == ["A clockwise", "B counterclockwise", "C clockwise"]
   wait(1s)
   expect tab.attribute(css(".puck"), "transform") == "translate(-7000 0)"
   throw(tab, 352, 60)

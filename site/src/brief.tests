@@ -1,5 +1,4 @@
 // A phone hides no wraps.
-import json
 import test_tabs { BrowserTab, css, open_tab, wait }
 import ./catalog
 import ./gallery { Design }
@@ -7,6 +6,7 @@ import ./geometry { point }
 import ./helpers { tally, throw, yours }
 import ./pegs { Wrap }
 import ./samples { challenge_id, hard_throw, hard_throws }
+import ./storage_helpers { store_designs, store_draft }
 import ./weave { Weave }
 
 with test_tabs
@@ -47,7 +47,7 @@ test "Yours shows the newest of 20 wraps, says that there are more, and can go b
   tab = open_phone()
   tab.visit("/play/free-grid")
   hoop = hoop_top(tab)
-  tab.store(:local, "drafts", json.fill(`{"free-grid": ?}`, hard_throws(200)))
+  store_draft(tab, "free-grid", hard_throws(200))
   throw(tab, hard_throw(200).bearing, hard_throw(200).power)
   expect tally(tab)[0] == "201" and yours(tab).size == 20
   expect yours(tab)[0] == "D clockwise" and yours(tab)[19] == "F counterclockwise"
@@ -87,12 +87,7 @@ fn expect_none_hidden(tab: BrowserTab, label: Str) {
 }
 
 fn open_close_up(tab: BrowserTab, puzzle_id: Str, weave: Weave) {
-  tab.store(:local, "gallery", json.fill(`{"designs": [?]}`, Design {
-    puzzle_id,
-    throws: [],
-    weave,
-  }))
-
+  store_designs(tab, [Design { puzzle_id, throws: [], weave }])
   tab.visit("/gallery")
   tab.click(css(".tile"))
 }
@@ -123,7 +118,7 @@ test "no wrap of a long challenge is hidden, and Yours returns to its newest at 
   set_time_limit(240s)
   id = challenge_id("free-grid", hard_throws(200))
   tab = open_phone()
-  tab.store(:local, "drafts", json.encode(Map.of([id], key => (key, hard_throws(120)))))
+  store_draft(tab, id, hard_throws(120))
   tab.visit("/play/{id}")
   expect_none_hidden(tab, "Wanted")
   for step in ["gentle throw", "undo", "hard throw", "undo", "undo", "reload", "turn the phone"] {
@@ -148,7 +143,7 @@ test "Yours is measured afresh when another tab's long thread takes an empty one
   set_time_limit(120s)
   tab = open_phone()
   tab.visit("/play/free-grid")
-  tab.store(:local, "drafts", json.fill(`{"free-grid": ?}`, hard_throws(201)))
+  store_draft(tab, "free-grid", hard_throws(201))
   wait(1s)
   expect in_view(tab, "Yours").last() == 20 and tab.is_visible("13–20 of 20")
 }

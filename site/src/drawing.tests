@@ -1,6 +1,7 @@
 import test_tabs { css, open_tab }
 import ./board { hoop_radius }
 import ./geometry { point }
+import ./helpers { wanted }
 import ./samples { boards }
 import ./wraps { spelled }
 
@@ -32,7 +33,7 @@ const long_coil = "free-grid_73-100_279-33_157-72_204-86_75-99_169-56_169-100_22
 
 test "a long coil isn't drawn through the next peg" with test_tabs {
   tab = open_tab("/play/{long_coil}")
-  expect tab.count(css("[aria-label=Wanted] li", text: "D clockwise")) > 20
+  expect wanted(tab).count(wrap => wrap == "D clockwise") > 20
   next_peg = tab.bounding_box(css(".picture .peg", text: "E"))
   expect not tab.bounding_boxes(css(".picture .coil")).any(ring => ring.overlaps(next_peg))
 }

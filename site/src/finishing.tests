@@ -1,6 +1,6 @@
 import test_tabs { becomes_true, css, open_tab, role, wait }
 import ./catalog
-import ./helpers { caption, puck, tally, throw, yours }
+import ./helpers { caption, puck, tally, throw, wanted, yours }
 
 with test_tabs
 
@@ -102,6 +102,6 @@ test "every pattern can be matched on the page" {
   tab = open_tab("/play/{puzzle.id}")
   for step in puzzle.solution { throw(tab, step.bearing, step.power) }
   expect tab.is_visible(role(:img, "3 of 3 stars"))
-  expect yours(tab) == tab.texts(css("[aria-label=Wanted] li"))
+  expect yours(tab) == wanted(tab)
   expect tally(tab)[0].starts_with("{puzzle.solution.size} par")
 }

@@ -2,15 +2,14 @@ import json
 import test_tabs { BrowserTab, css, open_blank_tab, open_tab }
 import ./catalog
 import ./flight { Throw }
-import ./helpers { throw, wanted, yours }
+import ./helpers { hung, outcomes, throw, wanted, yours }
 import ./pictures { Pictures }
 import ./samples { challenge_id, hard_throws, old_gallery, random_throws }
+import ./storage_helpers { store_designs, store_draft }
 
 with test_tabs
 
 const nothing = "Nothing hangs here yet. Match a pattern, or tie off a design of your own."
-
-fn outcomes(tab: BrowserTab) -> List<Text> { tab.texts(css(".tile small")) }
 
 fn last_piece(tab: BrowserTab, within: Str) -> Text? {
   tab.attribute(css("{within} .twist:last-of-type"), "points")
@@ -40,7 +39,7 @@ test "designs from two tabs are all kept, newest first, and tying off twice keep
   first.click("Weave on")
   first.click("Tie off")
   first.click("See the gallery")
-  expect first.texts(css(".tile strong")) == ["Wheel", "Twice Round"]
+  expect hung(first) == ["Wheel", "Twice Round"]
   expect outcomes(first) == ["1 wrap in 1 throw", "No match: it stops before A counterclockwise"]
 }
 
@@ -69,7 +68,7 @@ test "an older design that's put back doesn't jump ahead of a newer one" {
   tab.click(css("li:last-child .tile"))
   tab.click("Remove")
   tab.click("Undo")
-  expect tab.texts(css(".tile strong")) == ["First Catch", "Wheel"]
+  expect hung(tab) == ["First Catch", "Wheel"]
 }
 
 test "removing any design and putting it back leaves the gallery as it was" {
@@ -82,7 +81,7 @@ test "removing any design and putting it back leaves the gallery as it was" {
   })
 
   tab = open_tab("/gallery")
-  tab.store(:local, "gallery", json.fill(`{"designs": ?}`, designs))
+  store_designs(tab, designs)
   before = outcomes(tab)
   place = each(0..count)
   tab.click(css("li:nth-child({place + 1}) .tile"))
@@ -115,7 +114,7 @@ test "a friend who opens a challenge gets that design as their picture" {
   expect (tab.copied() else "").ends_with("/play/snail_159-50")
 
   friend = open_tab("/play/snail_159-50", browser: "phone")
-  expect friend.texts(css("[aria-label=Wanted] li")) == ["A clockwise", "B clockwise"]
+  expect wanted(friend) == ["A clockwise", "B clockwise"]
   throw(friend, 159, 55)
   friend.click("Gallery")
   expect outcomes(friend) == ["Matched in 1 throw"]
@@ -129,7 +128,7 @@ fn open_design_of(count: Size) -> BrowserTab {
     [Throw { bearing: 55, power: 20 }] + List.filled(count - 1, Throw { bearing: 135, power: 1 })
   tab = open_tab("/patterns")
   tab.click("Turn sound off")
-  tab.store(:local, "drafts", json.fill(`{"free-wheel": ?}`, throws))
+  store_draft(tab, "free-wheel", throws)
   tab.visit("/play/free-wheel")
   tab.click("Tie off")
   tab.click("See the gallery")
@@ -170,7 +169,7 @@ fn weave_on_a_challenge() -> BrowserTab {
 }
 
 fn expect_both_challenge_designs(tab: BrowserTab) {
-  expect tab.texts(css(".tile strong")) == ["A Challenge", "A Challenge"]
+  expect hung(tab) == ["A Challenge", "A Challenge"]
   expect outcomes(tab) == ["No match: it stops before B clockwise", "Matched in 2 throws"]
   expect tab.count(css(".stars")) == 1 and tab.count(css("li:last-child .earned")) == 2
   tab.click(css("li:first-child .tile"))

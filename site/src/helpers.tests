@@ -30,6 +30,13 @@ pub fn listed(tab: BrowserTab) -> List<Text> { tab.texts(css("[aria-label='Your 
 pub const threads_warning = "The latest changes to your unfinished threads couldn't be stored. "
   + "Leave this tab open, and your next throw will try again."
 
+pub const gallery_warning = "The latest changes to your gallery couldn't be stored. "
+  + "Leave this tab open, and your next design will try again."
+
+pub fn board_warning(name: Str) -> Text {
+  "The board “{name}” couldn't be stored. Copy its link to keep it."
+}
+
 pub fn warnings(tab: BrowserTab) -> List<Text> { tab.texts(css(".alert")) }
 
 pub fn caption(tab: BrowserTab) -> Text { tab.texts(css(".caption")).join("") }
@@ -63,15 +70,6 @@ pub fn lay_out(tab: BrowserTab, plan: Plan) {
   tab.click(plan.dye.name)
 }
 
-const chromium_quota = 5 * 1024 * 1024
-
-// Stet takes about 100 bytes of the room, for a key that tests aren't shown.
-// Unlike `set_storage_full`, this lets a value shrink, as a real browser does.
-pub fn fill_storage(tab: BrowserTab, room: Int = 2000) {
-  used = tab.stored_keys(:local).sum(key => key.size + (tab.stored(:local, key)?.size else 0))
-  tab.store(:local, "filler", "x".repeat(chromium_quota - used - room))
-}
-
 // Saves the board that's in the maker under this name.
 pub fn save_as(tab: BrowserTab, name: Str) {
   tab.type("Name", name)
@@ -86,3 +84,6 @@ pub fn go_to(tab: BrowserTab, id: Str) {
 
 // The names of the designs in the gallery.
 pub fn hung(tab: BrowserTab) -> List<Text> { tab.texts(css(".gallery .tile strong")) }
+
+// What the gallery says of each design.
+pub fn outcomes(tab: BrowserTab) -> List<Text> { tab.texts(css(".tile small")) }

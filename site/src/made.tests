@@ -1,9 +1,9 @@
-import json
 import test_tabs { css, open_tab }
 import ./challenge
-import ./helpers { copied_address, listed, tally, throw, wanted, yours }
+import ./helpers { copied_address, hung, listed, outcomes, tally, throw, wanted, yours }
 import ./plan { new_plan }
 import ./samples { full_plan, hard_throws, kite, kite_id }
+import ./storage_helpers { store_draft }
 
 test "an id has the form that README.md gives" {
   expect write_id(kite) == kite_id and read_id(kite_id) == kite
@@ -85,7 +85,7 @@ test "a made board's design hangs in the gallery, and challenges a friend" with 
   expect yours(tab) == ["A clockwise", "B clockwise"] and tally(tab) == ["1", "50 of 80 cm"]
   tab.click("Tie off")
   tab.visit("/gallery")
-  expect tab.texts(css(".tile strong, .tile small")) == ["Kite", "2 wraps in 1 throw"]
+  expect hung(tab) == ["Kite"] and outcomes(tab) == ["2 wraps in 1 throw"]
   tab.click(css(".tile"))
   tab.click("Challenge a friend")
   expect (tab.copied() else "").ends_with("/play/{kite_id}_10-60")
@@ -106,7 +106,7 @@ test "the longest challenge on the fullest board opens" with test_tabs {
   throws = hard_throws(200)
   tab = open_tab("/patterns")
   tab.click("Turn sound off")
-  tab.store(:local, "drafts", json.encode(Map.of([id], key => (key, throws))))
+  store_draft(tab, id, throws)
   tab.visit("/play/{id}")
   tab.click("Tie off")
   tab.click("See the gallery")

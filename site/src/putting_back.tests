@@ -4,7 +4,8 @@ import random
 import test_tabs { BrowserTab, css, open_tab }
 import ./app
 import ./flight { Throw }
-import ./helpers { go_to, hung, listed, save_as, throw }
+import ./helpers { go_to, hung, listed, outcomes, save_as, throw }
+import ./storage_helpers { store_draft }
 
 with test_tabs
 
@@ -81,7 +82,7 @@ type Kind = designs | boards
 
 fn shown(tab: BrowserTab, kind: Kind) -> List<Int> {
   names: List<Text> = match kind {
-    :designs => tab.texts(css(".tile small")).map(outcome => outcome.split(' ').list()[3])
+    :designs => outcomes(tab).map(outcome => outcome.split(' ').list()[3])
     :boards => listed(tab)
   }
 
@@ -91,7 +92,7 @@ fn shown(tab: BrowserTab, kind: Kind) -> List<Int> {
 fn add(tab: BrowserTab, kind: Kind, number: Int) {
   if kind == :boards { return make_board(tab, "{number}") }
   throws = List.filled_by(number, i => Throw { bearing: 55, power: if i == 0 { 20 } else { 1 } })
-  tab.store(:local, "drafts", json.fill(`{"free-wheel": ?}`, throws))
+  store_draft(tab, "free-wheel", throws)
   go_to(tab, "free-wheel")
   tab.click("Tie off")
   tab.click("Gallery")

@@ -3,12 +3,11 @@ import json
 import test_tabs { BrowserTab, css, open_tab, role, wait }
 import ./app
 import ./flight { Throw }
-import ./helpers { caption, fill_storage, lay_out, listed, puck, tally, throw, wanted, yours }
+import ./helpers { caption, lay_out, listed, outcomes, puck, tally, throw, wanted, yours }
 import ./samples { hard_throws, kite, kite_id, random_throws }
+import ./storage_helpers { fill_storage, store_draft }
 
 with test_tabs
-
-fn outcomes(tab: BrowserTab) -> List<Text> { tab.texts(css(".tile small")) }
 
 // The newest design is at place 0.
 fn reopen(tab: BrowserTab, place: Int = 0) {
@@ -122,7 +121,7 @@ test "a design that's too long for a link can be reopened" {
   throws = hard_throws(201)
   tab = open_tab("/patterns")
   tab.click("Turn sound off")
-  tab.store(:local, "drafts", json.fill(`{"free-grid": ?}`, throws))
+  store_draft(tab, "free-grid", throws)
   tab.visit("/play/free-grid")
   tied_off = (tally(tab), yours(tab), puck(tab))
   tab.click("Tie off")
@@ -150,7 +149,7 @@ test "an older design that's tied off unchanged stays in its place" {
 
 const question = "Replace your unfinished thread?"
 
-fn asks_about(tab: BrowserTab, throws: Str) -> Bool {
+fn weave_on_asks_about(tab: BrowserTab, throws: Str) -> Bool {
   tab.is_visible("You left {throws} on this board, which will be unpicked.")
 }
 
@@ -160,7 +159,7 @@ test "an unfinished thread is replaced only if the player agrees" {
   throw(tab, 159, 3)
   drafts = tab.stored(:local, "drafts")
   reopen(tab)
-  expect tab.is_visible(question) and asks_about(tab, "1 throw")
+  expect tab.is_visible(question) and weave_on_asks_about(tab, "1 throw")
   if each(true, false) { tab.click("Cancel") } else { tab.press("escape") }
   expect tab.address() == "/gallery" and tab.stored(:local, "drafts") == drafts
 
@@ -174,7 +173,7 @@ test "a player who declines can go to the unfinished thread, even on a challenge
   reopen(tab)
   throw(tab, 135, 1)
   reopen(tab)
-  expect asks_about(tab, "2 throws") and not tab.is_visible("Go to your unfinished thread")
+  expect weave_on_asks_about(tab, "2 throws") and not tab.is_visible("Go to your unfinished thread")
   tab.click("Cancel")
   tab.click("Go to your unfinished thread")
   expect tab.address() == "/play/snail_159-50" and tally(tab)[0] == "2 par 1"
@@ -199,7 +198,7 @@ test "the close-up's buttons all fit a phone, with a link or without" {
   throws = List.filled_by(count, i => Throw { bearing: 159, power: if i == 0 { 20 } else { 1 } })
   tab = open_tab("/gallery")
   tab.resize(360, 640)
-  tab.store(:local, "drafts", json.fill(`{"snail": ?}`, throws))
+  store_draft(tab, "snail", throws)
   tab.visit("/play/snail")
   tab.click("Tie off")
   tab.click("Gallery")
@@ -236,7 +235,7 @@ test "the player is asked about a thread whose design couldn't be stored" {
   tab.click("Tie off")
   tab.set_storage_full(false)
   reopen(tab, place: 1)
-  expect asks_about(tab, "1 throw")
+  expect weave_on_asks_about(tab, "1 throw")
 }
 
 test "a tab that slept asks about a thread that's new, or whose design has gone" {
@@ -247,14 +246,13 @@ test "a tab that slept asks about a thread that's new, or whose design has gone"
   tab.click("Tie off")
   reopen(tab)
   match each("woven", "removed", "damaged") {
-    "woven" =>
-      tab.store(:local, "drafts", `{"snail": [{"bearing": 1, "power": 3}]}`, is_heard: false)
+    "woven" => store_draft(tab, "snail", [Throw { bearing: 1, power: 3 }], is_heard: false)
     "removed" => tab.store(:local, "gallery", one_design, is_heard: false)
     else => tab.store(:local, "gallery", "[", is_heard: false)
   }
 
   reopen(tab, place: 1)
-  expect asks_about(tab, "1 throw")
+  expect weave_on_asks_about(tab, "1 throw")
   tab.click("Replace it")
   expect yours(tab) == ["A clockwise", "B clockwise"]
 }
@@ -264,10 +262,10 @@ test "an answer doesn't cover a throw that another tab makes meanwhile" {
   other = open_tab("/play/snail")
   throw(other, 159, 3)
   reopen(tab)
-  expect asks_about(tab, "1 throw")
+  expect weave_on_asks_about(tab, "1 throw")
   throw(other, 159, 3)
   tab.click("Replace it")
-  expect asks_about(tab, "2 throws") and tally(other)[0] == "2 par 1"
+  expect weave_on_asks_about(tab, "2 throws") and tally(other)[0] == "2 par 1"
   tab.click("Replace it")
   expect tally(tab)[0] == "1 par 1" and tally(other) == tally(tab) and puck(other) == puck(tab)
 }

@@ -11,7 +11,7 @@ import ./challenge { find_puzzle }
 import ./flight { Throw }
 import ./game { Game }
 import ./geometry { point }
-import ./helpers { puck, tally, throw, yours }
+import ./helpers { puck, tally, throw, wanted, yours }
 import ./samples { kite_id }
 import ./wraps { spell }
 
@@ -100,7 +100,7 @@ test "throws from just beside the knot make the threads that they always have" {
 // The tests above run as native code, and these run the page's JavaScript.
 test "an old link sets the same puzzle on the page" with test_tabs {
   tab = open_tab("/play/{long_link}")
-  expect tab.texts(css("[aria-label=Wanted] li")) == [
+  expect wanted(tab) == [
     "H clockwise", "A counterclockwise", "B counterclockwise", "A counterclockwise",
     "C counterclockwise",
   ]

@@ -4,15 +4,16 @@ import random
 import test_tabs { BrowserTab, css, open_tab, wait }
 import ./app
 import ./flight { Throw }
-import ./helpers { caption, fill_storage, puck, tally, throw }
+import ./helpers { caption, puck, tally, throw }
 import ./samples { old_gallery, random_throws }
+import ./storage_helpers { fill_storage, store_draft, stored_draft }
 
 with test_tabs
 
 test "a thread that the gallery has no room for stays on its board" {
   tab = open_tab("/play/free-wheel")
   throws = [Throw { bearing: 55, power: 20 }] + List.filled(149, Throw { bearing: 135, power: 1 })
-  tab.store(:local, "drafts", json.fill(`{"free-wheel": ?}`, throws))
+  store_draft(tab, "free-wheel", throws)
   tab.reload()
   fill_storage(tab)
   tab.click("Tie off")
@@ -103,8 +104,7 @@ test "a throw in a second tab, while the first one's puck is moving, comes after
 
 test "a tab that slept through another's throws takes them up, in place of saving over them" {
   tab = open_tab("/play/snail")
-  woven = json.fill(`{"snail": ?}`, List.filled(4, Throw { bearing: 159, power: 3 }))
-  tab.store(:local, "drafts", woven, is_heard: false)
+  store_draft(tab, "snail", List.filled(4, Throw { bearing: 159, power: 3 }), is_heard: false)
   throw(tab, 159, 3)
   expect tally(tab)[0] == "4 par 1"
   tab.reload()
@@ -235,8 +235,7 @@ test "a board has one unfinished thread, whichever tab each step is taken in" {
   var rng = random.new(seed), woven = List<Throw>()
   for step in random_steps(seed) {
     take_step(tabs[rng.below(2)], step, edit woven)
-    drafts = json.decode<Map<Text, List<Throw>>>(tabs[0].stored(:local, "drafts") else `{}`)
-    expect (drafts.get("star") else []) == woven
+    expect stored_draft(tabs[0], "star") == woven
     for tab in tabs { expect tally(tab)[0] == "{woven.size} par 10" }
   }
 }

@@ -1,14 +1,11 @@
 // No board that a player saves is lost without their being told.
 import test_tabs { BrowserTab, css, open_tab }
 import ./app
-import ./helpers { fill_storage, listed, save_as, throw, warnings, yours }
+import ./helpers { board_warning, listed, save_as, throw, warnings, yours }
 import ./samples { kite_id, old_gallery }
+import ./storage_helpers { fill_storage }
 
 with test_tabs
-
-fn not_stored(name: Str) -> Text {
-  "The board “{name}” couldn't be stored. Copy its link to keep it."
-}
 
 fn listed_after_a_reload(tab: BrowserTab) -> List<Text> {
   tab.visit("/patterns")
@@ -49,7 +46,7 @@ test "a board that can't be stored says so, and plays anyway" {
   tab = open_tab("/make/{kite_id}")
   tab.set_storage_full(true)
   tab.click("Save and play")
-  expect warnings(tab) == [not_stored("Kite")]
+  expect warnings(tab) == [board_warning("Kite")]
   throw(tab, 10, 60)
   expect yours(tab) == ["A clockwise", "B clockwise"]
 
@@ -84,7 +81,7 @@ test "a board that's already stored just opens, even if storage is full" {
   tab.click("Edit a copy")
   save_as(tab, "Kite")
   expect tab.texts(css("h1")) == ["Kite"]
-  expect warnings(tab).join("") == if has_failed { not_stored("Owl") } else { "" }
+  expect warnings(tab).join("") == if has_failed { board_warning("Owl") } else { "" }
 }
 
 test "Undo says so if there's no longer room for the board" {
@@ -94,7 +91,7 @@ test "Undo says so if there's no longer room for the board" {
   tab.click("Remove Kite")
   tab.set_storage_full(true)
   tab.click("Undo")
-  expect warnings(tab) == [not_stored("Kite")] and listed(tab) == ["Kite"]
+  expect warnings(tab) == [board_warning("Kite")] and listed(tab) == ["Kite"]
 }
 
 test "pictures give up their room to a board" {
@@ -107,7 +104,7 @@ test "pictures give up their room to a board" {
   tab.click("Edit a copy")
   name = "x".repeat(24)
   save_as(tab, name)
-  expect tab.is_visible(not_stored(name)) != has_pictures
+  expect tab.is_visible(board_warning(name)) != has_pictures
   expect listed_after_a_reload(tab).has(name) == has_pictures
 }
 

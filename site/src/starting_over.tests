@@ -5,10 +5,11 @@ import ./app
 import ./drafts { Drafts }
 import ./flight { Throw }
 import ./helpers { tally, throw }
+import ./storage_helpers { store_draft, stored_draft }
 
 with test_tabs
 
-fn asks_about(tab: BrowserTab, throws: Str) -> Bool {
+fn start_over_asks_about(tab: BrowserTab, throws: Str) -> Bool {
   tab.is_visible("Your {throws} will be unpicked.")
 }
 
@@ -24,7 +25,7 @@ test "Start over asks again if another tab has added throws" {
   second = open_tab("/play/snail")
   for _ in 0..2 { throw(second, 159, 3) }
   first.click("Unpick them")
-  expect asks_about(first, "5 throws")
+  expect start_over_asks_about(first, "5 throws")
   (answer, left): (Str, Int) = each(("Cancel", 5), ("Unpick them", 0))
   first.click(answer)
   for tab in [first, second] { expect tally(tab)[0] == "{left} par 1" }
@@ -36,7 +37,7 @@ test "Start over asks again about another thread of as many throws" {
   second.click("Undo")
   throw(second, 159, 4)
   first.click("Unpick them")
-  expect asks_about(first, "3 throws") and tally(second)[0] == "3 par 1"
+  expect start_over_asks_about(first, "3 throws") and tally(second)[0] == "3 par 1"
 }
 
 // Every place where the page asks before it unpicks a thread.
@@ -44,19 +45,11 @@ type Question = start_over | start_over_when_finished | weave_on
 
 fn on_snail(powers: [Int]) -> List<Throw> { powers.map(power => Throw { bearing: 159, power }) }
 
-fn store(tab: BrowserTab, thread: [Throw], is_heard: Bool = true) {
-  tab.store(:local, "drafts", json.fill(`{"snail": ?}`, thread), is_heard: is_heard)
-}
-
-fn stored(tab: BrowserTab) -> List<Throw> {
-  json.decode<Drafts>(tab.stored(:local, "drafts") else `{}`).get("snail") else []
-}
-
 fn ask(question: Question, thread: [Throw]) -> BrowserTab {
   tab = open_tab("/play/snail")
   throw(tab, 159, 50)
   tab.click("Tie off")
-  store(tab, thread)
+  store_draft(tab, "snail", thread)
   match question {
     :start_over => tab.click("Start over")
     :start_over_when_finished => {
@@ -88,14 +81,14 @@ test "an answer unpicks only the thread that was asked about, however that has c
 
   tab = ask(question, on_snail([20, 1, 1]))
   changed = on_snail(each(changes))
-  store(tab, changed, is_heard: each(true, false))
+  store_draft(tab, "snail", changed, is_heard: each(true, false))
   tab.click(agree)
   if not changed.is_empty() {
-    expect stored(tab) == changed
+    expect stored_draft(tab, "snail") == changed
     expect tab.has_text(css("dialog.confirm"), " {changed.size.with_noun("throw")} ")
     tab.click(agree)
   }
 
-  expect stored(tab) == afterward and tally(tab)[0] == "{afterward.size} par 1"
+  expect stored_draft(tab, "snail") == afterward and tally(tab)[0] == "{afterward.size} par 1"
   expect not tab.is_visible(agree)
 }

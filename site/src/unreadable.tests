@@ -11,7 +11,7 @@ const message = "Your saved gallery and stars couldn't be read. "
 
 const cut_gallery = `{"designs": [{"puzzle_id": "sn`
 
-fn open_with(gallery: Str?, address: Str) -> BrowserTab {
+fn open_with_gallery(gallery: Str?, address: Str) -> BrowserTab {
   tab = open_blank_tab()
   tab.store(:local, "gallery", gallery)
   tab.visit(address)
@@ -23,7 +23,7 @@ fn says_nothing_hangs(tab: BrowserTab) -> Bool {
 }
 
 test "a gallery that was cut short is reported, until a design is stored and it's set aside" {
-  tab = open_with(cut_gallery, "/gallery")
+  tab = open_with_gallery(cut_gallery, "/gallery")
   expect tab.is_visible(message) and not says_nothing_hangs(tab)
   other = open_tab("/patterns")
   tab.click("Start weaving")
@@ -41,7 +41,7 @@ const screens: List<Text> = [
 test "every screen reports any gallery that can't be read, and leaves its text alone" {
   set_time_limit(120s)
   text: Str = each(cut_gallery, "", "[]", `{"designs": [], "fewest_throws": {"snail": "two"}}`)
-  tab = open_with(text, "/")
+  tab = open_with_gallery(text, "/")
   for address in screens {
     tab.visit(address)
     expect tab.is_visible(message) and not says_nothing_hangs(tab)
@@ -53,7 +53,7 @@ test "no screen reports a gallery that can be read, or was never saved" {
   set_time_limit(120s)
   readable: List<Text?> = [none, `{"designs": []}`, old_gallery]
   text = each(readable)
-  tab = open_with(text, "/")
+  tab = open_with_gallery(text, "/")
   for address in screens {
     tab.visit(address)
     expect not tab.is_visible(message)
@@ -62,7 +62,7 @@ test "no screen reports a gallery that can be read, or was never saved" {
 }
 
 test "the message and the old text stay through a throw, and a design that couldn't be stored" {
-  tab = open_with(cut_gallery, "/play/free-wheel")
+  tab = open_with_gallery(cut_gallery, "/play/free-wheel")
   throw(tab, 55, 20)
   tab.set_storage_full(true)
   tab.click("Tie off")
@@ -80,7 +80,7 @@ const drafts_message =
 const cut_drafts = `{"snail": [{"bearing": 159, "po`
 
 test "unfinished threads that were cut short are reported, until a throw is stored" {
-  tab = open_with(old_gallery, "/")
+  tab = open_with_gallery(old_gallery, "/")
   tab.store(:local, "drafts", cut_drafts)
   for address in screens {
     tab.visit(address)
@@ -109,7 +109,7 @@ test "boards that were cut short or break a rule are reported, until a board is 
   set_time_limit(120s)
   whole = "\{\"ids\": [\"{kite_id}\"]}"
   text: Text = each("{whole.first_bytes(30)}", whole.replace("9x-4", "6x3"))
-  tab = open_with(old_gallery, "/")
+  tab = open_with_gallery(old_gallery, "/")
   tab.store(:local, "boards", text)
   for address in screens {
     tab.visit(address)

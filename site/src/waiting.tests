@@ -3,19 +3,15 @@ import json
 import random
 import test_tabs { BrowserTab, css, open_tab }
 import ./board_list { BoardList }
-import ./drafts { Drafts }
 import ./flight { Throw }
 import ./gallery { Gallery }
 import ./helpers {
-  caption, fill_storage, go_to, hung, listed, puck, save_as, tally, threads_warning, throw,
-  warnings,
+  caption, gallery_warning, go_to, hung, listed, puck, save_as, tally, threads_warning, throw, warnings,
 }
 import ./made
+import ./storage_helpers { fill_storage, store_draft, stored_drafts }
 
 with test_tabs
-
-const gallery_warning = "The latest changes to your gallery couldn't be stored. "
-  + "Leave this tab open, and your next design will try again."
 
 // Wheel has one throw that's stored and one that isn't, and there's room again.
 fn fail_to_store_a_throw() -> BrowserTab {
@@ -112,9 +108,7 @@ test "throws that are waiting outlast another tab's emptying the board, or the s
 
 test "a tab that slept while its changes waited erases nothing that was saved meanwhile" {
   tab = fail_to_store_a_throw()
-  saved_meanwhile =
-    `{"free-wheel": [{"bearing": 55, "power": 20}], "snail": [{"bearing": 159, "power": 3}]}`
-  tab.store(:local, "drafts", saved_meanwhile, is_heard: false)
+  store_draft(tab, "snail", [Throw { bearing: 159, power: 3 }], is_heard: false)
   throw(tab, 135, 1)
   tab.reload()
   expect tally(tab)[0] == "3" and tally(open_tab("/play/snail"))[0] == "1 par 1"
@@ -212,8 +206,7 @@ fn Model.save_board(edit self, who: Int, name: Str) {
 }
 
 fn expect_stored(tab: BrowserTab, work: Work) {
-  drafts = json.decode<Drafts>(tab.stored(:local, "drafts") else `{}`)
-  expect drafts == work.threads.filter((_, thread) => not thread.is_empty())
+  expect stored_drafts(tab) == work.threads.filter((_, thread) => not thread.is_empty())
   designs = json.decode<Gallery>(tab.stored(:local, "gallery") else `{}`).designs
   expect designs.size == work.designs.size
   expect designs.all(design => work.designs.has((design.puzzle_id, design.throws)))
@@ -222,8 +215,7 @@ fn expect_stored(tab: BrowserTab, work: Work) {
 }
 
 fn expect_warned(tab: BrowserTab, work: Work) {
-  var wanted =
-    work.boards.map(name => "The board “{name}” couldn't be stored. Copy its link to keep it.")
+  var wanted = work.boards.map(board_warning)
   if not work.threads.is_empty() { wanted.push(threads_warning) }
   if not work.designs.is_empty() { wanted.push(gallery_warning) }
   expect warnings(tab).sorted() == wanted.sorted()

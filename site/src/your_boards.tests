@@ -1,12 +1,12 @@
 import json
 import test_tabs { BrowserTab, css, open_tab }
-import ./helpers { copied_address, listed, tally, throw, wanted, yours }
+import ./helpers { copied_address, hung, listed, tally, throw, wanted, yours }
 import ./plan { Plan }
 import ./samples { kite, kite_id }
 
 with test_tabs
 
-fn open_with(names: [Text]) -> BrowserTab {
+fn open_with_boards(names: [Text]) -> BrowserTab {
   ids = names.map(name => made.write_id(Plan { ..kite, name }))
   tab = open_tab("/patterns")
   tab.store(:local, "boards", json.fill(`{"ids": ?}`, ids))
@@ -15,7 +15,7 @@ fn open_with(names: [Text]) -> BrowserTab {
 
 test "removing any board and putting it back leaves the list as it was" {
   names: List<Text> = ["Crab", "Kite", "Owl"]
-  tab = open_with(names)
+  tab = open_with_boards(names)
   removed = each(names)
   tab.click("Remove {removed}")
   expect listed(tab) == names.filter(name => name != removed)
@@ -25,18 +25,18 @@ test "removing any board and putting it back leaves the list as it was" {
 }
 
 test "a second Enter on Remove doesn't remove the next board" {
-  tab = open_with(["Crab", "Kite"])
+  tab = open_with_boards(["Crab", "Kite"])
   tab.press_in("Remove Crab", "enter")
   tab.press("enter")
   expect listed(tab) == ["Kite"]
 }
 
 test "a list that was edited to have a board twice still shows" {
-  expect listed(open_with(["Kite", "Owl", "Kite"])) == ["Kite", "Owl", "Kite"]
+  expect listed(open_with_boards(["Kite", "Owl", "Kite"])) == ["Kite", "Owl", "Kite"]
 }
 
 test "a removed board's designs, stars, links and unfinished thread all remain" {
-  tab = open_with(["Kite"])
+  tab = open_with_boards(["Kite"])
   tab.click("Kite")
   throw(tab, 10, 60)
   tab.click("Tie off")
@@ -48,7 +48,7 @@ test "a removed board's designs, stars, links and unfinished thread all remain" 
   tab.click("Remove Kite")
 
   tab.visit("/gallery")
-  expect tab.texts(css(".tile strong")) == ["A Challenge", "Kite"]
+  expect hung(tab) == ["A Challenge", "Kite"]
   expect tab.count(css(".earned")) == 3
   tab.click(css("li:last-child .tile"))
   tab.click("Challenge a friend")
@@ -62,7 +62,7 @@ test "a removed board's designs, stars, links and unfinished thread all remain" 
 
 test "the widest name fits a small phone, wherever it's shown" {
   name = "W".repeat(24)
-  tab = open_with([name, "Kite"])
+  tab = open_with_boards([name, "Kite"])
   tab.resize(340, 700)
   expect not tab.overflows_horizontally(css("li", showing: name))
   tab.click(name)
