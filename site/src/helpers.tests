@@ -1,5 +1,5 @@
 // Driving the page as a player does, and reading what it shows.
-import test_tabs { BrowserTab, css, wait }
+import test_tabs { BrowserTab, css, open_tab, wait }
 import ./plan { Plan }
 
 // Throws by the sliders, and waits for the puck to stop.
@@ -26,6 +26,11 @@ pub fn yours(tab: BrowserTab) -> List<Text> { tab.texts(css("[aria-label=Yours] 
 pub fn wanted(tab: BrowserTab) -> List<Text> { tab.texts(css("[aria-label=Wanted] li")) }
 
 pub fn listed(tab: BrowserTab) -> List<Text> { tab.texts(css("[aria-label='Your boards'] strong")) }
+
+pub fn listed_after_a_reload(tab: BrowserTab) -> List<Text> {
+  tab.visit("/patterns")
+  listed(tab)
+}
 
 pub const threads_warning = "The latest changes to your unfinished threads couldn't be stored. "
   + "Leave this tab open, and your next throw will try again."
@@ -87,3 +92,18 @@ pub fn hung(tab: BrowserTab) -> List<Text> { tab.texts(css(".gallery .tile stron
 
 // What the gallery says of each design.
 pub fn outcomes(tab: BrowserTab) -> List<Text> { tab.texts(css(".tile small")) }
+
+// Ties off one throw on this board.
+pub fn hang(id: Str, bearing: Int, power: Int) -> BrowserTab {
+  tab = open_tab("/play/{id}")
+  throw(tab, bearing, power)
+  tab.click("Tie off")
+  tab
+}
+
+// The newest design is at place 0.
+pub fn reopen(tab: BrowserTab, place: Int = 0) {
+  tab.click("Gallery")
+  tab.click(css("li:nth-child({place + 1}) .tile"))
+  tab.click("Weave on")
+}

@@ -3,30 +3,17 @@ import json
 import test_tabs { BrowserTab, css, open_tab, role, wait }
 import ./app
 import ./flight { Throw }
-import ./helpers { caption, lay_out, listed, outcomes, puck, tally, throw, wanted, yours }
+import ./helpers {
+  caption, hang, lay_out, listed, outcomes, puck, reopen, tally, throw, wanted, yours,
+}
 import ./samples { hard_throws, kite, kite_id, random_throws }
-import ./storage_helpers { fill_storage, store_draft }
+import ./storage_helpers { store_draft }
 
 with test_tabs
-
-// The newest design is at place 0.
-fn reopen(tab: BrowserTab, place: Int = 0) {
-  tab.click("Gallery")
-  tab.click(css("li:nth-child({place + 1}) .tile"))
-  tab.click("Weave on")
-}
 
 fn stars_on_patterns(tab: BrowserTab) -> Int {
   tab.click("Patterns")
   tab.count(css(".earned"))
-}
-
-// Ties off one throw on this board.
-fn hang(id: Str, bearing: Int, power: Int) -> BrowserTab {
-  tab = open_tab("/play/{id}")
-  throw(tab, bearing, power)
-  tab.click("Tie off")
-  tab
 }
 
 test "a design on a made board is woven on and undone, even once the board is removed" {
@@ -281,29 +268,6 @@ test "reopening leaves the unfinished threads of a board and its challenges apar
   expect tally(tab)[0] == "2 par 1"
 }
 
-test "a design is reopened while nothing can be saved, and is saved with the next throw" {
-  tab = hang("snail", 159, 50)
-  tab.set_storage_full(true)
-  expect not tab.has_text(css("body"), "couldn't")
-  reopen(tab)
-  expect tally(tab)[0] == "1 par 1" and tab.has_text(css("body"), "couldn't")
-  tab.set_storage_full(false)
-  throw(tab, 135, 1)
-  tab.reload()
-  expect tally(tab)[0] == "2 par 1"
-}
-
-test "a picture doesn't take the room that a reopened thread needs" {
-  set_time_limit(120s)
-  tab = open_tab("/play/snail_159-50")
-  for power in [20, 1, 1] { throw(tab, 159, power) }
-  tab.click("Tie off")
-  fill_storage(tab, room: 150)
-  reopen(tab)
-  tab.reload()
-  expect tally(tab)[0] == "3 par 1"
-}
-
 test "a reopened design is the thread that was tied off, whatever was undone in flight" {
   set_time_limit(120s)
   seed = u32(each(0..4))
@@ -328,16 +292,4 @@ test "a reopened design is the thread that was tied off, whatever was undone in 
   expect (tab.address(), tally(tab), yours(tab), puck(tab)) == tied_off
   tab.click("Tie off")
   expect tab.stored(:local, "gallery") == gallery
-}
-
-test "an unchanged thread stays on its board if the gallery was damaged after it was reopened" {
-  tab = hang("snail", 159, 50)
-  gallery = tab.stored(:local, "gallery")
-  reopen(tab)
-  tab.store(:local, "gallery", "[", is_heard: each(true, false))
-  tab.click("Tie off")
-  expect caption(tab) == "Tied off, but this browser couldn't save it."
-  tab.reload()
-  tab.click("Tie off")
-  expect tab.stored(:local, "gallery") == gallery and tab.stored(:local, "gallery.unread") == "["
 }

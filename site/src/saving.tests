@@ -5,59 +5,10 @@ import test_tabs { BrowserTab, css, open_tab, wait }
 import ./app
 import ./flight { Throw }
 import ./helpers { caption, puck, tally, throw }
-import ./samples { old_gallery, random_throws }
-import ./storage_helpers { fill_storage, store_draft, stored_draft }
+import ./samples { random_throws }
+import ./storage_helpers { store_draft, stored_draft }
 
 with test_tabs
-
-test "a thread that the gallery has no room for stays on its board" {
-  tab = open_tab("/play/free-wheel")
-  throws = [Throw { bearing: 55, power: 20 }] + List.filled(149, Throw { bearing: 135, power: 1 })
-  store_draft(tab, "free-wheel", throws)
-  tab.reload()
-  fill_storage(tab)
-  tab.click("Tie off")
-  said = caption(tab)
-  tab.reload()
-  expect tally(tab)[0] == "150"
-  expect said == "Tied off, but this browser couldn't save it."
-}
-
-test "a picture doesn't take the room that a removed design needs to come back" {
-  tab = open_tab("/patterns")
-  tab.store(:local, "gallery", old_gallery)
-  tab.click("Turn sound off")
-  fill_storage(tab, room: 150)
-  tab.click("Gallery")
-  expect tab.stored(:local, "pictures") is none
-  tab.click(css("li:last-child .tile"))
-  tab.click("Remove")
-  expect tab.stored(:local, "pictures") is not none
-  tab.click("Undo")
-  expect tab.stored(:local, "gallery") == old_gallery
-  expect tab.count(css(".tile")) == 2 and not tab.has_text(css("body"), "couldn't")
-}
-
-test "a picture doesn't take the room that a new throw or design needs" {
-  set_time_limit(120s)
-  tab = open_tab("/gallery")
-  tab.store(:local, "gallery", old_gallery)
-  tab.visit("/play/snail_159-55")
-  throw(tab, 159, 55)
-  tab.visit("/play/free-wheel")
-  throw(tab, 55, 20)
-  fill_storage(tab, room: 150)
-  if each("throw", "design") == "throw" {
-    for _ in 0..4 { throw(tab, 135, 1) }
-    tab.reload()
-    expect tally(tab)[0] == "5"
-  } else {
-    tab.click("Tie off")
-    expect caption(tab) == "Tied off, and kept in your gallery."
-    tab.visit("/gallery")
-    expect tab.count(css(".tile")) == 4
-  }
-}
 
 test "Start over asks about a finished thread only if it couldn't be saved" {
   tab = open_tab("/play/free-wheel")
@@ -109,16 +60,6 @@ test "a tab that slept through another's throws takes them up, in place of savin
   expect tally(tab)[0] == "4 par 1"
   tab.reload()
   expect tally(tab)[0] == "4 par 1"
-}
-
-test "play goes on while nothing can be saved, and is saved once there's room" {
-  tab = open_tab("/play/snail")
-  tab.set_storage_full(true)
-  for _ in 0..2 { throw(tab, 159, 3) }
-  tab.set_storage_full(false)
-  throw(tab, 159, 3)
-  tab.reload()
-  expect tally(tab)[0] == "3 par 1"
 }
 
 test "a winning throw isn't lost by leaving before the puck stops" {

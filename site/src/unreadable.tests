@@ -1,7 +1,10 @@
 // What's saved and can't be read is never passed off as empty.
 import test_tabs { BrowserTab, css, open_blank_tab, open_tab }
 import ./app
-import ./helpers { listed, save_as, tally, threads_warning, throw, warnings }
+import ./helpers {
+  caption, hang, listed, listed_after_a_reload, reopen, save_as, tally, threads_warning, throw,
+  warnings,
+}
 import ./samples { kite_id, old_gallery }
 
 with test_tabs
@@ -74,6 +77,18 @@ test "the message and the old text stay through a throw, and a design that could
   expect not tab.is_visible(message) and tab.stored(:local, "gallery.unread") == cut_gallery
 }
 
+test "an unchanged thread stays on its board if the gallery was damaged after it was reopened" {
+  tab = hang("snail", 159, 50)
+  gallery = tab.stored(:local, "gallery")
+  reopen(tab)
+  tab.store(:local, "gallery", "[", is_heard: each(true, false))
+  tab.click("Tie off")
+  expect caption(tab) == "Tied off, but this browser couldn't save it."
+  tab.reload()
+  tab.click("Tie off")
+  expect tab.stored(:local, "gallery") == gallery and tab.stored(:local, "gallery.unread") == "["
+}
+
 const drafts_message =
   "Your unfinished threads couldn't be read. The next throw will start saving them afresh."
 
@@ -129,4 +144,13 @@ test "boards that were cut short or break a rule are reported, until a board is 
   expect warnings(tab).is_empty() and warnings(other).is_empty()
   tab.visit("/patterns")
   expect listed(tab) == ["Owl"] and tab.stored(:local, "boards.unread") == text
+}
+
+test "saving a listed board stores it again, if the list was cut short while the tab was open" {
+  tab = open_tab("/make")
+  save_as(tab, "Kite")
+  tab.store(:local, "boards", `{"ids": ["ma`)
+  tab.click("Edit a copy")
+  tab.click("Save and play")
+  expect listed_after_a_reload(tab) == ["Kite"]
 }

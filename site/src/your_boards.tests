@@ -1,6 +1,8 @@
 import json
 import test_tabs { BrowserTab, css, open_tab }
-import ./helpers { copied_address, hung, listed, tally, throw, wanted, yours }
+import ./helpers {
+  copied_address, hung, listed, listed_after_a_reload, save_as, tally, throw, wanted, yours,
+}
 import ./plan { Plan }
 import ./samples { kite, kite_id }
 
@@ -11,6 +13,36 @@ fn open_with_boards(names: [Text]) -> BrowserTab {
   tab = open_tab("/patterns")
   tab.store(:local, "boards", json.fill(`{"ids": ?}`, ids))
   tab
+}
+
+test "two tabs that each save a board both list both" {
+  tabs = [open_tab("/make"), open_tab("/make")]
+  save_as(tabs[0], "Kite")
+  save_as(tabs[1], "Owl")
+  for tab in tabs {
+    tab.click("Patterns")
+    expect listed(tab) == ["Owl", "Kite"]
+  }
+}
+
+test "a tab that slept through another's board doesn't lose it by saving or removing" {
+  elsewhere = open_tab("/make", browser: "other")
+  tab = open_tab("/make")
+  for both in [tab, elsewhere] {
+    save_as(both, "Kite")
+    both.click("Edit a copy")
+  }
+
+  save_as(elsewhere, "Owl")
+  tab.store(:local, "boards", elsewhere.stored(:local, "boards"), is_heard: false)
+  if each("save", "remove") == "save" {
+    save_as(tab, "Crab")
+    expect listed_after_a_reload(tab) == ["Crab", "Owl", "Kite"]
+  } else {
+    tab.click("Patterns")
+    tab.click("Remove Kite")
+    expect listed_after_a_reload(tab) == ["Owl"]
+  }
 }
 
 test "removing any board and putting it back leaves the list as it was" {

@@ -2,16 +2,21 @@
 import json
 import random
 import test_tabs { BrowserTab, css, open_tab }
+import ./app
 import ./board_list { BoardList }
 import ./flight { Throw }
 import ./gallery { Gallery }
 import ./helpers {
-  caption, gallery_warning, go_to, hung, listed, puck, save_as, tally, threads_warning, throw, warnings,
+  board_warning, caption, gallery_warning, go_to, hang, hung, listed, listed_after_a_reload, puck,
+  reopen, save_as, tally, threads_warning, throw, warnings, yours,
 }
 import ./made
+import ./samples { kite_id, old_gallery }
 import ./storage_helpers { fill_storage, store_draft, stored_drafts }
 
 with test_tabs
+
+// Unfinished threads.
 
 // Wheel has one throw that's stored and one that isn't, and there's room again.
 fn fail_to_store_a_throw() -> BrowserTab {
@@ -21,6 +26,25 @@ fn fail_to_store_a_throw() -> BrowserTab {
   throw(tab, 135, 1)
   tab.set_storage_full(false)
   tab
+}
+
+test "play goes on while nothing can be saved, and is saved once there's room" {
+  tab = open_tab("/play/snail")
+  tab.set_storage_full(true)
+  for _ in 0..2 { throw(tab, 159, 3) }
+  tab.set_storage_full(false)
+  throw(tab, 159, 3)
+  tab.reload()
+  expect tally(tab)[0] == "3 par 1"
+}
+
+test "every screen warns of a throw that's waiting, even once there's room" {
+  tab = fail_to_store_a_throw()
+  for next in ["Patterns", "Make a board", "Gallery", "Gallery"] {
+    expect warnings(tab) == [threads_warning]
+    expect tab.count(css(".alert button")) == 0 and not tab.is_visible("Dismiss")
+    tab.click(next)
+  }
 }
 
 test "a throw that's waiting is stored with the next, though another tab has saved meanwhile" {
@@ -48,6 +72,69 @@ test "a thread that another tab has saved on the same board stands, and is taken
   }
 }
 
+test "throws that are waiting outlast another tab's emptying the board, or the storage" {
+  first = fail_to_store_a_throw()
+  match each("Start over", "Tie off", "clear") {
+    "clear" => first.store(:local, "drafts", none)
+    button => open_tab("/play/free-wheel").click(button)
+  }
+
+  expect tally(first)[0] == "2" and warnings(first) == [threads_warning]
+  throw(first, 135, 1)
+  first.reload()
+  expect tally(first)[0] == "3"
+}
+
+test "a tab that slept while its changes waited erases nothing that was saved meanwhile" {
+  tab = fail_to_store_a_throw()
+  store_draft(tab, "snail", [Throw { bearing: 159, power: 3 }], is_heard: false)
+  throw(tab, 135, 1)
+  tab.reload()
+  expect tally(tab)[0] == "3" and tally(open_tab("/play/snail"))[0] == "1 par 1"
+}
+
+test "a design is reopened while nothing can be saved, and is saved with the next throw" {
+  tab = hang("snail", 159, 50)
+  tab.set_storage_full(true)
+  expect not tab.has_text(css("body"), "couldn't")
+  reopen(tab)
+  expect tally(tab)[0] == "1 par 1" and tab.has_text(css("body"), "couldn't")
+  tab.set_storage_full(false)
+  throw(tab, 135, 1)
+  tab.reload()
+  expect tally(tab)[0] == "2 par 1"
+}
+
+test "with storage really full, a phone shows the warning beside the buttons until there's room" {
+  tab = open_tab("/play/free-wheel")
+  tab.resize(360, 640)
+  throw(tab, 55, 20)
+  fill_storage(tab, room: 150)
+  for _ in 0..3 { throw(tab, 135, 1) }
+  expect warnings(tab) == [threads_warning] and tab.bounding_box(css(".alert")).y >= 0.0
+  tab.store(:local, "filler", none)
+  throw(open_tab("/play/snail"), 159, 3)
+  throw(tab, 135, 1)
+  expect warnings(tab).is_empty()
+  tab.reload()
+  expect tally(tab) == ["5", "206 of 220 cm"]
+}
+
+// Designs.
+
+test "a thread that the gallery has no room for stays on its board" {
+  tab = open_tab("/play/free-wheel")
+  throws = [Throw { bearing: 55, power: 20 }] + List.filled(149, Throw { bearing: 135, power: 1 })
+  store_draft(tab, "free-wheel", throws)
+  tab.reload()
+  fill_storage(tab)
+  tab.click("Tie off")
+  said = caption(tab)
+  tab.reload()
+  expect tally(tab)[0] == "150"
+  expect said == "Tied off, but this browser couldn't save it."
+}
+
 test "every screen warns of a design that's waiting, until the next Tie off stores it" {
   first = open_tab("/play/free-wheel")
   throw(first, 55, 20)
@@ -72,48 +159,6 @@ test "every screen warns of a design that's waiting, until the next Tie off stor
   expect first.count(css("a[href='/play/first-catch'] .earned")) == 3
 }
 
-test "a board that's waiting is stored with the next, though another tab has saved meanwhile" {
-  tab = open_tab("/make")
-  tab.set_storage_full(true)
-  save_as(tab, "Crab")
-  tab.set_storage_full(false)
-  save_as(open_tab("/make"), "Kite")
-  tab.click("Edit a copy")
-  save_as(tab, "Owl")
-  tab.visit("/patterns")
-  expect listed(tab) == ["Owl", "Kite", "Crab"]
-}
-
-test "every screen warns of a throw that's waiting, even once there's room" {
-  tab = fail_to_store_a_throw()
-  for next in ["Patterns", "Make a board", "Gallery", "Gallery"] {
-    expect warnings(tab) == [threads_warning]
-    expect tab.count(css(".alert button")) == 0 and not tab.is_visible("Dismiss")
-    tab.click(next)
-  }
-}
-
-test "throws that are waiting outlast another tab's emptying the board, or the storage" {
-  first = fail_to_store_a_throw()
-  match each("Start over", "Tie off", "clear") {
-    "clear" => first.store(:local, "drafts", none)
-    button => open_tab("/play/free-wheel").click(button)
-  }
-
-  expect tally(first)[0] == "2" and warnings(first) == [threads_warning]
-  throw(first, 135, 1)
-  first.reload()
-  expect tally(first)[0] == "3"
-}
-
-test "a tab that slept while its changes waited erases nothing that was saved meanwhile" {
-  tab = fail_to_store_a_throw()
-  store_draft(tab, "snail", [Throw { bearing: 159, power: 3 }], is_heard: false)
-  throw(tab, 135, 1)
-  tab.reload()
-  expect tally(tab)[0] == "3" and tally(open_tab("/play/snail"))[0] == "1 par 1"
-}
-
 test "the gallery marks just the designs that aren't stored, and a removal can wait too" {
   tab = open_tab("/play/first-catch")
   throw(tab, 0, 60)
@@ -133,20 +178,124 @@ test "the gallery marks just the designs that aren't stored, and a removal can w
   }
 }
 
-test "with storage really full, a phone shows the warning beside the buttons until there's room" {
-  tab = open_tab("/play/free-wheel")
-  tab.resize(360, 640)
+// Boards.
+
+test "a board that can't be stored says so, and plays anyway" {
+  tab = open_tab("/make/{kite_id}")
+  tab.set_storage_full(true)
+  tab.click("Save and play")
+  expect warnings(tab) == [board_warning("Kite")]
+  throw(tab, 10, 60)
+  expect yours(tab) == ["A clockwise", "B clockwise"]
+
+  // It goes in with the next board that there's room for.
+  tab.set_storage_full(false)
+  tab.click("Edit a copy")
+  save_as(tab, "Owl")
+  expect warnings(tab).is_empty() and listed_after_a_reload(tab) == ["Owl", "Kite"]
+}
+
+test "a board that's waiting is stored with the next, though another tab has saved meanwhile" {
+  tab = open_tab("/make")
+  tab.set_storage_full(true)
+  save_as(tab, "Crab")
+  tab.set_storage_full(false)
+  save_as(open_tab("/make"), "Kite")
+  tab.click("Edit a copy")
+  save_as(tab, "Owl")
+  expect warnings(tab).is_empty() and listed_after_a_reload(tab) == ["Owl", "Kite", "Crab"]
+}
+
+test "a board that's already stored just opens, even if storage is full" {
+  tab = open_tab("/make")
+  save_as(tab, "Kite")
+  tab.set_storage_full(true)
+  has_failed = each(false, true)
+  if has_failed {
+    tab.click("Edit a copy")
+    save_as(tab, "Owl")
+  }
+
+  tab.click("Edit a copy")
+  save_as(tab, "Kite")
+  expect tab.texts(css("h1")) == ["Kite"]
+  expect warnings(tab).join("") == if has_failed { board_warning("Owl") } else { "" }
+}
+
+test "Undo says so if there's no longer room for the board" {
+  tab = open_tab("/make")
+  save_as(tab, "Kite")
+  tab.click("Patterns")
+  tab.click("Remove Kite")
+  tab.set_storage_full(true)
+  tab.click("Undo")
+  expect warnings(tab) == [board_warning("Kite")] and listed(tab) == ["Kite"]
+}
+
+// Pictures give up their room.
+
+test "a picture doesn't take the room that a new throw or design needs" {
+  set_time_limit(120s)
+  tab = open_tab("/gallery")
+  tab.store(:local, "gallery", old_gallery)
+  tab.visit("/play/snail_159-55")
+  throw(tab, 159, 55)
+  tab.visit("/play/free-wheel")
   throw(tab, 55, 20)
   fill_storage(tab, room: 150)
-  for _ in 0..3 { throw(tab, 135, 1) }
-  expect warnings(tab) == [threads_warning] and tab.bounding_box(css(".alert")).y >= 0.0
-  tab.store(:local, "filler", none)
-  throw(open_tab("/play/snail"), 159, 3)
-  throw(tab, 135, 1)
-  expect warnings(tab).is_empty()
-  tab.reload()
-  expect tally(tab) == ["5", "206 of 220 cm"]
+  if each("throw", "design") == "throw" {
+    for _ in 0..4 { throw(tab, 135, 1) }
+    tab.reload()
+    expect tally(tab)[0] == "5"
+  } else {
+    tab.click("Tie off")
+    expect caption(tab) == "Tied off, and kept in your gallery."
+    tab.visit("/gallery")
+    expect tab.count(css(".tile")) == 4
+  }
 }
+
+test "a picture doesn't take the room that a removed design needs to come back" {
+  tab = open_tab("/patterns")
+  tab.store(:local, "gallery", old_gallery)
+  tab.click("Turn sound off")
+  fill_storage(tab, room: 150)
+  tab.click("Gallery")
+  expect tab.stored(:local, "pictures") is none
+  tab.click(css("li:last-child .tile"))
+  tab.click("Remove")
+  expect tab.stored(:local, "pictures") is not none
+  tab.click("Undo")
+  expect tab.stored(:local, "gallery") == old_gallery
+  expect tab.count(css(".tile")) == 2 and not tab.has_text(css("body"), "couldn't")
+}
+
+test "a picture doesn't take the room that a reopened thread needs" {
+  set_time_limit(120s)
+  tab = open_tab("/play/snail_159-50")
+  for power in [20, 1, 1] { throw(tab, 159, power) }
+  tab.click("Tie off")
+  fill_storage(tab, room: 150)
+  reopen(tab)
+  tab.reload()
+  expect tally(tab)[0] == "3 par 1"
+}
+
+test "pictures give up their room to a board" {
+  tab = open_tab("/gallery")
+  has_pictures = each(true, false)
+  if has_pictures { tab.store(:local, "gallery", old_gallery) }
+  tab.visit("/make")
+  save_as(tab, "Kite")
+  fill_storage(tab, room: 150)
+  tab.click("Edit a copy")
+  name = "x".repeat(24)
+  save_as(tab, name)
+  expect tab.is_visible(board_warning(name)) != has_pictures
+  expect listed_after_a_reload(tab).has(name) == has_pictures
+}
+
+// All of them at once, against a model.
 
 // Some of a player's work: what should be stored, or what should be waiting in a tab.
 data Work {
