@@ -1,15 +1,12 @@
 import json
 import test_tabs { BrowserTab, css, open_blank_tab, open_tab }
-import ./catalog
 import ./flight { Throw }
-import ./helpers { hung, outcomes, throw, wanted, yours }
+import ./helpers { empty_gallery, hung, outcomes, throw, wanted }
 import ./pictures { Pictures }
-import ./samples { challenge_id, hard_throws, old_gallery, random_throws }
-import ./storage_helpers { store_designs, store_draft }
+import ./samples { challenge_id, hard_throws, old_gallery }
+import ./storage_helpers { store_draft }
 
 with test_tabs
-
-const nothing = "Nothing hangs here yet. Match a pattern, or tie off a design of your own."
 
 fn last_piece(tab: BrowserTab, within: Str) -> Text? {
   tab.attribute(css("{within} .twist:last-of-type"), "points")
@@ -17,7 +14,7 @@ fn last_piece(tab: BrowserTab, within: Str) -> Text? {
 
 test "the gallery shows the very thread that was made, after a reload" {
   tab = open_tab("/gallery")
-  expect tab.is_visible(nothing)
+  expect tab.is_visible(empty_gallery)
   tab.click("Start weaving")
   throw(tab, 55, 45)
   made = last_piece(tab, ".field")
@@ -41,54 +38,6 @@ test "designs from two tabs are all kept, newest first, and tying off twice keep
   first.click("See the gallery")
   expect hung(first) == ["Wheel", "Twice Round"]
   expect outcomes(first) == ["1 wrap in 1 throw", "No match: it stops before A counterclockwise"]
-}
-
-test "a design can be opened, removed and put back, and its stars stay" {
-  tab = open_tab("/")
-  throw(tab, 55, 30)
-  tab.click("Gallery")
-  tab.click(css(".tile"))
-  expect yours(tab) == ["A clockwise"]
-  tab.click("Remove")
-  expect tab.is_visible(nothing)
-  tab.click("Patterns")
-  expect tab.count(css(".earned")) == 3
-  tab.click("Undo")
-  tab.click("Gallery")
-  expect outcomes(tab) == ["Matched in 1 throw"]
-}
-
-test "an older design that's put back doesn't jump ahead of a newer one" {
-  tab = open_tab("/play/free-wheel")
-  throw(tab, 55, 20)
-  tab.click("Tie off")
-  tab.visit("/")
-  throw(tab, 55, 30)
-  tab.click("Gallery")
-  tab.click(css("li:last-child .tile"))
-  tab.click("Remove")
-  tab.click("Undo")
-  expect hung(tab) == ["First Catch", "Wheel"]
-}
-
-test "removing any design and putting it back leaves the gallery as it was" {
-  count = each(1..=4)
-  weave = catalog.patterns[1].picture else panic("a pattern has a picture")
-  designs = List.filled_by(count, i => Design {
-    puzzle_id: "snail",
-    throws: random_throws(0, i + 1),
-    weave,
-  })
-
-  tab = open_tab("/gallery")
-  store_designs(tab, designs)
-  before = outcomes(tab)
-  place = each(0..count)
-  tab.click(css("li:nth-child({place + 1}) .tile"))
-  tab.click("Remove")
-  expect outcomes(tab) == before[..place] + before[place + 1..]
-  tab.click("Undo")
-  expect outcomes(tab) == before
 }
 
 test "a saved design that doesn't fit a board is left out, and the rest still show" {

@@ -93,6 +93,9 @@ pub fn hung(tab: BrowserTab) -> List<Text> { tab.texts(css(".gallery .tile stron
 // What the gallery says of each design.
 pub fn outcomes(tab: BrowserTab) -> List<Text> { tab.texts(css(".tile small")) }
 
+pub const empty_gallery =
+  "Nothing hangs here yet. Match a pattern, or tie off a design of your own."
+
 // Ties off one throw on this board.
 pub fn hang(id: Str, bearing: Int, power: Int) -> BrowserTab {
   tab = open_tab("/play/{id}")

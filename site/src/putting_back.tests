@@ -3,9 +3,12 @@ import json
 import random
 import test_tabs { BrowserTab, css, open_tab }
 import ./app
+import ./catalog
 import ./flight { Throw }
-import ./helpers { go_to, hung, listed, outcomes, save_as, throw }
-import ./storage_helpers { store_draft }
+import ./gallery { Design }
+import ./helpers { empty_gallery, go_to, hung, listed, outcomes, save_as, throw, yours }
+import ./samples { random_throws }
+import ./storage_helpers { open_with_boards, store_designs, store_draft }
 
 with test_tabs
 
@@ -27,6 +30,17 @@ fn undo(tab: BrowserTab, place: Int = 0) {
   tab.click(css(".toast:nth-last-child({place + 1}) button", text: "Undo"))
 }
 
+test "removing any board and putting it back leaves the list as it was" {
+  names: List<Text> = ["Crab", "Kite", "Owl"]
+  tab = open_with_boards(names)
+  removed = each(names)
+  tab.click("Remove {removed}")
+  expect listed(tab) == names.filter(name => name != removed)
+  tab.click("Undo")
+  tab.reload()
+  expect listed(tab) == names
+}
+
 test "two boards that are put back, the earlier one first, are in their order" {
   tab = open_with_three_boards()
   for name in each(["Crab", "Kite"], ["Kite", "Crab"]) { tab.click("Remove {name}") }
@@ -42,6 +56,54 @@ test "a board that's put back keeps its place, though another was saved meanwhil
   make_board(tab, "My board")
   undo(tab)
   expect listed(tab) == ["My board", "Crab", "Kite", "Owl"]
+}
+
+test "a design can be opened, removed and put back, and its stars stay" {
+  tab = open_tab("/")
+  throw(tab, 55, 30)
+  tab.click("Gallery")
+  tab.click(css(".tile"))
+  expect yours(tab) == ["A clockwise"]
+  tab.click("Remove")
+  expect tab.is_visible(empty_gallery)
+  tab.click("Patterns")
+  expect tab.count(css(".earned")) == 3
+  tab.click("Undo")
+  tab.click("Gallery")
+  expect outcomes(tab) == ["Matched in 1 throw"]
+}
+
+test "an older design that's put back doesn't jump ahead of a newer one" {
+  tab = open_tab("/play/free-wheel")
+  throw(tab, 55, 20)
+  tab.click("Tie off")
+  tab.visit("/")
+  throw(tab, 55, 30)
+  tab.click("Gallery")
+  tab.click(css("li:last-child .tile"))
+  tab.click("Remove")
+  tab.click("Undo")
+  expect hung(tab) == ["First Catch", "Wheel"]
+}
+
+test "removing any design and putting it back leaves the gallery as it was" {
+  count = each(1..=4)
+  weave = catalog.patterns[1].picture else panic("a pattern has a picture")
+  designs = List.filled_by(count, i => Design {
+    puzzle_id: "snail",
+    throws: random_throws(0, i + 1),
+    weave,
+  })
+
+  tab = open_tab("/gallery")
+  store_designs(tab, designs)
+  before = outcomes(tab)
+  place = each(0..count)
+  tab.click(css("li:nth-child({place + 1}) .tile"))
+  tab.click("Remove")
+  expect outcomes(tab) == before[..place] + before[place + 1..]
+  tab.click("Undo")
+  expect outcomes(tab) == before
 }
 
 test "a design that's put back keeps its place, though another was tied off meanwhile" {

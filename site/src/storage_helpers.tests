@@ -1,9 +1,12 @@
 // Writing and reading the browser's storage, behind the page's back.
 import json
-import test_tabs { BrowserTab }
+import test_tabs { BrowserTab, open_tab }
 import ./drafts { Drafts }
 import ./flight { Throw }
 import ./gallery { Design }
+import ./made
+import ./plan { Plan }
+import ./samples { kite }
 
 pub fn stored_drafts(tab: BrowserTab) -> Drafts {
   json.decode<Drafts>(tab.stored(:local, "drafts") else `{}`)
@@ -21,6 +24,14 @@ pub fn store_draft(tab: BrowserTab, id: Str, throws: [Throw], is_heard: Bool = t
 // Replaces the gallery with one that has these designs, and no stars.
 pub fn store_designs(tab: BrowserTab, designs: [Design]) {
   tab.store(:local, "gallery", json.fill(`{"designs": ?}`, designs))
+}
+
+// Opens Patterns, with copies of Kite under these names as Your boards.
+pub fn open_with_boards(names: [Text]) -> BrowserTab {
+  ids = names.map(name => made.write_id(Plan { ..kite, name }))
+  tab = open_tab("/patterns")
+  tab.store(:local, "boards", json.fill(`{"ids": ?}`, ids))
+  tab
 }
 
 const chromium_quota = 5 * 1024 * 1024

@@ -1,19 +1,11 @@
-import json
 import test_tabs { BrowserTab, css, open_tab }
 import ./helpers {
   copied_address, hung, listed, listed_after_a_reload, save_as, tally, throw, wanted, yours,
 }
-import ./plan { Plan }
-import ./samples { kite, kite_id }
+import ./samples { kite_id }
+import ./storage_helpers { open_with_boards }
 
 with test_tabs
-
-fn open_with_boards(names: [Text]) -> BrowserTab {
-  ids = names.map(name => made.write_id(Plan { ..kite, name }))
-  tab = open_tab("/patterns")
-  tab.store(:local, "boards", json.fill(`{"ids": ?}`, ids))
-  tab
-}
 
 test "two tabs that each save a board both list both" {
   tabs = [open_tab("/make"), open_tab("/make")]
@@ -43,17 +35,6 @@ test "a tab that slept through another's board doesn't lose it by saving or remo
     tab.click("Remove Kite")
     expect listed_after_a_reload(tab) == ["Owl"]
   }
-}
-
-test "removing any board and putting it back leaves the list as it was" {
-  names: List<Text> = ["Crab", "Kite", "Owl"]
-  tab = open_with_boards(names)
-  removed = each(names)
-  tab.click("Remove {removed}")
-  expect listed(tab) == names.filter(name => name != removed)
-  tab.click("Undo")
-  tab.reload()
-  expect listed(tab) == names
 }
 
 test "a second Enter on Remove doesn't remove the next board" {
