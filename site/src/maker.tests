@@ -6,7 +6,7 @@ with test_tabs
 
 fn problems(tab: BrowserTab) -> List<Text> { tab.texts(css(".problems p")) }
 
-test "a new board is as the ticket gives it" {
+test "the maker starts with a board of one peg that can be saved as it is" {
   tab = open_tab("/patterns")
   tab.click("Make a board")
   expect tab.value("Name") == "My board" and tab.value("Thread length (cm)") == "100"

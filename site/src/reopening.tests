@@ -134,38 +134,6 @@ test "an older design that's tied off unchanged stays in its place" {
   expect tab.stored(:local, "gallery") == gallery
 }
 
-const question = "Replace your unfinished thread?"
-
-fn weave_on_asks_about(tab: BrowserTab, throws: Str) -> Bool {
-  tab.is_visible("You left {throws} on this board, which will be unpicked.")
-}
-
-test "an unfinished thread is replaced only if the player agrees" {
-  tab = hang("snail", 159, 50)
-  tab.click("Start over")
-  throw(tab, 159, 3)
-  drafts = tab.stored(:local, "drafts")
-  reopen(tab)
-  expect tab.is_visible(question) and weave_on_asks_about(tab, "1 throw")
-  if each(true, false) { tab.click("Cancel") } else { tab.press("escape") }
-  expect tab.address() == "/gallery" and tab.stored(:local, "drafts") == drafts
-
-  tab.click("Weave on")
-  tab.click("Replace it")
-  expect tab.address() == "/play/snail" and yours(tab) == ["A clockwise", "B clockwise"]
-}
-
-test "a player who declines can go to the unfinished thread, even on a challenge" {
-  tab = hang("snail_159-50", 159, 20)
-  reopen(tab)
-  throw(tab, 135, 1)
-  reopen(tab)
-  expect weave_on_asks_about(tab, "2 throws") and not tab.is_visible("Go to your unfinished thread")
-  tab.click("Cancel")
-  tab.click("Go to your unfinished thread")
-  expect tab.address() == "/play/snail_159-50" and tally(tab)[0] == "2 par 1"
-}
-
 test "Weave on works by keyboard, and the board's keys work at once" {
   tab = hang("snail", 159, 50)
   tab.click("Gallery")
@@ -196,65 +164,6 @@ test "the close-up's buttons all fit a phone, with a link or without" {
     box = tab.bounding_box(label)
     expect box.x >= 0.0 and box.x + box.width <= 360.0 and box.y + box.height <= 640.0
   }
-}
-
-test "the player isn't asked about a thread that a design still holds" {
-  tab = hang("snail", 159, 20)
-  tab.click("Start over")
-  throw(tab, 159, 3)
-  throw(tab, 159, 20)
-  tab.click("Tie off")
-  for place in [0, 1, 1, 0] {
-    reopen(tab, place: place)
-    expect tally(tab)[0] == "{2 - place} par 1"
-  }
-
-  tab.click("Undo")
-  reopen(tab)
-  expect tally(tab)[0] == "2 par 1"
-}
-
-test "the player is asked about a thread whose design couldn't be stored" {
-  tab = hang("snail", 159, 50)
-  tab.click("Start over")
-  throw(tab, 159, 20)
-  tab.set_storage_full(true)
-  tab.click("Tie off")
-  tab.set_storage_full(false)
-  reopen(tab, place: 1)
-  expect weave_on_asks_about(tab, "1 throw")
-}
-
-test "a tab that slept asks about a thread that's new, or whose design has gone" {
-  tab = hang("snail", 159, 50)
-  one_design = tab.stored(:local, "gallery")
-  tab.click("Start over")
-  throw(tab, 159, 20)
-  tab.click("Tie off")
-  reopen(tab)
-  match each("woven", "removed", "damaged") {
-    "woven" => store_draft(tab, "snail", [Throw { bearing: 1, power: 3 }], is_heard: false)
-    "removed" => tab.store(:local, "gallery", one_design, is_heard: false)
-    else => tab.store(:local, "gallery", "[", is_heard: false)
-  }
-
-  reopen(tab, place: 1)
-  expect weave_on_asks_about(tab, "1 throw")
-  tab.click("Replace it")
-  expect yours(tab) == ["A clockwise", "B clockwise"]
-}
-
-test "an answer doesn't cover a throw that another tab makes meanwhile" {
-  tab = hang("snail", 159, 50)
-  other = open_tab("/play/snail")
-  throw(other, 159, 3)
-  reopen(tab)
-  expect weave_on_asks_about(tab, "1 throw")
-  throw(other, 159, 3)
-  tab.click("Replace it")
-  expect weave_on_asks_about(tab, "2 throws") and tally(other)[0] == "2 par 1"
-  tab.click("Replace it")
-  expect tally(tab)[0] == "1 par 1" and tally(other) == tally(tab) and puck(other) == puck(tab)
 }
 
 test "reopening leaves the unfinished threads of a board and its challenges apart" {

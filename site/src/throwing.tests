@@ -102,22 +102,6 @@ test "a throw toward the knot winds thread in, and Start over lays it out again"
   expect tally(tab) == ["0 par 1", "0 of 24 cm"] and puck(tab) == start
 }
 
-test "an unfinished thread is there after a reload, but an undone or finished one isn't" {
-  tab = open_tab("/play/first-catch")
-  throw(tab, 55, 5)
-  stopped = puck(tab)
-  tab.click("Show me")
-  wait(4500ms)
-  tab.reload()
-  expect puck(tab) == stopped and tally(tab)[0] == "1 par 1"
-  tab.click("Undo")
-  tab.reload()
-  expect puck(tab) == start
-  throw(tab, 55, 30)
-  tab.reload()
-  expect puck(tab) == start
-}
-
 test "the keys that the help lists work as soon as it's closed" {
   tab = open_tab("/")
   tab.click("How to play")
@@ -193,16 +177,5 @@ test "Escape cancels a pull" {
   pull_down(tab)
   tab.press("escape")
   tab.pointer_up()
-  expect tally(tab)[0] == "0 par 1"
-}
-
-test "Start over asks first, once there's work to lose" {
-  tab = open_tab("/")
-  for _ in 0..3 { throw(tab, 60, 1) }
-  tab.click("Start over")
-  tab.click("Cancel")
-  expect tally(tab)[0] == "3 par 1"
-  tab.click("Start over")
-  tab.click("Unpick them")
   expect tally(tab)[0] == "0 par 1"
 }

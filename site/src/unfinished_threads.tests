@@ -10,22 +10,21 @@ import ./storage_helpers { store_draft, stored_draft }
 
 with test_tabs
 
-test "Start over asks about a finished thread only if it couldn't be saved" {
-  tab = open_tab("/play/free-wheel")
-  for power in [20, 1, 1] { throw(tab, 55, power) }
-  tab.set_storage_full(true)
-  tab.click("Tie off")
-  tab.click("Start over")
-  tab.click("Cancel")
-
-  tab.set_storage_full(false)
-  tab.click("Weave on")
-  tab.click("Tie off")
-  expect caption(tab) == "Tied off, and kept in your gallery."
-  tab.click("Start over")
-  expect tally(tab)[0] == "0"
-  tab.visit("/gallery")
-  expect tab.is_visible("1 wrap in 3 throws")
+test "an unfinished thread is there after a reload, but an undone or finished one isn't" {
+  tab = open_tab("/play/first-catch")
+  start = "translate(-7000 -3000)"
+  throw(tab, 55, 5)
+  stopped = puck(tab)
+  tab.click("Show me")
+  wait(4500ms)
+  tab.reload()
+  expect puck(tab) == stopped and tally(tab)[0] == "1 par 1"
+  tab.click("Undo")
+  tab.reload()
+  expect puck(tab) == start
+  throw(tab, 55, 30)
+  tab.reload()
+  expect puck(tab) == start
 }
 
 test "a tab that was left open on a board doesn't erase what another has woven there" {

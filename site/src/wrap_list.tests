@@ -4,7 +4,6 @@ import ./catalog
 import ./gallery { Design }
 import ./geometry { point }
 import ./helpers { tally, throw, yours }
-import ./pegs { Wrap }
 import ./samples { challenge_id, hard_throw, hard_throws }
 import ./storage_helpers { store_designs, store_draft }
 import ./weave { Weave }
