@@ -1,6 +1,7 @@
+import json
 import test_tabs { becomes_true, css, open_tab, role, wait }
 import ./catalog
-import ./helpers { caption, puck, tally, throw, wanted, yours }
+import ./helpers { caption, puck, pull_down, tally, throw, wanted, yours }
 
 with test_tabs
 
@@ -24,6 +25,21 @@ test "a match is tied off, scored and remembered, and leads to the next pattern"
   expect tab.count(css(".earned")) == 5
   tab.visit("/")
   expect tab.texts(css("h1")) == ["Twice Round"]
+}
+
+test "the next pattern goes round to the start, until they've all been matched" {
+  matched = catalog.patterns.filter(puzzle => puzzle.id != "first-catch" and puzzle.id != "snail")
+  tab = open_tab("/play/snail")
+  best = Map.of(matched, puzzle => (puzzle.id, 1))
+  tab.store(:local, "gallery", json.fill(`{"fewest_throws": ?}`, best))
+  throw(tab, 132, 95)
+  tab.click("Next: First Catch")
+  throw(tab, 0, 60)
+  tab.click("You've matched them all")
+  expect tab.address() == "/patterns"
+  expect tab.is_visible("12 of 12 matched. Finish within par for three stars.")
+  tab.visit("/")
+  expect tab.texts(css("h1")) == ["Wheel"] and tab.title() == "Wheel · Thread Around the Dots"
 }
 
 test "a match that a bounce unwinds before the puck stops doesn't count" {
@@ -61,6 +77,23 @@ test "Show me plays the solution, keeps nothing, and gives the player's thread b
   expect puck(tab) == own and yours(tab) == ["A clockwise"] and tab.is_enabled("Undo")
   tab.click("Gallery")
   expect tab.count(css(".tile")) == 0
+}
+
+test "a challenge's caption follows a pull, and then Show me" {
+  tab = open_tab("/play/snail_159-50")
+  tab.click("Turn sound off")
+  expect tab.is_visible("Someone wove this in 1 throw. Can you match it?")
+  pull_down(tab)
+  expect caption(tab) == "Let go to throw."
+  tab.press("escape")
+  tab.pointer_up()
+  tab.click("Show me")
+  expect caption(tab) == "Here's one way. Your own thread will be back in a moment."
+  wait(4s)
+  expect yours(tab) == ["A clockwise", "B clockwise"]
+  wait(6s)
+  expect tally(tab)[0] == "0 par 1" and yours(tab) == ["No wraps yet"]
+  expect caption(tab) == "Pull back anywhere on the cloth, and let go."
 }
 
 test "however and whenever Show me is interrupted, none of it becomes the player's" {

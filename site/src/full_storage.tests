@@ -7,8 +7,8 @@ import ./board_list { BoardList }
 import ./flight { Throw }
 import ./gallery { Gallery }
 import ./helpers {
-  board_warning, caption, gallery_warning, go_to, hang, hung, listed, listed_after_a_reload, puck,
-  reopen, save_as, tally, threads_warning, throw, warnings, yours,
+  board_warning, caption, gallery_warning, go_to, hang, hung, listed, listed_after_a_reload,
+  make_board, puck, reopen, save_as, tally, threads_warning, throw, warnings, yours,
 }
 import ./made
 import ./samples { kite_id, old_gallery }
@@ -159,6 +159,24 @@ test "every screen warns of a design that's waiting, until the next Tie off stor
   expect first.count(css("a[href='/play/first-catch'] .earned")) == 3
 }
 
+test "a design that's waiting is stored with a throw elsewhere, and its thread stays on its board" {
+  tab = open_tab("/play/free-wheel")
+  throw(tab, 55, 20)
+  tab.set_storage_full(true)
+  tab.click("Tie off")
+  tab.set_storage_full(false)
+  go_to(tab, "snail")
+  throw(tab, 159, 3)
+  expect warnings(tab).is_empty()
+  tab.visit("/gallery")
+  expect tab.is_visible("1 design, kept in this browser.")
+  go_to(tab, "free-wheel")
+  expect tally(tab)[0] == "1"
+  tab.click("Tie off")
+  tab.click("Gallery")
+  expect hung(tab) == ["Wheel"]
+}
+
 test "the gallery marks just the designs that aren't stored, and a removal can wait too" {
   tab = open_tab("/play/first-catch")
   throw(tab, 0, 60)
@@ -230,6 +248,25 @@ test "Undo says so if there's no longer room for the board" {
   tab.set_storage_full(true)
   tab.click("Undo")
   expect warnings(tab) == [board_warning("Kite")] and listed(tab) == ["Kite"]
+}
+
+test "a board's removal waits unseen by other tabs, and is stored with the next throw" {
+  tab = open_tab("/patterns")
+  for name in ["Owl", "Kite"] { make_board(tab, name) }
+  tab.set_storage_full(true)
+  tab.click("Remove Owl")
+  expect listed(tab) == ["Kite"]
+    and warnings(tab) == [
+      "The latest changes to Your boards couldn't be stored. "
+        + "Leave this tab open, and your next board will try again.",
+    ]
+
+  second = open_tab("/patterns")
+  expect listed(second) == ["Kite", "Owl"] and warnings(second).is_empty()
+  tab.set_storage_full(false)
+  go_to(tab, "snail")
+  throw(tab, 159, 3)
+  expect warnings(tab).is_empty() and listed(second) == ["Kite"]
 }
 
 // Pictures give up their room.

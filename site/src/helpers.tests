@@ -14,6 +14,13 @@ pub fn throw(tab: BrowserTab, bearing: Int, power: Int) {
   wait(4s)
 }
 
+// Pulls back on the cloth, and doesn't let go.
+pub fn pull_down(tab: BrowserTab) {
+  tab.point_at(css(".hoop"), 200.0, 100.0)
+  tab.pointer_down()
+  tab.point_at(css(".hoop"), 200.0, 140.0)
+}
+
 pub fn aim(tab: BrowserTab) -> Text { "{tab.value("Direction")} {tab.value("Power")}" }
 
 pub fn puck(tab: BrowserTab) -> Text? { tab.attribute(css(".puck"), "transform") }
@@ -79,6 +86,14 @@ pub fn lay_out(tab: BrowserTab, plan: Plan) {
 pub fn save_as(tab: BrowserTab, name: Str) {
   tab.type("Name", name)
   tab.click("Save and play")
+}
+
+// Saves a new board under this name, and comes back to Patterns.
+pub fn make_board(tab: BrowserTab, name: Str) {
+  tab.click("Patterns")
+  tab.click("Make a board")
+  save_as(tab, name)
+  tab.click("Patterns")
 }
 
 // Goes to a board by way of Patterns. `visit` would load the page afresh.

@@ -1,23 +1,18 @@
 // Undo puts a removed design or board where it would be if it had never been removed.
 import json
 import random
-import test_tabs { BrowserTab, css, open_tab }
+import test_tabs { BrowserTab, css, open_tab, wait }
 import ./app
 import ./catalog
 import ./flight { Throw }
 import ./gallery { Design }
-import ./helpers { empty_gallery, go_to, hung, listed, outcomes, save_as, throw, yours }
+import ./helpers {
+  empty_gallery, go_to, hang, hung, listed, make_board, outcomes, tally, throw, yours,
+}
 import ./samples { random_throws }
 import ./storage_helpers { open_with_boards, store_designs, store_draft }
 
 with test_tabs
-
-fn make_board(tab: BrowserTab, name: Str) {
-  tab.click("Patterns")
-  tab.click("Make a board")
-  save_as(tab, name)
-  tab.click("Patterns")
-}
 
 fn open_with_three_boards() -> BrowserTab {
   tab = open_tab("/patterns")
@@ -56,6 +51,19 @@ test "a board that's put back keeps its place, though another was saved meanwhil
   make_board(tab, "My board")
   undo(tab)
   expect listed(tab) == ["My board", "Crab", "Kite", "Owl"]
+}
+
+test "a removal that can no longer be undone keeps no place in the list" {
+  tab = open_with_three_boards()
+  tab.click("Remove Kite")
+  expect tab.is_visible("The board was removed.") and tab.is_visible("Undo")
+  wait(1m)
+  expect not tab.is_visible("The board was removed.")
+  tab.click("Remove Crab")
+  undo(tab)
+  expect listed(tab) == ["Crab", "Owl"]
+  make_board(tab, "Kite")
+  expect listed(tab) == ["Kite", "Crab", "Owl"]
 }
 
 test "a design can be opened, removed and put back, and its stars stay" {
@@ -124,6 +132,37 @@ test "a design that's put back keeps its place, though another was tied off mean
   expect hung(tab) == ["Wheel", "Snail", "First Catch"]
   tab.reload()
   expect hung(tab) == ["Wheel", "Snail", "First Catch"]
+}
+
+// The first tab has a design's close-up open, and the second has just removed that design.
+fn remove_behind_a_close_up() -> (BrowserTab, BrowserTab) {
+  first = hang("snail", 159, 50)
+  first.click("Gallery")
+  second = open_tab("/gallery")
+  for tab in [first, second] { tab.click(css(".tile")) }
+  second.click("Remove")
+  expect second.is_visible("The design was removed.") and second.is_visible("Undo")
+  expect first.is_visible(css(".close-up")) and not first.is_visible("Not stored")
+  (first, second)
+}
+
+test "removing a design that another tab has removed offers no Undo, and that tab's still works" {
+  (first, second) = remove_behind_a_close_up()
+  first.click("Remove")
+  expect not first.is_visible("The design was removed.") and not first.is_visible("Undo")
+  undo(second)
+  for tab in [first, second] { expect hung(tab) == ["Snail"] }
+}
+
+test "a removed design that's woven on and tied off again isn't put back a second time" {
+  (first, second) = remove_behind_a_close_up()
+  first.click("Weave on")
+  expect first.address() == "/play/snail" and tally(first)[0] == "1 par 1"
+  expect yours(first) == ["A clockwise", "B clockwise"] and hung(second).is_empty()
+  first.click("Tie off")
+  undo(second)
+  first.click("Gallery")
+  for tab in [first, second] { expect hung(tab) == ["Snail"] }
 }
 
 test "Undo finds its place while the list is waiting to be stored" {

@@ -1,17 +1,11 @@
 import test_tabs { BrowserTab, css, open_blank_tab, open_tab, wait }
 import ./app
-import ./helpers { aim, puck, tally, throw }
+import ./helpers { aim, puck, pull_down, tally, throw }
 import ./keys
 
 with test_tabs
 
 const start = "translate(-7000 -3000)"
-
-fn pull_down(tab: BrowserTab) {
-  tab.point_at(css(".hoop"), 200.0, 100.0)
-  tab.pointer_down()
-  tab.point_at(css(".hoop"), 200.0, 140.0)
-}
 
 test "pulling back aims the other way, and letting go throws" {
   tab = open_tab("/")

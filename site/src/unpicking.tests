@@ -10,6 +10,8 @@ import ./storage_helpers { store_draft, stored_draft }
 
 with test_tabs
 
+fn on_snail(powers: [Int]) -> List<Throw> { powers.map(power => Throw { bearing: 159, power }) }
+
 // Start over.
 
 test "Start over asks first, once there's work to lose" {
@@ -72,6 +74,15 @@ test "Start over asks again about another thread of as many throws" {
   expect start_over_asks_about(first, "3 throws") and tally(second)[0] == "3 par 1"
 }
 
+test "Start over in a tab that slept unpicks no throws that it hadn't heard of" {
+  tab = open_tab("/play/snail")
+  for _ in 0..2 { throw(tab, 159, 3) }
+  store_draft(tab, "snail", on_snail([3, 3, 3, 3]), is_heard: false)
+  tab.click("Start over")
+  expect not tab.is_visible("Unpick them") and tally(tab)[0] == "4 par 1"
+  expect stored_draft(tab, "snail") == on_snail([3, 3, 3, 3])
+}
+
 // Weave on, in a design's close-up.
 
 fn weave_on_asks_about(tab: BrowserTab, throws: Str) -> Bool {
@@ -131,6 +142,20 @@ test "the player is asked about a thread whose design couldn't be stored" {
   expect weave_on_asks_about(tab, "1 throw")
 }
 
+test "the player is asked about a thread whose design's removal is waiting to be stored" {
+  tab = hang("snail", 159, 50)
+  tab.click("Start over")
+  throw(tab, 159, 20)
+  tab.click("Tie off")
+  reopen(tab)
+  tab.set_storage_full(true)
+  tab.click("Gallery")
+  tab.click(css("li:first-child .tile"))
+  tab.click("Remove")
+  reopen(tab)
+  expect weave_on_asks_about(tab, "1 throw")
+}
+
 test "a tab that slept asks about a thread that's new, or whose design has gone" {
   tab = hang("snail", 159, 50)
   one_design = tab.stored(:local, "gallery")
@@ -167,8 +192,6 @@ test "an answer doesn't cover a throw that another tab makes meanwhile" {
 
 // Every place where the page asks before it unpicks a thread.
 type Question = start_over | start_over_when_finished | weave_on
-
-fn on_snail(powers: [Int]) -> List<Throw> { powers.map(power => Throw { bearing: 159, power }) }
 
 fn ask(question: Question, thread: [Throw]) -> BrowserTab {
   tab = open_tab("/play/snail")

@@ -2,10 +2,11 @@
 import test_tabs { BrowserTab, css, open_blank_tab, open_tab }
 import ./app
 import ./helpers {
-  caption, hang, listed, listed_after_a_reload, reopen, save_as, tally, threads_warning, throw,
-  warnings,
+  caption, go_to, hang, listed, listed_after_a_reload, reopen, save_as, tally, threads_warning,
+  throw, warnings,
 }
 import ./samples { kite_id, old_gallery }
+import ./storage_helpers { open_with_boards }
 
 with test_tabs
 
@@ -153,4 +154,14 @@ test "saving a listed board stores it again, if the list was cut short while the
   tab.click("Edit a copy")
   tab.click("Save and play")
   expect listed_after_a_reload(tab) == ["Kite"]
+}
+
+test "a board that's saved over a list that was cut short goes first, ahead of the tab's others" {
+  tab = open_with_boards(["Owl", "Kite", "Crab"])
+  tab.store(:local, "boards", "[", is_heard: each(true, false))
+  go_to(tab, kite_id)
+  tab.click("Edit a copy")
+  tab.click("Save and play")
+  expect listed_after_a_reload(tab) == ["Kite", "Owl", "Crab"]
+  expect tab.stored(:local, "boards.unread") == "["
 }

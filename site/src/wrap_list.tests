@@ -146,3 +146,16 @@ test "Yours is measured afresh when another tab's long thread takes an empty one
   wait(1s)
   expect in_view(tab, "Yours").last() == 20 and tab.is_visible("13–20 of 20")
 }
+
+test "a list is one row with arrows up to 720 pixels, and shows whole beyond that" {
+  set_time_limit(120s)
+  tab = open_tab("/play/free-grid")
+  tab.resize(720, 700)
+  store_draft(tab, "free-grid", hard_throws(201))
+  wait(1s)
+  expect tab.is_visible("7–20 of 20") and tab.count(css(".pager button")) == 2
+  tab.resize(721, 700)
+  wait(1s)
+  expect tab.count(css(".pager")) == 0 and yours(tab).size == 20
+  expect not tab.overflows_horizontally(css("[aria-label=Yours]"))
+}
