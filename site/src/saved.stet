@@ -1,4 +1,5 @@
 // What the browser keeps between visits.
+import json { Json }
 import storage
 import ./board_list { BoardList }
 import ./catalog
@@ -9,24 +10,27 @@ import ./gaps { Gap, Gaps }
 import ./made { MadeId }
 import ./pictures { Pictures }
 import ./puzzle { Puzzle }
-import ./waiting { Waiting, left_over }
+import ./waiting { Waiting, left_over, with_change }
 
 const gallery_key = "gallery"
 const drafts_key = "drafts"
 const boards_key = "boards"
 const pictures_key = "pictures"
 
-// A slot whose save has failed stops hearing other tabs, and can't save once they have. So each of
-// these is read by a slot that never saves, and written by another that's never read.
-live stored_gallery = storage.slot(gallery_key, Gallery())
+// A slot whose save has failed stops hearing other tabs, and can't save once they have. So each
+// kind has a reader that never saves, and a writer that's never read.
+//
+// These are spelled out three times for the sake of the `never uses` claims. The compiler takes a
+// slot inside a helper as a way to any handler on the page, and then refuses those claims.
+live gallery_reader = storage.slot(gallery_key, Gallery())
 live gallery_writer = storage.slot(gallery_key, Gallery(), shows_notice: false)
 var waiting_gallery: Waiting<Gallery>? = none
 
-live stored_drafts = storage.slot(drafts_key, Drafts())
+live drafts_reader = storage.slot(drafts_key, Drafts())
 live drafts_writer = storage.slot(drafts_key, Drafts(), shows_notice: false)
 var waiting_drafts: Waiting<Drafts>? = none
 
-live stored_boards = storage.slot(boards_key, BoardList())
+live boards_reader = storage.slot(boards_key, BoardList())
 live boards_writer = storage.slot(boards_key, BoardList(), shows_notice: false)
 var waiting_boards: Waiting<BoardList>? = none
 
@@ -34,19 +38,24 @@ var design_gaps = Gaps<Design>()
 var board_gaps = Gaps<MadeId>()
 
 // These only save time, so the player isn't told if they can't be stored.
-live replayed = storage.slot(pictures_key, Pictures(), shows_notice: false)
+live pictures_slot = storage.slot(pictures_key, Pictures(), shows_notice: false)
+
+// What the browser holds, as far as this tab has heard.
+live stored_gallery = @gallery_reader.value
+live stored_drafts = @drafts_reader.value
+live stored_boards = @boards_reader.value
 
 // What this tab shows.
-live kept = @waiting_gallery?.changed else @stored_gallery.value
-live unfinished = @waiting_drafts?.changed else @stored_drafts.value
-live listed = @waiting_boards?.changed else @stored_boards.value
+live shown_gallery = @waiting_gallery?.changed else @stored_gallery
+live shown_drafts = @waiting_drafts?.changed else @stored_drafts
+live shown_boards = @waiting_boards?.changed else @stored_boards
 
-pub live designs = @kept.designs
-pub live board_ids = @listed.ids
-pub live is_gallery_unreadable = @stored_gallery.is_unreadable
-pub live are_drafts_unreadable = @stored_drafts.is_unreadable
-pub live are_boards_unreadable = @stored_boards.is_unreadable
-pub live known_pictures = @replayed.value
+pub live designs = @shown_gallery.designs
+pub live board_ids = @shown_boards.ids
+pub live is_gallery_unreadable = @gallery_reader.is_unreadable
+pub live are_drafts_unreadable = @drafts_reader.is_unreadable
+pub live are_boards_unreadable = @boards_reader.is_unreadable
+pub live known_pictures = @pictures_slot.value
 
 // Whether this tab has changes that the browser hasn't stored.
 pub live is_gallery_waiting = @waiting_gallery is not none
@@ -54,42 +63,46 @@ pub live are_drafts_waiting = @waiting_drafts is not none
 pub live are_boards_waiting = @waiting_boards is not none
 live is_waiting = @is_gallery_waiting or @are_drafts_waiting or @are_boards_waiting
 
-// The designs and boards that this tab shows, but the browser doesn't hold.
-pub live unstored_designs: List<Design> = if @is_gallery_unreadable {
-  @designs
-} else if @is_gallery_waiting {
-  @designs.filter(design => not @stored_gallery.value.designs.has(design))
+fn is_stored(design: Design) -> Bool {
+  not @is_gallery_unreadable and @stored_gallery.designs.has(design)
+}
+
+// Usually this tab shows just what's stored, and there's no need to search for each design.
+live may_lack_designs = @is_gallery_unreadable or @is_gallery_waiting
+
+// The designs that this tab shows are divided between these two.
+fn stored_designs() -> List<Design> {
+  if @may_lack_designs { @designs.filter(design => is_stored(design)) } else { @designs }
+}
+
+pub live unstored_designs: List<Design> = if @may_lack_designs {
+  @designs.filter(design => not is_stored(design))
 } else {
   []
 }
 
+// The boards that this tab lists, but couldn't store.
 pub live unstored_ids: List<MadeId> = if @are_boards_waiting {
-  @board_ids.filter(id => @are_boards_unreadable or not @stored_boards.value.ids.has(id))
+  @board_ids.filter(id => @are_boards_unreadable or not @stored_boards.ids.has(id))
 } else {
   []
 }
 
 fn change_gallery(change: fn(edit Gallery)) {
   catch_up()
-  var changed = copy @kept
-  change(edit changed)
-  @waiting_gallery = Waiting { base: @stored_gallery.value, changed }
+  @waiting_gallery = with_change(@waiting_gallery, @stored_gallery, change)
   save()
 }
 
 fn change_drafts(change: fn(edit Drafts)) {
   catch_up()
-  var changed = copy @unfinished
-  change(edit changed)
-  @waiting_drafts = Waiting { base: @stored_drafts.value, changed }
+  @waiting_drafts = with_change(@waiting_drafts, @stored_drafts, change)
   save()
 }
 
 fn change_boards(change: fn(edit BoardList)) {
   catch_up()
-  var changed = copy @listed
-  change(edit changed)
-  @waiting_boards = Waiting { base: @stored_boards.value, changed }
+  @waiting_boards = with_change(@waiting_boards, @stored_boards, change)
   save()
 }
 
@@ -101,7 +114,7 @@ fn save() {
   known = @known_pictures
   _ = Storage.set(:local, pictures_key, none)
   store_waiting()
-  @replayed.set(known)
+  @pictures_slot.set(known)
 }
 
 fn store_waiting() {
@@ -112,30 +125,28 @@ fn store_waiting() {
   catch_up()
 }
 
-// Reads what's stored, even if this tab slept through its saving. A change waits until it's found
-// there, which it can't be in text that's unreadable.
+// Reads what's stored, even if this tab slept through its saving.
 pub fn catch_up() {
-  @stored_gallery.read_again()
-  if not @is_gallery_unreadable {
-    @waiting_gallery = left_over(@waiting_gallery, @stored_gallery.value, gallery.merge)
-  }
+  @waiting_gallery = still_waiting(@gallery_reader, @waiting_gallery, gallery.merge)
+  @waiting_drafts = still_waiting(@drafts_reader, @waiting_drafts, drafts.merge)
+  @waiting_boards = still_waiting(@boards_reader, @waiting_boards, board_list.merge)
+}
 
-  @stored_drafts.read_again()
-  if not @are_drafts_unreadable {
-    @waiting_drafts = left_over(@waiting_drafts, @stored_drafts.value, drafts.merge)
-  }
-
-  @stored_boards.read_again()
-  if not @are_boards_unreadable {
-    @waiting_boards = left_over(@waiting_boards, @stored_boards.value, board_list.merge)
-  }
+// A change waits until it's found in storage, which it can't be in text that's unreadable.
+fn still_waiting<T: Json + Copy + Owned + Equal>(
+  reader: storage.slot<T>,
+  waiting: Waiting<T>?,
+  merge: pure fn(T, T, T) -> T,
+) -> Waiting<T>? {
+  reader.read_again()
+  if reader.is_unreadable { waiting } else { left_over(waiting, reader.value, merge) }
 }
 
 task hear_other_tabs {
   run while @is_waiting
-  restart on @stored_gallery.value,
-    @stored_drafts.value,
-    @stored_boards.value,
+  restart on @stored_gallery,
+    @stored_drafts,
+    @stored_boards,
     @is_gallery_unreadable,
     @are_drafts_unreadable,
     @are_boards_unreadable
@@ -143,7 +154,7 @@ task hear_other_tabs {
   catch_up()
 }
 
-pub fn stars(puzzle: Puzzle) -> Int { @kept.stars(puzzle) }
+pub fn stars(puzzle: Puzzle) -> Int { @shown_gallery.stars(puzzle) }
 
 // Returns whether the browser stored it. If not, it waits in this tab.
 pub fn keep(puzzle: Puzzle, design: Design) -> Bool {
@@ -155,7 +166,7 @@ pub fn keep(puzzle: Puzzle, design: Design) -> Bool {
     it.keep(puzzle, design)
   })
 
-  not @is_gallery_unreadable and @stored_gallery.value.designs.has(design)
+  is_stored(design)
 }
 
 // Gives the gap that it leaves, or none if another tab has removed it already.
@@ -208,10 +219,10 @@ pub fn fill_pictures() {
 
 // If two tabs save at once, the picture that's lost is made again when it's needed.
 fn change_pictures(change: fn(edit Pictures)) {
-  @replayed.read_again()
+  @pictures_slot.read_again()
   var changed = copy @known_pictures
   change(edit changed)
-  if changed != @known_pictures or @replayed.has_failed { @replayed.set(changed) }
+  if changed != @known_pictures or @pictures_slot.has_failed { @pictures_slot.set(changed) }
 }
 
 // Drafts go by a puzzle's whole id, so a challenge's is apart from its board's and from any
@@ -219,7 +230,7 @@ fn change_pictures(change: fn(edit Pictures)) {
 pub fn draft(id: Str) -> List<Throw> {
   claim any drafts.find(_, asked) returned found { asked == id and found == result }
 
-  drafts.find(@unfinished, id)
+  drafts.find(@shown_drafts, id)
 }
 
 pub fn set_draft(id: Str, seen: [Throw], throws: [Throw]) {
@@ -237,7 +248,7 @@ pub fn set_draft(id: Str, seen: [Throw], throws: [Throw]) {
 pub fn reopen(design: Design, given_up: [Throw]) -> Bool {
   // A design that only this tab has is no reason to let its throws go.
   catch_up()
-  stored = @designs.filter(other => not @unstored_designs.has(other))
+  stored = stored_designs()
   var is_reopened = false
   change_drafts(it => {
     claim before drafts.reopen(_, chosen, _, lost) { chosen == design and lost == given_up }

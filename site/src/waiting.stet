@@ -3,6 +3,13 @@
 // `changed` is what this tab has made of `base`, which is what it last knew to be stored.
 pub data Waiting<T> { base: T, changed: T }
 
+// Makes one more change, on top of any that's waiting.
+pub fn with_change<T: Copy>(waiting: Waiting<T>?, stored: T, change: fn(edit T)) -> Waiting<T> {
+  var changed = copy (waiting?.changed else stored)
+  change(edit changed)
+  Waiting { base: stored, changed }
+}
+
 // What's still waiting, now that this is what's stored. `merge` is given the base, this tab's value
 // and the stored one.
 pub fn left_over<T: Copy + Equal>(
