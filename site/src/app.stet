@@ -8,40 +8,44 @@ import ./gallery { Gallery }
 import ./gallery_screen
 import ./layout { Layout, NotFound }
 import ./maker
+import ./next_pattern { next_pattern }
 import ./patterns_screen
 import ./play { Play }
 import ./saved
+import ./saved_drafts
+import ./saved_gallery
+import ./saved_pictures
 
 // These claims cover every handler and task. A design is kept only as the bench gave it, so it's
 // the player's own thread, at rest.
-claim before saved.keep(_, design) {
+claim before saved_gallery.keep(_, design) {
   any Bench.design(_) returned given { given == design }
 }
 
-claim never uses Gallery.keep except [saved.keep]
+claim never uses Gallery.keep except [saved_gallery.keep]
 
 // The only other way into the gallery is to put back what was just removed.
-claim before saved.put_back(design, _) { saved.remove(design) called }
-claim never uses Gallery.add except [saved.keep, saved.put_back]
+claim before saved_gallery.put_back(design, _) { saved_gallery.remove(design) called }
+claim never uses Gallery.add except [saved_gallery.keep, saved_gallery.put_back]
 
 // Only a close-up's Remove takes a design out, so weaving on from one can't.
 claim never uses Gallery.remove except [gallery_screen.remove]
 
 // A draft is the player's own throws, until the browser has stored them as a design.
-claim before saved.set_draft(_, _, throws) {
-  (throws.is_empty() and saved.keep returned true)
+claim before saved_drafts.set(_, _, throws) {
+  (throws.is_empty() and saved_gallery.keep returned true)
     or any Bench.draft(_) returned own { own == throws }
 }
 
 // The only other way to change a draft is a close-up's Weave on. That gives a thread up only if
 // it's one that was read from the design's own puzzle, and the player has said yes.
-claim never uses drafts.update except [saved.set_draft, saved.reopen]
-claim never uses saved.reopen except [gallery_screen.weave_on]
+claim never uses drafts.update except [saved_drafts.set, saved_drafts.reopen]
+claim never uses saved_drafts.reopen except [gallery_screen.weave_on]
 
-claim before saved.reopen(design, given_up) {
+claim before saved_drafts.reopen(design, given_up) {
   given_up.is_empty()
     or (dialog.confirm returned true
-      and any saved.draft(id) returned seen { id == design.puzzle_id and seen == given_up })
+      and any saved_drafts.find(id) returned seen { id == design.puzzle_id and seen == given_up })
 }
 
 // Besides those, what's saved changes only by merging what's waiting with other tabs' saves.
@@ -50,15 +54,15 @@ claim never uses drafts.merge except [saved.catch_up]
 
 // A solution can't become the player's own by being put on a new bench.
 claim before Bench.new(_, throws) {
-  throws.is_empty() or any saved.draft(_) returned own { own == throws }
+  throws.is_empty() or any saved_drafts.find(_) returned own { own == throws }
 }
 
 // Replaying throws is slow, so away from a board it's only done for a picture that's missing.
-claim never uses Flight.tick except [Home, Chosen, saved.fill_pictures]
+claim never uses Flight.tick except [Home, Chosen, saved_pictures.fill]
 
 view Home() at "/" in Layout {
   // This is chosen once, so that the board stays when its pattern has been matched.
-  var puzzle = saved.next_pattern() else catalog.free_boards[0]
+  var puzzle = next_pattern() else catalog.free_boards[0]
 
   <Play puzzle={@puzzle}/>
 }

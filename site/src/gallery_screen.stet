@@ -10,13 +10,16 @@ import ./layout { Layout }
 import ./puzzle { Puzzle }
 import ./result { Stars, outcome }
 import ./saved
+import ./saved_drafts
+import ./saved_gallery
+import ./saved_pictures
 import ./sharing { copy_link }
 
 data Exhibit { design: Design, puzzle: Puzzle }
 
 // A design that was saved by another version of the page may name a board or a peg that isn't here.
 fn exhibit(design: Design) -> Exhibit? {
-  puzzle = try saved.find_puzzle(design.puzzle_id)
+  puzzle = try saved_pictures.find_puzzle(design.puzzle_id)
   if not design.weave.fits(puzzle.board) { return none }
   Exhibit { design, puzzle }
 }
@@ -24,12 +27,12 @@ fn exhibit(design: Design) -> Exhibit? {
 action remove(design: Design, puzzle: Puzzle) {
   overlap if running
 
-  gap = saved.remove(design) else return
+  gap = saved_gallery.remove(design) else return
   if await toasts.show_with_button("The design was removed.", "Undo") {
-    saved.put_back(design, gap, puzzle)
+    saved_gallery.put_back(design, gap, puzzle)
   }
 
-  saved.forget_design(gap)
+  saved_gallery.forget(gap)
 }
 
 // Opens a design on its board. Returns false if the player chooses to keep the thread that's there.
@@ -39,12 +42,12 @@ fn weave_on(take design: Design) -> Bool {
   claim never uses Gallery.keep
   claim never uses Gallery.remove
 
-  while not saved.reopen(design, []) {
-    seen = saved.draft(design.puzzle_id)
+  while not saved_drafts.reopen(design, []) {
+    seen = saved_drafts.find(design.puzzle_id)
     if not await confirm_unpicking(seen.size) { return false }
 
     // Another tab may have changed that thread while the player was being asked.
-    if saved.reopen(design, seen) { break }
+    if saved_drafts.reopen(design, seen) { break }
   }
 
   router.push("/play/{design.puzzle_id}")
@@ -62,14 +65,14 @@ fn confirm_unpicking(throws: Size) -> Bool {
 
 view GalleryScreen() at "/gallery" in Layout {
   var opened: Exhibit? = none
-  live exhibits = saved.designs.filter_map(exhibit)
-  live unstored = @exhibits.count(shown => saved.unstored_designs.has(shown.design))
+  live exhibits = saved_gallery.designs.filter_map(exhibit)
+  live unstored = @exhibits.count(shown => saved_gallery.unstored_designs.has(shown.design))
 
   // A view's tasks start before it's drawn, so no design is ever missing for want of a picture.
   task fill_pictures {
-    restart on saved.designs, saved.known_pictures
+    restart on saved_gallery.designs, saved_pictures.known
 
-    saved.fill_pictures()
+    saved_pictures.fill(saved_gallery.designs)
   }
 
   <title>"Gallery · Thread Around the Dots"</title>
@@ -109,7 +112,7 @@ view Tile(shown: Exhibit, on.open) {
 }
 
 view UnstoredMark(design: Design) {
-  if saved.unstored_designs.has(design) { <span class="badge warning">"Not stored"</span> }
+  if saved_gallery.unstored_designs.has(design) { <span class="badge warning">"Not stored"</span> }
 }
 
 view CloseUp(shown: Exhibit, on.close) {

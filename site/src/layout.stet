@@ -6,6 +6,7 @@ import widgets/toasts
 import widgets/tooltips
 import ./made
 import ./saved
+import ./saved_boards
 import ./sound
 import ./help { Help }
 
@@ -76,10 +77,10 @@ view Unstored() {
   <div class="unstored">
     if saved.are_drafts_waiting { <Waiting changed="your unfinished threads" next="throw"/> }
     if saved.is_gallery_waiting { <Waiting changed="your gallery" next="design"/> }
-    if saved.are_boards_waiting and saved.unstored_ids.is_empty() {
+    if saved.are_boards_waiting and saved_boards.unstored_ids.is_empty() {
       <Waiting changed="Your boards" next="board"/>
     }
-    for i, id in saved.unstored_ids key i {
+    for i, id in saved_boards.unstored_ids key i {
       <p class="alert warning" role="alert">
         "The board “{made.puzzle_of(id).name}” couldn't be stored. Copy its link to keep it."
       </p>

@@ -12,7 +12,7 @@ import ./making { making }
 import ./plan { Plan, new_plan }
 import ./plan_hoop { PlanHoop }
 import ./puzzle { Dye }
-import ./saved
+import ./saved_boards
 
 view NewBoard() at "/make" in Layout { <Maker start={new_plan}/> }
 
@@ -22,7 +22,7 @@ view CopyOfBoard(id: Text) at "/make/{id}" in Layout {
 
 fn save_and_play(plan: Plan) {
   id = MadeId.of(write_id(plan)) else panic("a plan with no faults has an id")
-  saved.add_board(id)
+  saved_boards.add(id)
   router.push("/play/{id}")
 }
 

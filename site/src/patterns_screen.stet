@@ -3,11 +3,11 @@ import ./drawing { Picture }
 import ./layout { Layout }
 import ./puzzle { Puzzle }
 import ./result { Stars }
-import ./saved
+import ./saved_gallery
 import ./your_boards { YourBoards }
 
 view Patterns() at "/patterns" in Layout {
-  live matched = catalog.patterns.count(puzzle => saved.stars(puzzle) > 0)
+  live matched = catalog.patterns.count(puzzle => saved_gallery.stars(puzzle) > 0)
 
   <title>"Patterns · Thread Around the Dots"</title>
   <main class="shelf">
@@ -30,7 +30,7 @@ view Tile(puzzle: Puzzle) {
     <a class="tile dye-{puzzle.dye.name}" href="/play/{puzzle.id}">
       <div aria-hidden="true"><Picture board={puzzle.board} weave={puzzle.picture}/></div>
       <strong>{puzzle.name}</strong>
-      if puzzle.picture is not none { <Stars count={saved.stars(puzzle)}/> }
+      if puzzle.picture is not none { <Stars count={saved_gallery.stars(puzzle)}/> }
     </a>
   </li>
 }

@@ -2,8 +2,8 @@
 import icons { Icon }
 import ./controls { keep_space, start_over }
 import ./gallery { Design }
+import ./next_pattern { next_pattern }
 import ./puzzle { Puzzle, max_stars }
-import ./saved
 import ./session { session }
 import ./wraps { describe }
 
@@ -36,7 +36,7 @@ pub view Result(puzzle: Puzzle, design: Design, play: session) {
     <p>"{outcome(puzzle, design)}."</p>
     if not is_match {
       <a class="button primary" href="/gallery" autofocus>"See the gallery"</a>
-    } else if saved.next_pattern(after: puzzle.id) is some(next) {
+    } else if next_pattern(after: puzzle.id) is some(next) {
       <a class="button primary" href="/play/{next.id}" autofocus>"Next: {next.name}"</a>
     } else {
       <a class="button primary" href="/patterns" autofocus>"You've matched them all"</a>

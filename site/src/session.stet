@@ -4,6 +4,8 @@ import ./bench { Bench }
 import ./flight { Throw, ticks_per_second }
 import ./gallery { Design }
 import ./saved
+import ./saved_drafts
+import ./saved_gallery
 import ./sound
 import ./puzzle { Puzzle }
 import ./vector { Vector }
@@ -16,9 +18,9 @@ fn spot(event: PointerEvent) -> Vector { Vector { x: event.x, y: event.y } / eve
 
 pub helper session(puzzle: Puzzle) {
   // The draft as this tab last read or saved it.
-  var seen_draft = saved.draft(puzzle.id)
+  var seen_draft = saved_drafts.find(puzzle.id)
 
-  var bench = Bench(puzzle.board, throws: saved.draft(puzzle.id))
+  var bench = Bench(puzzle.board, throws: saved_drafts.find(puzzle.id))
   pub var aim = across(@bench.game.thread)
   pub var pull: Pull? = none
   pub var finished: Design? = none
@@ -33,7 +35,7 @@ pub helper session(puzzle: Puzzle) {
   pub live can_throw = not @game.is_moving() and not @is_showing and @finished is none
   pub live can_tie_off = @can_throw and not @wraps.is_empty()
   pub live can_undo = not @is_showing and not @game.throws().is_empty()
-  live is_out_of_date = saved.draft(puzzle.id) != @seen_draft
+  live is_out_of_date = saved_drafts.find(puzzle.id) != @seen_draft
 
   pub fn set_aim(throw: Throw) {
     if not @is_showing { @aim = throw }
@@ -102,7 +104,7 @@ pub helper session(puzzle: Puzzle) {
     design = @bench.design(puzzle.id) else return
     settle()
     @finished = design
-    @is_kept = saved.keep(puzzle, design)
+    @is_kept = saved_gallery.keep(puzzle, design)
     if @is_kept { set_draft([]) }
     sound.flourish()
   }
@@ -137,7 +139,7 @@ pub helper session(puzzle: Puzzle) {
   fn save_draft() { set_draft(@bench.draft()) }
 
   fn set_draft(throws: [Throw]) {
-    saved.set_draft(puzzle.id, @seen_draft, throws)
+    saved_drafts.set(puzzle.id, @seen_draft, throws)
     @seen_draft = throws
   }
 
@@ -149,7 +151,7 @@ pub helper session(puzzle: Puzzle) {
 
   fn take_up_draft() {
     settle()
-    throws = saved.draft(puzzle.id)
+    throws = saved_drafts.find(puzzle.id)
     @bench = Bench(puzzle.board, throws: throws)
     @aim = across(@game.thread)
     @seen_draft = throws

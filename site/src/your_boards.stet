@@ -3,18 +3,18 @@ import icons { Icon }
 import widgets/toasts
 import ./drawing { Picture }
 import ./made { MadeId }
-import ./saved
+import ./saved_boards
 import ./weave { Weave }
 
 action remove(id: MadeId) {
   overlap if running
 
-  gap = saved.remove_board(id) else return
+  gap = saved_boards.remove(id) else return
   if await toasts.show_with_button("The board was removed.", "Undo") {
-    saved.put_board_back(id, gap)
+    saved_boards.put_back(id, gap)
   }
 
-  saved.forget_board(gap)
+  saved_boards.forget(gap)
 }
 
 pub view YourBoards() {
@@ -22,7 +22,7 @@ pub view YourBoards() {
   <p class="lead">"Lay out a board, weave on it, and send it to a friend."</p>
   <p><a class="button primary" href="/make"><Icon name={icons.plus}/>"Make a board"</a></p>
   <ul aria-label="Your boards" tabindex="-1">
-    for id in saved.board_ids { <Tile id={id}/> }
+    for id in saved_boards.ids { <Tile id={id}/> }
   </ul>
 }
 
