@@ -14,12 +14,20 @@ pub live unstored_ids: List<MadeId> = if saved.are_boards_waiting {
 }
 
 pub fn add(id: MadeId) {
-  // A tab that was open may still list the board, and the slot only saves a list that has changed.
   saved.catch_up()
-  if saved.are_boards_unreadable { saved.change_boards(it => it.remove(id)) }
+  if saved.are_boards_unreadable { add_over_unreadable_list(id) } else { add_as_newest(id) }
+}
 
+fn add_as_newest(id: MadeId) {
   @board_gaps.follow(@ids)
   saved.change_boards(it => it.add(id, 0))
+}
+
+// A tab that was open when the list was damaged still shows its boards, and a slot writes only a
+// value that has changed. Adding one of those boards would store nothing, so it's taken out first.
+fn add_over_unreadable_list(id: MadeId) {
+  saved.change_boards(it => it.remove(id))
+  add_as_newest(id)
 }
 
 // Gives the gap that it leaves, or none if another tab has removed it already.
