@@ -40,7 +40,7 @@ claim before saved_drafts.set(_, _, throws) {
 // The only other way to change a draft is a close-up's Weave on. That gives a thread up only if
 // it's one that was read from the design's own puzzle, and the player has said yes.
 claim never uses drafts.update except [saved_drafts.set, saved_drafts.reopen]
-claim never uses saved_drafts.reopen except [gallery_screen.weave_on]
+claim never uses saved_drafts.reopen except [gallery_screen.reopen_on_board]
 
 claim before saved_drafts.reopen(design, given_up) {
   given_up.is_empty()
@@ -68,7 +68,11 @@ view Home() at "/" in Layout {
 }
 
 view Chosen(id: Text) at "/play/{id}" in Layout {
-  if challenge.find_puzzle(id) is some(puzzle) { <Play puzzle={puzzle}/> } else { <NotFound/> }
+  if challenge.find_by_replaying(id) is some(puzzle) {
+    <Play puzzle={puzzle}/>
+  } else {
+    <NotFound/>
+  }
 }
 
 view Elsewhere() at else in Layout { <NotFound/> }

@@ -2,10 +2,10 @@
 import ./drawing { Picture }
 import ./pegs { Wrap }
 import ./puzzle { Puzzle }
-import ./wrap_list { Turn, WrapList }
+import ./wrap_list { Progress, WrapList }
 import ./wraps { Verdict, count_right, describe }
 
-pub view Brief(puzzle: Puzzle, made: [Wrap], turn: Turn) {
+pub view Brief(puzzle: Puzzle, made: [Wrap], progress: Progress) {
   <div class="pattern">
     <h1>{puzzle.name}</h1>
     <p>{puzzle.tip}</p>
@@ -13,17 +13,17 @@ pub view Brief(puzzle: Puzzle, made: [Wrap], turn: Turn) {
       <figure><Picture board={puzzle.board} weave={picture}/></figure>
     }
   </div>
-  <Comparison puzzle={puzzle} made={made} turn={turn}/>
+  <Comparison puzzle={puzzle} made={made} progress={progress}/>
 }
 
-pub view Comparison(puzzle: Puzzle, made: [Wrap], turn: Turn? = none) {
+pub view Comparison(puzzle: Puzzle, made: [Wrap], progress: Progress? = none) {
   <div class="comparison">
     if puzzle.picture is some(picture) {
       right = count_right(made, picture.wraps)
       <WrapList label="Wanted" wraps={picture.wraps} right={right}/>
-      <WrapList label="Yours" wraps={made} right={right} rest_are_stray={true} turn={turn}/>
+      <WrapList label="Yours" wraps={made} right={right} rest_are_stray={true} progress={progress}/>
     } else {
-      <WrapList label="Yours" wraps={made} right={made.size} turn={turn}/>
+      <WrapList label="Yours" wraps={made} right={made.size} progress={progress}/>
     }
   </div>
 }

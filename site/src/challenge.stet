@@ -24,8 +24,9 @@ pub fn id_for(design: Design) -> Text? {
 
 fn find_board(id: Str) -> Puzzle? { catalog.find(id) else made.find(id) }
 
-// Finds a board, whether it's from the catalog or a player made it, or a challenge on one.
-pub fn find_puzzle(id: Str) -> Puzzle? { puzzle_with(id, replay(id)) }
+// Finds a board, whether it's from the catalog or a player made it, or a challenge on one. A
+// challenge's link is replayed, which can take a second. pictures.find_puzzle never does that.
+pub fn find_by_replaying(id: Str) -> Puzzle? { puzzle_with(id, replay(id)) }
 
 // The picture that a challenge's throws make. For the longest links, this can take a second.
 pub fn replay(id: Str) -> Weave? {

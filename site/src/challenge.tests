@@ -2,12 +2,12 @@ test "a challenge asks for the design that it was made from" (first: Throw, seco
   ring = catalog.free_boards[1]
   weave = Weave.of(Game(ring.board, throws: [first, second]).thread)
   design = Design { puzzle_id: each("free-ring", "free-ring_5-5"), throws: [first, second], weave }
-  found = find_puzzle(id_for(design) else "")
+  found = find_by_replaying(id_for(design) else "")
   expect if weave.wraps.is_empty() { found is none } else { found?.picture == weave }
 }
 
 test "a damaged link finds nothing" {
-  expect find_puzzle("snail_159-20") is not none
+  expect find_by_replaying("snail_159-20") is not none
   id = each(
     "",
     "_",
@@ -19,7 +19,7 @@ test "a damaged link finds nothing" {
     "snail_159--20",
     "slug_159-20",
   )
-  expect find_puzzle(id) is none
+  expect find_by_replaying(id) is none
 }
 
 test "the longest link opens, and a longer one is neither made nor opened" {
@@ -27,7 +27,7 @@ test "the longest link opens, and a longer one is neither made nor opened" {
   throws = [Throw { bearing: 159, power: 20 }] + List.filled(199, Throw { bearing: 135, power: 1 })
   var design = Design { puzzle_id: snail.id, throws, weave: Weave.of(Game(snail.board).thread) }
   id = id_for(design) else ""
-  expect find_puzzle(id)?.solution == throws
+  expect find_by_replaying(id)?.solution == throws
   design.throws.push(throws[1])
-  expect id_for(design) is none and find_puzzle("{id}_135-1") is none
+  expect id_for(design) is none and find_by_replaying("{id}_135-1") is none
 }

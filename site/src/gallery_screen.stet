@@ -36,7 +36,7 @@ action remove(design: Design, puzzle: Puzzle) {
 }
 
 // Opens a design on its board. Returns false if the player chooses to keep the thread that's there.
-fn weave_on(take design: Design) -> Bool {
+fn reopen_on_board(take design: Design) -> Bool {
   // Reopening changes no design, and earns no stars.
   claim never uses Gallery.add
   claim never uses Gallery.keep
@@ -143,7 +143,7 @@ view CloseUp(shown: Exhibit, on.close) {
         >
           <Icon name={icons.trash_2}/>"Remove"
         </button>
-        <button on.click={@has_declined = not await weave_on(design)}>"Weave on"</button>
+        <button on.click={@has_declined = not await reopen_on_board(design)}>"Weave on"</button>
         if challenge.id_for(design) is some(id) {
           <button
             class="primary"

@@ -75,10 +75,12 @@ pub view Layout(children: view()) {
 // These can't be dismissed, and stay until the changes are stored.
 view Unstored() {
   <div class="unstored">
-    if saved.are_drafts_waiting { <Waiting changed="your unfinished threads" next="throw"/> }
-    if saved.is_gallery_waiting { <Waiting changed="your gallery" next="design"/> }
+    if saved.are_drafts_waiting {
+      <UnstoredChanges changed="your unfinished threads" next="throw"/>
+    }
+    if saved.is_gallery_waiting { <UnstoredChanges changed="your gallery" next="design"/> }
     if saved.are_boards_waiting and saved_boards.unstored_ids.is_empty() {
-      <Waiting changed="Your boards" next="board"/>
+      <UnstoredChanges changed="Your boards" next="board"/>
     }
     for i, id in saved_boards.unstored_ids key i {
       <p class="alert warning" role="alert">
@@ -88,7 +90,7 @@ view Unstored() {
   </div>
 }
 
-view Waiting(changed: Str, next: Str) {
+view UnstoredChanges(changed: Str, next: Str) {
   <p class="alert warning" role="alert">
     "The latest changes to {changed} couldn't be stored. "
     "Leave this tab open, and your next {next} will try again."

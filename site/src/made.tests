@@ -17,7 +17,7 @@ test "a name of any characters comes back from its link, and from a challenge's"
 ) {
   plan = Plan { ..kite, name: "_{a}~/{b}%", dye }
   expect read_id(write_id(plan)) == plan
-  expect challenge.find_puzzle("{write_id(plan)}_10-60")?.board == kite.board()
+  expect challenge.find_by_replaying("{write_id(plan)}_10-60")?.board == kite.board()
 }
 
 test "an id that's cut short anywhere finds nothing" {

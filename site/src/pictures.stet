@@ -13,7 +13,7 @@ spec fn are_right(pictures: Pictures) -> Bool {
 
 // Finds a board, or a challenge whose picture is here.
 pub fn find_puzzle(pictures: Pictures, id: Str) -> Puzzle? {
-  claim if are_right(pictures) and result is not none { result == challenge.find_puzzle(id) }
+  claim if are_right(pictures) and result is not none { result == challenge.find_by_replaying(id) }
 
   challenge.puzzle_with(id, pictures.get(id))
 }
@@ -22,7 +22,7 @@ pub fn find_puzzle(pictures: Pictures, id: Str) -> Puzzle? {
 pub fn fill(edit pictures: Pictures, designs: [Design]) {
   claim if are_right(old pictures) {
     are_right(pictures) and every design in designs {
-      find_puzzle(pictures, design.puzzle_id) == challenge.find_puzzle(design.puzzle_id)
+      find_puzzle(pictures, design.puzzle_id) == challenge.find_by_replaying(design.puzzle_id)
     }
   }
 
@@ -42,7 +42,7 @@ pub fn fill(edit pictures: Pictures, designs: [Design]) {
 
 // Takes the picture from a puzzle that's already been found, if that's a challenge.
 pub fn add(edit pictures: Pictures, puzzle: Puzzle) {
-  claim if are_right(old pictures) and challenge.find_puzzle(puzzle.id) == puzzle {
+  claim if are_right(old pictures) and challenge.find_by_replaying(puzzle.id) == puzzle {
     are_right(pictures) and find_puzzle(pictures, puzzle.id) == puzzle
   }
 

@@ -10,12 +10,12 @@ import ./result { Result }
 import ./session { session }
 import ./sharing { MadeBoardButtons }
 import ./slingshot { Slingshot }
-import ./wrap_list { Turn }
+import ./wrap_list { Progress }
 
 pub view Play(puzzle: Puzzle) {
   live play = session(puzzle)
   live is_made = made.read_id(puzzle.id) is not none
-  live turn = Turn { throws: @play.game.throws().size, is_moving: @play.game.is_moving() }
+  live progress = Progress { throws: @play.game.throws().size, is_moving: @play.game.is_moving() }
   live caption = if @play.is_showing {
     "Here's one way. Your own thread will be back in a moment."
   } else if @play.game.is_moving() {
@@ -49,7 +49,7 @@ pub view Play(puzzle: Puzzle) {
   <title>"{puzzle.name} · Thread Around the Dots"</title>
   <main id="play" tabindex="-1" class="play dye-{puzzle.dye.name}" on.keydown={press(event)}>
     <section class="panel brief" aria-label="Pattern">
-      <Brief puzzle={puzzle} made={@play.wraps} turn={@turn}/>
+      <Brief puzzle={puzzle} made={@play.wraps} progress={@progress}/>
     </section>
     <div class="stage">
       <Slingshot play={@play}/>

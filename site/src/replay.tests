@@ -7,7 +7,7 @@ import crc
 import test_tabs { css, open_blank_tab, open_tab }
 import ./board { Board }
 import ./catalog
-import ./challenge { find_puzzle }
+import ./challenge { find_by_replaying }
 import ./flight { Throw }
 import ./game { Game }
 import ./geometry { point }
@@ -19,7 +19,7 @@ const long_link = "free-ring_232-50_199-79_245-61_55-87_15-89_196-26_77-74_348-4
   + "_108-37_359-99_192-65_120-57_170-98_178-69_193-37_183-57_323-75_185-86"
 
 fn picture_of(link: Str) -> Text? {
-  picture = try find_puzzle(link)?.picture
+  picture = try find_by_replaying(link)?.picture
   "{spell(picture.wraps)} to {picture.end.x} {picture.end.y}"
 }
 
@@ -34,7 +34,7 @@ test picture_of {
 // Plays 18 games of 20 throws, which between them use every bearing and every power. This is a
 // checksum of the board, and of the bends and the wraps after each throw.
 fn fingerprint(id: Str) -> u32? {
-  board = try find_puzzle(id)?.board
+  board = try find_by_replaying(id)?.board
   var sum = crc.crc32(0, "{board.thread_length}")
   for peg in board.pegs { sum = crc.crc32(sum, " {peg.x},{peg.y}") }
   for first in 0..360 by 20 {

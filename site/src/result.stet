@@ -42,7 +42,7 @@ pub view Result(puzzle: Puzzle, design: Design, play: session) {
       <a class="button primary" href="/patterns" autofocus>"You've matched them all"</a>
     }
     <div>
-      <button on.click={play.weave_on()}>"Weave on"</button>
+      <button on.click={play.resume()}>"Weave on"</button>
       <button on.click={await start_over(play)}>"Start over"</button>
     </div>
   </div>

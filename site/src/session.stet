@@ -109,7 +109,8 @@ pub helper session(puzzle: Puzzle) {
     sound.flourish()
   }
 
-  pub fn weave_on() {
+  // Carries on with a thread that has just been tied off.
+  pub fn resume() {
     settle()
     save_draft()
   }

@@ -14,16 +14,16 @@ const always_fit = 8
 const spacing = 3.0
 
 // How far a game has got. It changes as each throw begins, ends or is undone.
-pub data Turn { throws: Size, is_moving: Bool }
+pub data Progress { throws: Size, is_moving: Bool }
 
-// The first `right` wraps are marked as right. Given a `turn`, it goes back to its newest wrap
+// The first `right` wraps are marked as right. Given `progress`, it goes back to its newest wrap
 // whenever that or the list changes.
 pub view WrapList(
   label: Str,
   wraps: [Wrap],
   right: Int,
   rest_are_stray: Bool = false,
-  turn: Turn? = none,
+  progress: Progress? = none,
 ) {
   // These are in pixels. The pitch is from one wrap to the next.
   var row_width = 0.0
@@ -50,8 +50,8 @@ pub view WrapList(
   }
 
   task show_newest {
-    run while @is_long and turn is not none
-    restart on wraps, turn, @row_width, @pitch
+    run while @is_long and progress is not none
+    restart on wraps, progress, @row_width, @pitch
 
     scroll_to(wraps.size)
   }
