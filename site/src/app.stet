@@ -15,6 +15,7 @@ import ./saved
 import ./saved_drafts
 import ./saved_gallery
 import ./saved_pictures
+import ./unpicking
 
 // These claims cover every handler and task. A design is kept only as the bench gave it, so it's
 // the player's own thread, at rest.
@@ -40,7 +41,7 @@ claim before saved_drafts.set(_, _, throws) {
 // The only other way to change a draft is a close-up's Weave on. That gives a thread up only if
 // it's one that was read from the design's own puzzle, and the player has said yes.
 claim never uses drafts.update except [saved_drafts.set, saved_drafts.reopen]
-claim never uses saved_drafts.reopen except [gallery_screen.reopen_on_board]
+claim never uses saved_drafts.reopen except [unpicking.reopen_on_board]
 
 claim before saved_drafts.reopen(design, given_up) {
   given_up.is_empty()

@@ -1,12 +1,10 @@
 // The panel for aiming exactly, and for taking throws back.
 import icons { Icon }
-import widgets/dialog
 import ./board { units_per_cm }
 import ./flight { Throw }
 import ./puzzle { Puzzle }
 import ./session { session }
-
-const throws_worth_asking_about = 3
+import ./unpicking { start_over }
 
 fn centimeters(length: Int) -> Text { (F64(length) / F64(units_per_cm)).to_fixed(0) }
 
@@ -42,22 +40,6 @@ pub fn keep_arrows(event: KeyEvent) {
 // A button that has the focus is pressed by Space, in place of a throw.
 pub fn keep_space(event: KeyEvent) {
   if event.key == " " and not event.target_is_self { event.stop_propagation() }
-}
-
-pub fn start_over(play: session) {
-  var throws = play.game.throws()
-  if throws.size < throws_worth_asking_about or play.is_kept {
-    _ = play.start_over(throws)
-    return
-  }
-
-  // Another tab may change the thread while the player is being asked.
-  while not throws.is_empty() {
-    detail = "Your {throws.size.with_noun("throw")} will be unpicked."
-    if not await dialog.confirm("Start over?", detail: detail, accept: "Unpick them") { return }
-    if play.start_over(throws) { return }
-    throws = play.game.throws()
-  }
 }
 
 pub view Controls(puzzle: Puzzle, play: session) {

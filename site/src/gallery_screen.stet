@@ -1,19 +1,18 @@
 import icons { Icon }
-import router
 import widgets/dialog
 import widgets/toasts
 import ./brief { Comparison }
 import ./challenge
 import ./drawing { Picture }
-import ./gallery { Design, Gallery }
+import ./gallery { Design }
 import ./layout { Layout }
 import ./puzzle { Puzzle }
 import ./result { Stars, outcome }
 import ./saved
-import ./saved_drafts
 import ./saved_gallery
 import ./saved_pictures
 import ./sharing { copy_link }
+import ./unpicking { reopen_on_board }
 
 data Exhibit { design: Design, puzzle: Puzzle }
 
@@ -33,34 +32,6 @@ action remove(design: Design, puzzle: Puzzle) {
   }
 
   saved_gallery.forget(gap)
-}
-
-// Opens a design on its board. Returns false if the player chooses to keep the thread that's there.
-fn reopen_on_board(take design: Design) -> Bool {
-  // Reopening changes no design, and earns no stars.
-  claim never uses Gallery.add
-  claim never uses Gallery.keep
-  claim never uses Gallery.remove
-
-  while not saved_drafts.reopen(design, []) {
-    seen = saved_drafts.find(design.puzzle_id)
-    if not await confirm_unpicking(seen.size) { return false }
-
-    // Another tab may have changed that thread while the player was being asked.
-    if saved_drafts.reopen(design, seen) { break }
-  }
-
-  router.push("/play/{design.puzzle_id}")
-  true
-}
-
-fn confirm_unpicking(throws: Size) -> Bool {
-  await dialog.confirm(
-    "Replace your unfinished thread?",
-    detail: "You left {throws.with_noun("throw")} on this board, which will be unpicked.",
-    accept: "Replace it",
-    is_destructive: true,
-  )
 }
 
 view GalleryScreen() at "/gallery" in Layout {

@@ -1,10 +1,11 @@
 // What's said of a finished thread.
 import icons { Icon }
-import ./controls { keep_space, start_over }
+import ./controls { keep_space }
 import ./gallery { Design }
 import ./next_pattern { next_pattern }
 import ./puzzle { Puzzle, max_stars }
 import ./session { session }
+import ./unpicking { start_over }
 import ./wraps { describe }
 
 pub fn outcome(puzzle: Puzzle, design: Design) -> Text {

@@ -1,9 +1,6 @@
 // When Start over and Weave on ask before unpicking a thread, and that agreeing covers only the
 // very thread that the player was asked about.
-import json
 import test_tabs { BrowserTab, css, open_tab }
-import ./app
-import ./drafts { Drafts }
 import ./flight { Throw }
 import ./helpers { caption, hang, puck, reopen, tally, throw, yours }
 import ./storage_helpers { store_draft, stored_draft }
