@@ -1,46 +1,10 @@
 // The panel for aiming exactly, and for taking throws back.
 import icons { Icon }
-import ./board { units_per_cm }
 import ./flight { Throw }
+import ./keys { keep_arrows, keep_space }
 import ./puzzle { Puzzle }
 import ./session { session }
 import ./unpicking { start_over }
-
-fn centimeters(length: Int) -> Text { (F64(length) / F64(units_per_cm)).to_fixed(0) }
-
-pub view Tally(puzzle: Puzzle, play: session) {
-  thread = play.game.thread
-
-  <dl class="tally">
-    <div>
-      <dt>"Throws"</dt>
-      <dd>
-        "{play.game.throws().size}"
-        if puzzle.picture is not none { <small>" par {puzzle.par()}"</small> }
-      </dd>
-    </div>
-    <div>
-      <dt>"Spare thread"</dt>
-      <dd>
-        {centimeters(thread.length - thread.laid)}
-        <small>" of {centimeters(thread.length)} cm"</small>
-      </dd>
-    </div>
-  </dl>
-  <div class="spool">
-    <div style.width="{100 * (thread.length - thread.laid) / thread.length}%"></div>
-  </div>
-}
-
-// A slider or a choice that has the focus moves by the arrow keys, in place of the shortcuts.
-pub fn keep_arrows(event: KeyEvent) {
-  if event.key.starts_with("Arrow") { event.stop_propagation() }
-}
-
-// A button that has the focus is pressed by Space, in place of a throw.
-pub fn keep_space(event: KeyEvent) {
-  if event.key == " " and not event.target_is_self { event.stop_propagation() }
-}
 
 pub view Controls(puzzle: Puzzle, play: session) {
   <div class="aiming">

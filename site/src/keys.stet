@@ -1,3 +1,4 @@
+// The keyboard's shortcuts, and the keys that a control keeps for itself.
 import widgets/shortcuts { Command }
 
 pub type Order = nudge(degrees: Int, power: Int) | throw | undo | cancel
@@ -22,3 +23,13 @@ pub const maker_commands: List<Command<MakerOrder>> = [
   Command { id: :remove, label: "Remove the peg", keys: "delete" },
   Command { id: :remove, label: "Remove the peg", keys: "backspace" },
 ]
+
+// A slider or a choice that has the focus moves by the arrow keys, in place of the shortcuts.
+pub fn keep_arrows(event: KeyEvent) {
+  if event.key.starts_with("Arrow") { event.stop_propagation() }
+}
+
+// A button that has the focus is pressed by Space, in place of a throw.
+pub fn keep_space(event: KeyEvent) {
+  if event.key == " " and not event.target_is_self { event.stop_propagation() }
+}

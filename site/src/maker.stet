@@ -2,10 +2,9 @@
 import icons { Icon }
 import router
 import widgets/shortcuts
-import ./controls { keep_arrows }
 import ./faults { free_spot }
 import ./geometry { Coordinate, point }
-import ./keys
+import ./keys { keep_arrows }
 import ./layout { Layout, NotFound }
 import ./made { MadeId, read_id, write_id }
 import ./making { making }

@@ -1,6 +1,6 @@
 // The screen on which a board is played.
 import widgets/shortcuts
-import ./controls { Controls, Tally }
+import ./controls { Controls }
 import ./aim { nudged }
 import ./brief { Brief, advice }
 import ./keys
@@ -10,6 +10,7 @@ import ./result { Result }
 import ./session { session }
 import ./sharing { MadeBoardButtons }
 import ./slingshot { Slingshot }
+import ./tally { Tally }
 import ./wrap_list { Progress }
 
 pub view Play(puzzle: Puzzle) {

@@ -1,7 +1,7 @@
 // What's said of a finished thread.
 import icons { Icon }
-import ./controls { keep_space }
 import ./gallery { Design }
+import ./keys { keep_space }
 import ./next_pattern { next_pattern }
 import ./puzzle { Puzzle, max_stars }
 import ./session { session }

@@ -3,7 +3,7 @@ import browser
 import icons { Icon }
 import router
 import widgets/toasts
-import ./controls { keep_space }
+import ./keys { keep_space }
 
 // `purpose` is a sentence that says what the link does.
 pub fn copy_link(take id: Text, take purpose: Text) {

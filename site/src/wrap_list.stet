@@ -3,7 +3,7 @@
 import icons { Icon }
 import page
 import viewport
-import ./controls { keep_space }
+import ./keys { keep_space }
 import ./pegs { Wrap }
 import ./wraps { letter }
 
