@@ -25,12 +25,18 @@ pub type Bearing = Int where 0 <= it <= 359
 pub type Power = Int where 1 <= it <= 100
 pub data Throw is Json { bearing: Bearing, power: Power }
 
+// From the knot there's no arm to swing on, so a throw that begins there flies straight out until
+// it bounces. That's settled as it begins, and not by where the puck is at each tick. A throw that
+// merely passes over the knot has to go on as it always has, or links and unfinished threads would
+// change.
+type Motion = swinging | straight_from_knot
+
 pub type Flight {
   heading: Vector,
   pub readonly pace: Size,
   // How much thread has been pulled past the brake.
   let_out: F64,
-  began_on_knot: Bool,
+  motion: Motion,
   pub readonly bounces: Int = 0,
 }
 
@@ -49,7 +55,7 @@ pub fn Flight.new(thread: Thread, throw: Throw) -> Flight {
     heading,
     pace: pace.to_int_clamped(0, top_pace),
     let_out,
-    began_on_knot: thread.laid == 0,
+    motion: if thread.laid == 0 { :straight_from_knot } else { :swinging },
   }
 }
 
@@ -74,22 +80,19 @@ pub fn Flight.tick(edit self, edit thread: Thread) {
     @heading = rebound(thread, step).unit()
     @pace -= @pace / 5
     @bounces += 1
+    @motion = :swinging
   }
 }
 
 fn Flight.plan(self, thread: Thread) -> Step {
-  pivot = Vector.at(thread.pivot())
-
-  // From the knot there's no arm to swing on, so the puck flies straight out until it bounces.
-  if @began_on_knot and @bounces == 0 {
-    slip = @slip(thread, speed(@pace))
-    return Step {
-      to: (pivot + @heading * (@let_out + slip)).rounded(),
-      velocity: @heading * slip,
-      slip,
-    }
+  match @motion {
+    :swinging => @plan_swing(thread)
+    :straight_from_knot => @plan_straight_out(thread)
   }
+}
 
+fn Flight.plan_swing(self, thread: Thread) -> Step {
+  pivot = Vector.at(thread.pivot())
   arm = Vector.at(thread.puck()) - pivot
   velocity = @heading * speed(@pace)
   reach = arm.length() + @let_out - F64(thread.laid)
@@ -105,6 +108,12 @@ fn Flight.plan(self, thread: Thread) -> Step {
     velocity: outward * slip + outward.turned_right() * swing,
     slip,
   }
+}
+
+fn Flight.plan_straight_out(self, thread: Thread) -> Step {
+  pivot = Vector.at(thread.pivot())
+  slip = @slip(thread, speed(@pace))
+  Step { to: (pivot + @heading * (@let_out + slip)).rounded(), velocity: @heading * slip, slip }
 }
 
 // How much thread slips past the brake in a tick, when the puck pulls outward at this speed.
