@@ -47,8 +47,6 @@ pub fn Gallery.remove(edit self, design: Design) {
 // Keeps a thread that has just been finished, and scores it if it matches.
 pub fn Gallery.keep(edit self, puzzle: Puzzle, design: Design) {
   proved require design.puzzle_id == puzzle.id
-  claim @designs.has(design) and every other in old @designs { @designs.has(other) }
-  claim every other in @designs { other == design or (old @designs).has(other) }
 
   // A design that's tied off again stays in its place, and a new one goes first.
   claim @designs == if (old @designs).has(design) { old @designs } else { [design] + old @designs }

@@ -193,6 +193,10 @@ spec fn has_same_route(a: Strand, b: Strand) -> Bool {
 // The wraps, in order from the knot. They're read from where the thread lies now, and no record is
 // kept, so one that has been unwound leaves no trace.
 pub fn Thread.wraps(self) -> List<Wrap> {
+  claim result == laps(holds_before(@strand, @strand.points.size - 1))
+
+  // These two follow from that, if `laps` and `holds_before` are right. They rely on neither, so a
+  // slip that the code shares with those still can't make up a wrap, or leave out a peg.
   claim every wrap in result {
     any at in 1..@strand.points.size - 1 { hold_at(@strand, at) == wrap }
   }
@@ -201,12 +205,8 @@ pub fn Thread.wraps(self) -> List<Wrap> {
     hold_at(@strand, at) is some(wrap) and result.has(wrap)
   }
 
-  claim without_repeats(result) == without_repeats(holds_before(@strand, @strand.points.size - 1))
-  claim result == laps(holds_before(@strand, @strand.points.size - 1))
-
   var wraps = List<Wrap>(), corners_passed = 0
   for at in 1..@strand.points.size - 1 {
-    invariant without_repeats(wraps) == without_repeats(holds_before(@strand, at))
     invariant wraps.last() == holds_before(@strand, at).last()
     invariant wraps == laps(holds_before(@strand, at))
     invariant at == 1 or corners_passed == (final_run(holds_before(@strand, at)) - 1) % 16 + 1
@@ -255,10 +255,4 @@ proof fn one_more_bend(holds: [Wrap], wrap: Wrap) {
   spec run = if holds.last() == wrap { final_run(holds) } else { 0 }
   claim run >= 0 and final_run(holds + [wrap]) == run + 1
   claim laps(holds + [wrap]) == if run % 16 == 0 { laps(holds) + [wrap] } else { laps(holds) }
-}
-
-spec fn without_repeats(wraps: [Wrap]) -> [Wrap] {
-  last = wraps.last() else return []
-  earlier = wraps[..wraps.size - 1]
-  if earlier.last() == last { without_repeats(earlier) } else { without_repeats(earlier) + [last] }
 }
