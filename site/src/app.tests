@@ -1,5 +1,5 @@
 import test_tabs { css, open_tab, role, wait }
-import ./helpers { caption, throw, wanted, yours }
+import ./helpers { caption, hung, throw, wanted, yours }
 
 with test_tabs
 
@@ -10,6 +10,16 @@ test "the first screen has the board, the thread and the picture" {
   expect tab.attribute(css(".field .core"), "points") == "0,7000 -7000,-3000"
   expect tab.attribute(css(".puck"), "transform") == "translate(-7000 -3000)"
   expect tab.is_visible(role(:img, "A thread round A clockwise"))
+}
+
+test "README.md's first pattern goes as it says" {
+  tab = open_tab("/")
+  expect tab.texts(css("h1")) == ["First Catch"] and wanted(tab) == ["A clockwise"]
+  throw(tab, 0, 60)
+  expect tab.is_visible("That's the picture!") and tab.is_visible("Matched in 1 throw.")
+  expect tab.is_visible(role(:img, "3 of 3 stars")) and tab.is_visible("Next: Snail")
+  tab.click("Gallery")
+  expect hung(tab) == ["First Catch"]
 }
 
 test "the peg to wrap next is marked, and named" {
