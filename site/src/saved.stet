@@ -16,8 +16,9 @@ const boards_key = "boards"
 // A slot whose save has failed stops hearing other tabs, and can't save once they have. So each
 // kind has a reader that never saves, and a writer that's never read.
 //
-// These are spelled out three times for the sake of the `never uses` claims. The compiler takes a
-// slot inside a helper as a way to any handler on the page, and then refuses those claims.
+// The three kinds are spelled out, here and below, for the sake of the `never uses` claims. One
+// helper could hold a kind's slots and what's waiting, but the compiler takes a slot inside a
+// helper as a way to any handler on the page, and then refuses those claims.
 live gallery_reader = storage.slot(gallery_key, Gallery())
 live gallery_writer = storage.slot(gallery_key, Gallery(), shows_notice: false)
 var waiting_gallery: Waiting<Gallery>? = none
@@ -82,21 +83,25 @@ fn store_waiting() {
   catch_up()
 }
 
-// Reads what's stored, even if this tab slept through its saving.
+// Reads what's stored, even if this tab slept through its saving. A change waits until it's found
+// there, which it can't be in text that's unreadable.
 pub fn catch_up() {
-  @waiting_gallery = still_waiting(@gallery_reader, @waiting_gallery, gallery.merge)
-  @waiting_drafts = still_waiting(@drafts_reader, @waiting_drafts, drafts.merge)
-  @waiting_boards = still_waiting(@boards_reader, @waiting_boards, board_list.merge)
+  if try_reading(@gallery_reader) {
+    @waiting_gallery = left_over(@waiting_gallery, @stored_gallery, gallery.merge)
+  }
+
+  if try_reading(@drafts_reader) {
+    @waiting_drafts = left_over(@waiting_drafts, @stored_drafts, drafts.merge)
+  }
+
+  if try_reading(@boards_reader) {
+    @waiting_boards = left_over(@waiting_boards, @stored_boards, board_list.merge)
+  }
 }
 
-// A change waits until it's found in storage, which it can't be in text that's unreadable.
-fn still_waiting<T: Json + Copy + Owned + Equal>(
-  reader: storage.slot<T>,
-  waiting: Waiting<T>?,
-  merge: pure fn(T, T, T) -> T,
-) -> Waiting<T>? {
+fn try_reading<T: Json + Copy + Owned>(reader: storage.slot<T>) -> Bool {
   reader.read_again()
-  if reader.is_unreadable { waiting } else { left_over(waiting, reader.value, merge) }
+  not reader.is_unreadable
 }
 
 task hear_other_tabs {
