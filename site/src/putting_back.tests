@@ -1,5 +1,4 @@
 // Undo puts a removed design or board where it would be if it had never been removed.
-import json
 import random
 import test_tabs { BrowserTab, css, open_tab, wait }
 import ./app

@@ -1,5 +1,4 @@
 // Weaving on from the gallery.
-import json
 import test_tabs { BrowserTab, css, open_tab, role, wait }
 import ./app
 import ./flight { Throw }

@@ -1,5 +1,4 @@
 // Nothing that a player weaves is lost, unless they take it back themselves.
-import json
 import random
 import test_tabs { BrowserTab, css, open_tab, wait }
 import ./app

@@ -1,4 +1,4 @@
-import test_tabs { BrowserTab, css, open_tab }
+import test_tabs { css, open_tab }
 import ./helpers {
   copied_address, hung, listed, listed_after_a_reload, save_as, tally, throw, wanted, yours,
 }
